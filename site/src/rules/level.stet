@@ -1,0 +1,43 @@
+// Loudness is counted in whole hundredths of a decibel, so that the rules about it are exact.
+
+pub const db = 100
+
+// Digital silence counts as this level.
+pub const silence = -120 * db
+
+// The graphs run from this level up to 0 dB, which is the loudest that a recording can hold.
+pub const floor = -80 * db
+
+pub type Level = Int where silence <= it <= 0
+pub type GraphLevel = Int where floor <= it <= 0
+
+pub fn to_decibels(level: Int) -> F64 { F64(level) / F64(db) }
+
+pub fn from_decibels(decibels: F64) -> Int {
+  (decibels * F64(db)).round().to_int_clamped(-1000 * db, 1000 * db)
+}
+
+// Settings move in half decibels, which are easy to copy into another program.
+pub const notch = db / 2
+
+pub fn to_nearest_notch(level: Int) -> Int { (level + notch / 2).floor_div(notch) * notch }
+
+// Writes a level to a tenth of a decibel, as in "−12.5".
+pub fn figure(level: Int) -> Text {
+  tenths = (level.abs() + 5) / 10
+  sign = if level < 0 and tenths > 0 { "−" } else { "" }
+  "{sign}{tenths / 10}.{tenths % 10}"
+}
+
+pub fn in_db(level: Int) -> Text { "{figure(level)} dB" }
+
+// Writes a change in level, with its sign, as in "+3.0 dB".
+pub fn change_in_db(change: Int) -> Text {
+  if change >= 5 { "+{in_db(change)}" } else { in_db(change) }
+}
+
+expect in_db(-1245) == "−12.5 dB" and in_db(-4) == "0.0 dB" and in_db(996) == "10.0 dB"
+expect change_in_db(300) == "+3.0 dB" and change_in_db(4) == "0.0 dB"
+expect change_in_db(-50) == "−0.5 dB"
+expect to_nearest_notch(-1224) == -1200 and to_nearest_notch(-1226) == -1250
+expect from_decibels(-23.456) == -2346
