@@ -9,6 +9,8 @@ pub const spacing = 2 * db
 
 pub data Point { input: GraphLevel, output: GraphLevel }
 
+pub fn Point.gain(self) -> Int { @output - @input }
+
 // Straight lines join the points, which go from one side of the graph to the other and never down.
 pub type Curve { pub readonly points: List<Point> }
   claim is_curve(@points)
@@ -45,8 +47,9 @@ pub fn Curve.is_straight(self) -> Bool { @points.all(point => point.output == po
 pub fn Curve.gain_at(self, input: Level) -> Int {
   claim if @is_straight() { result == 0 }
   claim input + result <= 0
+  claim any point in @points { result <= point.gain() }
 
-  if input <= floor { return @points[0].output - floor }
+  if input <= floor { return @points[0].gain() }
   var right = 1
   while @points[right].input < input {
     invariant 1 <= right < @points.size and @points[right - 1].input < input
@@ -60,6 +63,7 @@ pub fn Curve.gain_at(self, input: Level) -> Int {
 fn output_between(left: Point, right: Point, input: Int) -> Int {
   require left.input <= input <= right.input and is_in_order(left, right)
   claim left.output <= result <= right.output
+  claim result - input <= max(left.gain(), right.gain())
   claim if left.output == left.input and right.output == right.input { result == input }
 
   left.output + (right.output - left.output) * (input - left.input) / (right.input - left.input)

@@ -1,0 +1,62 @@
+// A recording, as a level for each moment, with each one marked as a pause or as someone's speech.
+import ./level { Level }
+
+// A speaker is known by their position in the recording's list of speakers.
+pub type Mark = pause | speech(Size)
+
+pub data Reading { level: Level, mark: Mark }
+
+// The milliseconds from one reading to the next.
+pub type Step = Int where 1 <= it <= 1000, "Enter a whole number from 1 to 1000."
+
+pub data Recording {
+  step: Step,
+  speakers: List<Text>,
+  readings: List<Reading>,
+  // What's said, by the reading at which each word begins. Only a made-up conversation has any.
+  words: Map<Int, Text> = Map(),
+}
+
+// One word or one pause: the readings from `start` up to `end`, which all have the same mark.
+pub data Stretch { start: Size, end: Size, mark: Mark } where start < end
+
+pub fn Recording.stretches(self) -> List<Stretch> {
+  claim every stretch in result { stretch.end <= @readings.size }
+  claim every stretch in result {
+    every at in stretch.start..stretch.end { @readings[at].mark == stretch.mark }
+  }
+
+  claim every at in 0..@readings.size {
+    any stretch in result { stretch.start <= at < stretch.end }
+  }
+
+  var found = List<Stretch>(), start = 0
+  for at, reading in @readings {
+    invariant start <= at and (at < @readings.size or start == at)
+    invariant every done in 0..start {
+      any stretch in found { stretch.start <= done < stretch.end }
+    }
+
+    if @readings.get(at + 1)?.mark != reading.mark {
+      found.push(Stretch { start, end: at + 1, mark: reading.mark })
+      start = at + 1
+    }
+  }
+
+  found
+}
+
+pub fn Recording.levels(self) -> List<Int> { @readings.map(reading => reading.level) }
+
+pub fn Recording.name_of(self, mark: Mark) -> Text {
+  match mark {
+    :pause => "pause"
+    :speech(speaker) => @speakers[speaker]
+  }
+}
+
+// When a reading comes, as in "1:05.20".
+pub fn Recording.time_of(self, at: Int) -> Text {
+  hundredths = at * @step / 10
+  "{hundredths / 6000}:{(hundredths / 100 % 60).zero_pad(2)}.{(hundredths % 100).zero_pad(2)}"
+}
