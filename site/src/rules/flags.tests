@@ -1,0 +1,55 @@
+import ./compressor { Settings, Timing, process }
+import ./curve { curve_of }
+import ./recording { ana, ben, pause, recording_of }
+
+const limits = Limits { ceiling: -6 * db, noise: -50 * db }
+
+fn faults(recording: Recording, curve: Curve, timing: Timing) -> List<(Fault, Int)> {
+  output = process(recording, Settings { curve, timing })
+  find_flags(recording, curve, output, limits).map(flag => (flag.fault, flag.stretch.start))
+}
+
+test "a slow release swallows the word after a shout, and a quick one doesn't" {
+  recording = recording_of([(ana, -8, 30), (pause, -70, 10), (ben, -36, 30)])
+  curve = curve_of([(-80, -80), (-40, -40), (0, -30)])
+  expect faults(recording, curve, Timing { attack: 2, release: 1000 }) == [(:swallowed, 40)]
+  expect faults(recording, curve, Timing { attack: 2, release: 50 }).is_empty()
+}
+
+test "a slow attack swallows a word where the curve turns the pauses down" {
+  recording = recording_of([(pause, -65, 30), (ben, -30, 30)])
+  curve = curve_of([(-80, -80), (-60, -80), (-40, -40), (0, 0)])
+  expect faults(recording, curve, Timing { attack: 100, release: 100 }) == [(:swallowed, 30)]
+  expect faults(recording, curve, Timing { attack: 2, release: 100 }).is_empty()
+}
+
+test "hiss has time to swell in a long pause, but not in a short one" {
+  recording = recording_of([
+    (ana, -20, 20),
+    (pause, -60, 3),
+    (ana, -20, 20),
+    (pause, -60, 80),
+    (ana, -20, 20),
+  ])
+  curve = curve_of([(-80, -66), (-40, -26), (0, -16)])
+  expect faults(recording, curve, Timing { attack: 1, release: 200 }) == [(:hiss, 43)]
+}
+
+test "a level may touch its limit, but not pass it" {
+  recording = recording_of([(ana, -6, 2), (pause, -50, 2), (ben, -5, 2), (pause, -47, 2)])
+  found = find_flags(recording, Curve.straight(), recording.levels(), limits)
+  expect found.map(flag => (flag.fault, flag.stretch.start, flag.amount))
+    == [(:peak, 4, db), (:hiss, 6, 3 * db)]
+}
+
+test "a beginning is swallowed once its first 60 ms lose 4 dB" {
+  recording = recording_of([(ana, -20, 8)])
+  lost = [-2400, -2400, -2400, -2400, -2400, -2400, -2000, -2000]
+  nearly = [-2400, -2400, -2400, -2400, -2400, -2300, -7000, -7000]
+  expect find_flags(recording, Curve.straight(), lost, limits).map(flag => flag.amount) == [4 * db]
+  expect find_flags(recording, Curve.straight(), nearly, limits).is_empty()
+}
+
+test "a straight curve swallows nothing" (recording: Recording, timing: Timing) {
+  expect faults(recording, Curve.straight(), timing).all(((fault, _)) => fault != :swallowed)
+}

@@ -1,0 +1,22 @@
+import ./recording { ana, ben, pause, recording_of }
+
+fn summary_of(runs: [(Mark, Int, Int)]) -> Summary {
+  recording = recording_of(runs)
+  summarize(recording, recording.levels())
+}
+
+test "the gap is between the speakers' averages, and leaves out the pauses" {
+  runs = [(pause, -62, 3), (ana, -20, 3), (pause, -54, 1), (ben, -35, 9), (ana, -4, 1)]
+  expect summary_of(runs) == Summary {
+    gap: 19 * db,
+    voices: -2550,
+    peak: -4 * db,
+    pauses: Loudness { average: -60 * db, peak: -54 * db },
+  }
+}
+
+test "one speaker has no gap, and unbroken speech has no pauses" {
+  expect summary_of([(ben, -30, 2)])
+    == Summary { gap: none, voices: -3000, peak: -3000, pauses: none }
+  expect summary_of([]) == Summary { gap: none, voices: none, peak: none, pauses: none }
+}
