@@ -1,0 +1,166 @@
+// Suggests settings. A search proposes them, and a small proved check decides which may be offered.
+import ./compressor { Settings, Timing, process }
+import ./curve { Curve, Point, spacing }
+import ./flags { count_of, find_flags }
+import ./level { db, floor, notch, to_nearest_notch }
+import ./measure { Limits, Summary, gap_between, is_within, summarize, voice_levels }
+import ./recording { Recording }
+
+// Over the knee of the curve, it takes `ratio` dB more input to make 1 dB more output.
+pub table Strength | label: Str | ratio: Int {
+  gentle           | "Gentle"   | 2
+  balanced         | "Balanced" | 4
+  firm             | "Firm"     | 8
+}
+
+pub type Limit = ceiling | noise
+
+// `held_back_by` is the limit that kept the voices from being brought up to a comfortable level.
+pub data Suggestion {
+  key strength: Strength,
+  settings: Settings,
+  summary: Summary,
+  swallowed: Int,
+  held_back_by: Limit?,
+}
+
+// Speakers who are this close sound equally loud.
+pub const unnoticed_gap = db
+
+const comfortable_level = -19 * db
+
+// Where two timings do equally well the earlier one wins, since slower ones sound more natural.
+const timings = [
+  Timing { attack: 7, release: 200 },
+  Timing { attack: 5, release: 100 },
+  Timing { attack: 2, release: 50 },
+]
+
+// How much less gain the hiss may be given than the quietest voice, again from the best down.
+const hiss_cuts = [10 * db, 5 * db, 0]
+
+// Has a suggestion of each strength for which the search finds one.
+pub fn suggest(recording: Recording, limits: Limits) -> List<Suggestion> {
+  claim every offer in result {
+    is_within(recording, process(recording, offer.settings), limits)
+  }
+
+  claim every offer in result { narrows_gap(recording, process(recording, offer.settings)) }
+
+  var offers = List<Suggestion>()
+  for strength in Strength.all {
+    offer = search(recording, limits, strength) else continue
+    if is_acceptable(recording, limits, offer.settings) { offers.push(offer) }
+  }
+
+  offers
+}
+
+fn is_acceptable(recording: Recording, limits: Limits, settings: Settings) -> Bool {
+  output = process(recording, settings)
+  for at, level in output {
+    if level > limits.ceiling { return false }
+    if level > limits.noise and recording.readings[at].mark == :pause { return false }
+  }
+
+  narrows_gap(recording, output)
+}
+
+fn narrows_gap(recording: Recording, output: [Int]) -> Bool {
+  require output.size == recording.readings.size
+
+  before = gap_between(voice_levels(recording, recording.levels())) else return true
+  after = gap_between(voice_levels(recording, output)) else return true
+  after < before or after <= unnoticed_gap
+}
+
+// The input levels at which a suggested curve bends, and the one that it brings to a comfortable
+// level.
+data Landmarks { hiss: Int, knee: Int, voices: Int, shouts: Int }
+
+fn landmarks_of(recording: Recording) -> Landmarks? {
+  levels = recording.levels()
+  voices = voice_levels(recording, levels)
+
+  // The gain is greatest at the knee, and the hiss gets that gain too. So none of it is wasted on
+  // levels below the quietest speaker's.
+  knee = to_nearest_notch(try voices.min()).clamp(floor + 2 * spacing, -2 * spacing)
+  shouts = to_nearest_notch((try voices.max()) + 5 * db).clamp(knee + spacing, -spacing)
+  pauses = measure.loudness_of(recording, levels, :pause)?.average else floor
+  hiss = to_nearest_notch(pauses + 2 * db).clamp(floor + spacing, knee - spacing)
+  Landmarks { hiss, knee, voices: voices.sum() / voices.size, shouts }
+}
+
+data Shape { landmarks: Landmarks, strength: Strength, hiss_cut: Int }
+
+// `lift` is the gain at the knee. Shouts are squeezed twice as hard as the voices are.
+fn Shape.curve(self, lift: Int) -> Curve {
+  Landmarks { hiss, knee, shouts, .. } = @landmarks
+  at_shouts = knee + lift + (shouts - knee) / @strength.ratio
+  corners = [
+    (floor, floor + lift - @hiss_cut),
+    (hiss, hiss + lift - @hiss_cut),
+    (knee, knee + lift),
+    (shouts, at_shouts),
+    (0, at_shouts - shouts / (2 * @strength.ratio)),
+  ]
+
+  points = corners.map(((input, output)) => Point {
+    input,
+    output: to_nearest_notch(output).clamp(floor, 0),
+  })
+
+  Curve.through(points) else panic("the corners are always in order")
+}
+
+fn Shape.comfortable_lift(self) -> Int {
+  over_knee = (@landmarks.voices - @landmarks.knee) / @strength.ratio
+  to_nearest_notch(comfortable_level - over_knee - @landmarks.knee)
+}
+
+// Prefers the settings that swallow the fewest words, and then those that leave the voices loudest.
+fn search(recording: Recording, limits: Limits, strength: Strength) -> Suggestion? {
+  landmarks = try landmarks_of(recording)
+  var found = List<Suggestion>()
+  for timing in timings {
+    for hiss_cut in hiss_cuts {
+      offer = fit(recording, limits, Shape { landmarks, strength, hiss_cut }, timing) else continue
+      if offer.swallowed == 0 and offer.held_back_by is none { return offer }
+      found.push(offer)
+    }
+  }
+
+  found.min_by(offer => (offer.swallowed, steps_below_comfortable(offer.summary)))
+}
+
+// This is coarse, so that a difference that nobody would hear doesn't decide between two offers.
+fn steps_below_comfortable(summary: Summary) -> Int {
+  max(0, comfortable_level - (summary.voices else comfortable_level)) / (2 * db)
+}
+
+// Lowers the curve until the output is within the limits. That takes one step, unless part of the
+// curve is pressed against an edge of the graph.
+fn fit(recording: Recording, limits: Limits, shape: Shape, timing: Timing) -> Suggestion? {
+  var lift = shape.comfortable_lift(), held_back_by: Limit? = none
+  for _ in 0..6 {
+    settings = Settings { curve: shape.curve(lift), timing }
+    output = process(recording, settings)
+    summary = summarize(recording, output)
+    (limit, excess) = worst_excess(summary, limits)
+    if excess <= 0 {
+      swallowed = count_of(find_flags(recording, settings.curve, output, limits), :swallowed)
+      return Suggestion { strength: shape.strength, settings, summary, swallowed, held_back_by }
+    }
+
+    lift -= excess.ceil_div(notch) * notch
+    held_back_by = limit
+  }
+
+  none
+}
+
+fn worst_excess(summary: Summary, limits: Limits) -> (Limit, Int) {
+  over_ceiling = (summary.peak else limits.ceiling) - limits.ceiling
+  over_noise = (summary.pauses?.peak else limits.noise) - limits.noise
+  if over_ceiling > over_noise { (:ceiling, over_ceiling) } else { (:noise, over_noise) }
+}

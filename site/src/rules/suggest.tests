@@ -1,0 +1,56 @@
+import ./conversation { Scene, perform }
+import ./recording { ana, ben, pause, recording_of }
+
+const usual = Limits { ceiling: -6 * db, noise: -50 * db }
+
+fn quietest(recording: Recording, levels: [Int]) -> Int {
+  voice_levels(recording, levels).min() else panic("nobody speaks")
+}
+
+test "each conversation gets three suggestions, each closer than the last" (scene: Scene) {
+  recording = perform(scene)
+  offers = suggest(recording, usual)
+  before = summarize(recording, recording.levels()).gap else panic("there are two speakers")
+  [some(gentle), some(balanced), some(firm)] =
+    offers.map(offer => offer.summary.gap) else panic("one is missing")
+
+  expect firm < balanced < gentle < before * 2 / 3 and firm < before / 4
+
+  // Turning everyone down to nothing would keep the limits too, but wouldn't help.
+  for offer in offers {
+    expect offer.swallowed == 0
+    expect quietest(recording, process(recording, offer.settings))
+      > quietest(recording, recording.levels()) + 5 * db
+  }
+}
+
+test "there's a suggestion at the far ends of the limits" {
+  limits = Limits { ceiling: each(-24 * db, 0), noise: each(-78 * db, -30 * db) }
+  expect suggest(perform(each(Scene.all)), limits).size == 3
+}
+
+test "a suggestion says which limit held it back" {
+  recording = recording_of([(ana, -20, 40), (pause, -70, 40), (ben, -32, 40)])
+  expect suggest(recording, Limits { ceiling: 0, noise: -30 * db })[0].held_back_by is none
+  expect suggest(recording, Limits { ceiling: -24 * db, noise: -30 * db })[0].held_back_by
+    == :ceiling
+  expect suggest(recording, Limits { ceiling: 0, noise: -70 * db })[0].held_back_by == :noise
+}
+
+test "with nobody speaking, there's nothing to suggest" {
+  expect suggest(recording_of([]), usual).is_empty()
+  expect suggest(recording_of([(pause, -60, 5)]), usual).is_empty()
+}
+
+test "one speaker, or two who are already level, still get suggestions" {
+  expect suggest(recording_of([(ana, -30, 20)]), usual).size == 3
+  expect suggest(recording_of([(ana, -30, 20), (pause, -65, 20), (ben, -30, 20)]), usual).size == 3
+}
+
+test "a suggestion's figures are those of its settings" (recording: Recording, limits: Limits) {
+  for offer in suggest(recording, limits) {
+    output = process(recording, offer.settings)
+    expect offer.summary == summarize(recording, output)
+    expect offer.swallowed == find_flags(recording, offer.settings.curve, output, limits).size
+  }
+}
