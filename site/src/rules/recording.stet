@@ -48,9 +48,14 @@ pub fn Recording.stretches(self) -> List<Stretch> {
 
 pub fn Recording.levels(self) -> List<Int> { @readings.map(reading => reading.level) }
 
+// Each speaker's mark, and then that of the pauses.
+pub fn Recording.marks(self) -> List<Mark> {
+  List.filled_by(@speakers.size, speaker => Mark.speech(speaker)) + [Mark.pause]
+}
+
 pub fn Recording.name_of(self, mark: Mark) -> Text {
   match mark {
-    :pause => "pause"
+    :pause => "Pauses"
     :speech(speaker) => @speakers[speaker]
   }
 }

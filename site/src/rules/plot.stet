@@ -1,0 +1,108 @@
+// The shapes of the timeline. In its SVG, x counts readings and y counts decibels down from 0.
+import ./level { db, floor, to_decibels }
+import ./recording { Mark, Recording }
+
+// The readings that are in view.
+pub data Span { start: Size, end: Size } where start < end
+
+pub fn Span.size(self) -> Int { @end - @start }
+
+// How far across the plot a reading begins, from 0 to 100.
+pub fn Span.percent(self, at: Int) -> F64 {
+  100.0 * F64(at.clamp(@start, @end) - @start) / F64(@size())
+}
+
+// There's a little room over 0 dB, so that a peak that would clip can be seen to.
+pub const top = 4 * db
+
+pub fn y_of(level: Int) -> F64 { to_decibels(-level.clamp(floor, top)) }
+
+// How far down the plot a level is, from 0 to 100.
+pub fn percent_down(level: Int) -> F64 { 100.0 * F64(top - level) / F64(top - floor) }
+
+const max_columns = 900
+
+// Where there are too many readings to draw, several share a column.
+fn columns(span: Span) -> List<Span> {
+  width = span.size().ceil_div(max_columns)
+  List.filled_by(span.size().ceil_div(width), index => {
+    start = span.start + index * width
+    Span { start, end: min(start + width, span.end) }
+  })
+}
+
+// A line that steps from column to column, at the height that `y_for` gives each.
+fn steps(span: Span, y_for: fn(Span) -> F64) -> Text {
+  var path = "", previous: F64? = none
+  for column in columns(span) {
+    y = y_for(column)
+    if previous is none {
+      path.add("M{column.start} {y}")
+    } else if previous != y {
+      path.add("H{column.start}V{y}")
+    }
+
+    previous = y
+  }
+
+  path + "H{span.end}"
+}
+
+// A column shows its loudest reading, so that no peak is hidden.
+pub fn outline(levels: [Int], span: Span) -> Text {
+  steps(span, column => y_of(levels[column.start..column.end].max() else floor))
+}
+
+// The area under the readings that have one mark.
+pub fn area(recording: Recording, levels: [Int], mark: Mark, span: Span) -> Text {
+  edge = steps(span, column => {
+    var peak = floor
+    for at in column.start..column.end {
+      if recording.readings[at].mark == mark { peak = max(peak, levels[at]) }
+    }
+
+    y_of(peak)
+  })
+
+  "{edge}V{y_of(floor)}H{span.start}Z"
+}
+
+// The area between the gain and zero. A column shows the gain that's furthest from zero.
+pub fn gain_area(input: [Int], output: [Int], span: Span) -> Text {
+  edge = steps(span, column => {
+    var furthest = 0
+    for at in column.start..column.end {
+      gain = output[at] - input[at]
+      if gain.abs() > furthest.abs() { furthest = gain }
+    }
+
+    to_decibels(-furthest)
+  })
+
+  "{edge}V0H{span.start}Z"
+}
+
+pub data Tick { key milliseconds: Int, percent: F64, label: Text }
+
+const tick_gaps = [
+  10, 20, 50, 100, 200, 500, 1000, 2000, 5000, 10_000, 30_000, 60_000, 120_000, 300_000, 600_000,
+  1_800_000,
+]
+
+const max_ticks = 8
+
+// Round times to write along the bottom.
+pub fn ticks(span: Span, step: Int) -> List<Tick> {
+  (from, length) = (span.start * step, span.size() * step)
+  gap = tick_gaps.first_where(gap => length <= gap * max_ticks) else 7_200_000
+  var found = List<Tick>()
+  for index in from.ceil_div(gap)..(from + length).ceil_div(gap) {
+    milliseconds = index * gap
+    percent = 100.0 * F64(milliseconds - from) / F64(length)
+    clock = "{milliseconds / 60_000}:{(milliseconds / 1000 % 60).zero_pad(2)}"
+    label = if gap < 1000 { "{clock}.{(milliseconds / 10 % 100).zero_pad(2)}" } else { clock }
+    found.push(Tick { milliseconds, percent, label })
+  }
+
+  found
+}

@@ -1,0 +1,28 @@
+import ./recording { ana, ben, pause, recording_of }
+
+test "an outline steps through the readings in view, and stays on the plot" {
+  levels = [-1000, -2050, -2050, -11000, 900]
+  expect outline(levels, Span { start: 0, end: 5 }) == "M0 10H1V20.5H3V80H4V-4H5"
+  expect outline(levels, Span { start: 1, end: 3 }) == "M1 20.5H3"
+}
+
+test "an area has only its own mark's readings" {
+  recording = recording_of([(pause, -60, 1), (ana, -20, 2), (ben, -30, 1)])
+  span = Span { start: 0, end: 4 }
+  expect area(recording, [-5000, -1500, -1500, -2500], ana, span) == "M0 80H1V15H3V80H4V80H0Z"
+}
+
+test "a single loud reading shows in a long recording" {
+  var levels = List.filled(9000, -6000)
+  levels[4321] = -300
+  span = Span { start: 0, end: 9000 }
+  expect outline(levels, span) == "M0 60H4320V3H4330V60H9000"
+  expect gain_area(List.filled(9000, -6000), levels, span) == "M0 0H4320V-57H4330V0H9000V0H0Z"
+}
+
+test "the ticks are at round times" {
+  expect ticks(Span { start: 0, end: 2000 }, 10).map(tick => (tick.label, tick.percent))
+    == [("0:00", 0.0), ("0:05", 25.0), ("0:10", 50.0), ("0:15", 75.0)]
+  expect ticks(Span { start: 3010, end: 3110 }, 20).map(tick => (tick.label, tick.percent))
+    == [("1:00.50", 15.0), ("1:01.00", 40.0), ("1:01.50", 65.0), ("1:02.00", 90.0)]
+}

@@ -1,0 +1,46 @@
+.legend {
+  display: flex;
+  flex-wrap: wrap;
+  gap: 0.1rem 0.9rem;
+  margin: 0;
+  padding: 0;
+  list-style: none;
+  color: var(--muted-foreground);
+  font-size: 0.8rem;
+}
+
+.legend li { display: flex; align-items: center; gap: 0.35rem; margin: 0; }
+.dash { width: 0.9rem; border-top: 1.5px solid var(--before); }
+
+.lanes {
+  position: relative;
+  display: flex;
+  flex: 1;
+  flex-direction: column;
+  gap: 4px;
+  margin-left: 2.1rem;
+  user-select: none;
+}
+
+.lane { position: relative; border-radius: 4px; background: var(--screen); }
+.levels { flex: 1; min-height: 13rem; }
+.gain { height: 3rem; }
+svg { position: absolute; inset: 0; width: 100%; height: 100%; }
+path { vector-effect: non-scaling-stroke; }
+
+.grid { stroke: var(--grid); }
+.after { fill: var(--tone); opacity: 0.85; }
+.before { fill: none; stroke: var(--before); stroke-width: 1; }
+.applied { fill: var(--curve); fill-opacity: 0.25; stroke: var(--curve); stroke-opacity: 0.7; }
+
+.scale, .times span {
+  position: absolute;
+  color: var(--muted-foreground);
+  font-size: 0.7rem;
+  line-height: 1;
+  white-space: nowrap;
+}
+
+.scale { right: calc(100% + 0.4rem); translate: 0 -50%; }
+.times { position: relative; height: 0.9rem; overflow: hidden; }
+.times span { padding: 0.15rem 0 0 0.2rem; border-left: 1px solid var(--input); }
