@@ -66,3 +66,13 @@
 
 .panel h2 { margin: 0; font-size: 0.98rem; }
 .hint { margin: 0; color: var(--muted-foreground); font-size: 0.8rem; }
+.tools { display: flex; flex-wrap: wrap; align-items: center; gap: 0.3rem; }
+
+label.inline { display: flex; align-items: center; gap: 0.4rem; font-size: 0.87rem; white-space: nowrap; }
+label.inline input { width: 4.8rem; min-height: 0; height: 1.9rem; padding: 0 0.2rem 0 0.5rem; }
+
+.desk { display: grid; grid-template-columns: minmax(0, 1fr); gap: 0.8rem; }
+
+@media (min-width: 62rem) {
+  .desk { grid-template-columns: clamp(22rem, 29vw, 28rem) minmax(0, 1fr); }
+}

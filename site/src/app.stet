@@ -1,10 +1,11 @@
 import icons { Icon }
 import ./rules/conversation { Scene }
 import ./studio
+import ./views/curve_panel { CurvePanel }
 import ./views/timeline { Timeline }
 
 view Page() {
-  <div class="studio dark">
+  <div class="studio dark" on.keydown.escape={studio.drop_draft()}>
     <header class="masthead">
       <hgroup>
         <h1><Icon name={icons.audio_lines}/>"Voice Leveling Curve"</h1>
@@ -16,7 +17,8 @@ view Page() {
         for scene in Scene.all { <option value={scene.name}>{scene.title}</option> }
       </select>
     </header>
-    <main>
+    <main class="desk">
+      <CurvePanel/>
       <Timeline/>
     </main>
   </div>

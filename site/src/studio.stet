@@ -1,16 +1,43 @@
 // The recording and the settings that are on the page, and all that follows from them.
 import ./rules/compressor
 import ./rules/conversation { Scene }
-import ./rules/setup { first_guess }
+import ./rules/curve { Curve }
+import ./rules/setup { Setup, first_guess }
 
 pub var scene = Scene.interview
-pub var setup = first_guess()
+var kept = first_guess()
+
+// While something is being dragged, the page shows this in place of what's kept.
+var draft: Setup? = none
+
+pub live is_drafting = @draft is not none
+pub live current = @draft else @kept
 
 pub live recording = conversation.perform(@scene)
-pub live settings = @setup.settings
-pub live limits = @setup.limits
+pub live curve = @current.settings.curve
+pub live limits = @current.limits
+live settings = @current.settings
 
 pub live input = @recording.levels()
 pub live output = compressor.process(@recording, @settings)
 
 pub fn choose_scene(chosen: Scene) { @scene = chosen }
+
+pub fn preview(make_change: fn(edit Setup)) {
+  var next = @current
+  make_change(edit next)
+  @draft = next
+}
+
+pub fn keep_draft() { @kept = @draft.take() else return }
+
+pub fn drop_draft() { @draft = none }
+
+pub fn change(make_change: fn(edit Setup)) {
+  preview(make_change)
+  keep_draft()
+}
+
+pub fn change_curve(make_change: fn(edit Curve)) {
+  change(it => make_change(edit it.settings.curve))
+}

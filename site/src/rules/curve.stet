@@ -1,6 +1,6 @@
 // The compressor's curve, which maps the loudness that comes in to the loudness that goes out.
 import json { Json }
-import ./level { GraphLevel, Level, db, floor }
+import ./level { GraphLevel, Level, db, floor, to_nearest_notch }
 
 pub const max_points = 8
 
@@ -107,8 +107,21 @@ pub fn Curve.add_point(edit self, input: GraphLevel) -> Int? {
   if @points.size == max_points { return none }
   (left, right) = (@points[index - 1], @points[index])
   if input < left.input + spacing or input > right.input - spacing { return none }
-  @points.insert(index, Point { input, output: output_between(left, right, input) })
+  output = to_nearest_notch(output_between(left, right, input)).clamp(left.output, right.output)
+  @points.insert(index, Point { input, output })
   index
+}
+
+// The middle of the widest space between two points, or none if no more can be added.
+pub fn Curve.roomiest_input(self) -> GraphLevel? {
+  if @points.size == max_points { return none }
+  var widest = 0, middle = floor
+  for i in 1..@points.size {
+    width = @points[i].input - @points[i - 1].input
+    if width > widest { (widest, middle) = (width, @points[i].input - width / 2) }
+  }
+
+  GraphLevel.of(to_nearest_notch(middle))
 }
 
 // The points at the two ends always stay.
