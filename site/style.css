@@ -72,6 +72,7 @@ label.inline { display: flex; align-items: center; gap: 0.4rem; font-size: 0.87r
 label.inline input { width: 4.8rem; min-height: 0; height: 1.9rem; padding: 0 0.2rem 0 0.5rem; }
 
 .desk { display: grid; grid-template-columns: minmax(0, 1fr); gap: 0.8rem; }
+.column { display: flex; flex-direction: column; gap: 0.8rem; min-width: 0; }
 
 @media (min-width: 62rem) {
   .desk { grid-template-columns: clamp(22rem, 29vw, 28rem) minmax(0, 1fr); }

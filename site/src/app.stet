@@ -3,6 +3,7 @@ import ./rules/conversation { Scene }
 import ./studio
 import ./views/curve_panel { CurvePanel }
 import ./views/timeline { Timeline }
+import ./views/timing_panel { TimingPanel }
 
 view Page() {
   <div class="studio dark" on.keydown.escape={studio.drop_draft()}>
@@ -18,8 +19,13 @@ view Page() {
       </select>
     </header>
     <main class="desk">
-      <CurvePanel/>
-      <Timeline/>
+      <div class="column">
+        <CurvePanel/>
+        <TimingPanel/>
+      </div>
+      <div class="column">
+        <Timeline/>
+      </div>
     </main>
   </div>
 }

@@ -15,6 +15,7 @@ pub live current = @draft else @kept
 
 pub live recording = conversation.perform(@scene)
 pub live curve = @current.settings.curve
+pub live timing = @current.settings.timing
 pub live limits = @current.limits
 live settings = @current.settings
 
