@@ -19,6 +19,9 @@
 .voice-5 { --tone: #d98ad6; }
 .voice-6 { --tone: #c9ab8a; }
 .pause { --tone: #566175; }
+.swallowed { --tone: #ff8fc7; }
+.hiss, .noise { --tone: #ff9f45; }
+.peak, .ceiling { --tone: #ff6b6b; }
 
 .swatch {
   display: inline-block;

@@ -2,6 +2,7 @@ import icons { Icon }
 import ./rules/conversation { Scene }
 import ./studio
 import ./views/curve_panel { CurvePanel }
+import ./views/scoreboard { Scoreboard }
 import ./views/timeline { Timeline }
 import ./views/timing_panel { TimingPanel }
 
@@ -24,6 +25,7 @@ view Page() {
         <TimingPanel/>
       </div>
       <div class="column">
+        <Scoreboard/>
         <Timeline/>
       </div>
     </main>

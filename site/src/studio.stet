@@ -2,6 +2,8 @@
 import ./rules/compressor
 import ./rules/conversation { Scene }
 import ./rules/curve { Curve }
+import ./rules/flags { find_flags }
+import ./rules/measure { summarize }
 import ./rules/setup { Setup, first_guess }
 
 pub var scene = Scene.interview
@@ -21,6 +23,10 @@ live settings = @current.settings
 
 pub live input = @recording.levels()
 pub live output = compressor.process(@recording, @settings)
+pub live before = summarize(@recording, @input)
+pub live after = summarize(@recording, @output)
+pub live flags = find_flags(@recording, @curve, @output, @limits)
+pub live word_count = @recording.stretches().count(stretch => stretch.mark != :pause)
 
 pub fn choose_scene(chosen: Scene) { @scene = chosen }
 

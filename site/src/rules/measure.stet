@@ -1,15 +1,30 @@
 // The figures that sum up a list of levels, which has one for each reading of a recording.
 import json { Json }
-import ./level { db }
+import ./level { db, to_nearest_notch }
 import ./recording { Mark, Recording }
 
-pub type Ceiling = Int where -24 * db <= it <= 0
-pub type NoiseLimit = Int where -78 * db <= it <= -30 * db
+pub table Limit | label: Str    | lowest: Int | highest: Int {
+  ceiling       | "Ceiling"     | -24 * db    | 0
+  noise         | "Noise limit" | -78 * db    | -30 * db
+}
+
+pub type Ceiling = Int where Limit.ceiling.lowest <= it <= Limit.ceiling.highest
+pub type NoiseLimit = Int where Limit.noise.lowest <= it <= Limit.noise.highest
 
 // No reading should come out over the ceiling, and no pause over the noise limit.
 pub data Limits { ceiling: Ceiling, noise: NoiseLimit }
 
 Limits is Json
+
+pub fn Limits.level_of(self, limit: Limit) -> Int {
+  if limit == :ceiling { @ceiling } else { @noise }
+}
+
+// Sets a limit to the nearest level that it can have.
+pub fn Limits.set(edit self, limit: Limit, level: Int) {
+  nearest = to_nearest_notch(level).clamp(limit.lowest, limit.highest)
+  if limit == :ceiling { @ceiling = nearest } else { @noise = nearest }
+}
 
 pub spec fn is_within(recording: Recording, levels: [Int], limits: Limits) -> Bool {
   levels.size == recording.readings.size and every at, level in levels {

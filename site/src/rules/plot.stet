@@ -1,4 +1,5 @@
 // The shapes of the timeline. In its SVG, x counts readings and y counts decibels down from 0.
+import ./flags { Fault, Flag }
 import ./level { db, floor, to_decibels }
 import ./recording { Mark, Recording }
 
@@ -6,6 +7,8 @@ import ./recording { Mark, Recording }
 pub data Span { start: Size, end: Size } where start < end
 
 pub fn Span.size(self) -> Int { @end - @start }
+
+pub fn Span.overlaps(self, start: Int, end: Int) -> Bool { start < @end and @start < end }
 
 // How far across the plot a reading begins, from 0 to 100.
 pub fn Span.percent(self, at: Int) -> F64 {
@@ -19,6 +22,10 @@ pub fn y_of(level: Int) -> F64 { to_decibels(-level.clamp(floor, top)) }
 
 // How far down the plot a level is, from 0 to 100.
 pub fn percent_down(level: Int) -> F64 { 100.0 * F64(top - level) / F64(top - floor) }
+
+pub fn level_at(percent: F64) -> Int {
+  top - (percent / 100.0 * F64(top - floor)).round().to_int_clamped(0, top - floor)
+}
 
 const max_columns = 900
 
@@ -53,10 +60,16 @@ pub fn outline(levels: [Int], span: Span) -> Text {
   steps(span, column => y_of(levels[column.start..column.end].max() else floor))
 }
 
-// The area under the readings that have one mark.
-pub fn area(recording: Recording, levels: [Int], mark: Mark, span: Span) -> Text {
+// The area under the readings that have one mark, down to `base`.
+pub fn area(
+  recording: Recording,
+  levels: [Int],
+  mark: Mark,
+  span: Span,
+  base: Int = floor,
+) -> Text {
   edge = steps(span, column => {
-    var peak = floor
+    var peak = base
     for at in column.start..column.end {
       if recording.readings[at].mark == mark { peak = max(peak, levels[at]) }
     }
@@ -64,7 +77,13 @@ pub fn area(recording: Recording, levels: [Int], mark: Mark, span: Span) -> Text
     y_of(peak)
   })
 
-  "{edge}V{y_of(floor)}H{span.start}Z"
+  "{edge}V{y_of(base)}H{span.start}Z"
+}
+
+// The area under all the readings, down to `base`.
+pub fn area_over(base: Int, levels: [Int], span: Span) -> Text {
+  edge = steps(span, column => y_of(max(base, levels[column.start..column.end].max() else base)))
+  "{edge}V{y_of(base)}H{span.start}Z"
 }
 
 // The area between the gain and zero. A column shows the gain that's furthest from zero.
@@ -102,6 +121,26 @@ pub fn ticks(span: Span, step: Int) -> List<Tick> {
     clock = "{milliseconds / 60_000}:{(milliseconds / 1000 % 60).zero_pad(2)}"
     label = if gap < 1000 { "{clock}.{(milliseconds / 10 % 100).zero_pad(2)}" } else { clock }
     found.push(Tick { milliseconds, percent, label })
+  }
+
+  found
+}
+
+// A flag's place along the top of the plot, in percent.
+pub data Pin { flag: Flag, left: F64, width: F64 }
+
+// Of the flags of one kind that would be drawn on top of each other, only the first gets a pin.
+pub fn pins(flags: [Flag], span: Span) -> List<Pin> {
+  var found = List<Pin>()
+  for fault in Fault.all {
+    var free_from = 0.0
+    for flag in flags {
+      if flag.fault != fault or not span.overlaps(flag.stretch.start, flag.stretch.end) { continue }
+      left = span.percent(flag.stretch.start)
+      if left < free_from { continue }
+      found.push(Pin { flag, left, width: span.percent(flag.stretch.end) - left })
+      free_from = left + 1.0
+    }
   }
 
   found

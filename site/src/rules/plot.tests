@@ -26,3 +26,21 @@ test "the ticks are at round times" {
   expect ticks(Span { start: 3010, end: 3110 }, 20).map(tick => (tick.label, tick.percent))
     == [("1:00.50", 15.0), ("1:01.00", 40.0), ("1:01.50", 65.0), ("1:02.00", 90.0)]
 }
+
+test "only what's over the base is in its area" {
+  span = Span { start: 0, end: 3 }
+  expect area_over(-600, [-900, -200, -600], span) == "M0 6H1V2H2V6H3V6H0Z"
+}
+
+test "flags of one kind that would overlap share a pin, and those out of view have none" {
+  flags = [(Fault.hiss, 10), (:hiss, 1200), (:hiss, 1205), (:peak, 1205), (:hiss, 1500)].map(
+    ((fault, start)) => Flag {
+      fault,
+      stretch: recording.Stretch { start, end: start + 5, mark: pause },
+      amount: 1,
+    }
+  )
+  expect pins(flags, Span { start: 1000, end: 2000 })
+      .map(pin => (pin.flag.fault, pin.left, pin.width))
+    == [(:hiss, 20.0, 0.5), (:hiss, 50.0, 0.5), (:peak, 20.5, 0.5)]
+}

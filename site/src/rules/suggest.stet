@@ -3,7 +3,7 @@ import ./compressor { Settings, Timing, process }
 import ./curve { Curve, Point, spacing }
 import ./flags { count_of, find_flags }
 import ./level { db, floor, notch, to_nearest_notch }
-import ./measure { Limits, Summary, gap_between, is_within, summarize, voice_levels }
+import ./measure { Limit, Limits, Summary, gap_between, is_within, summarize, voice_levels }
 import ./recording { Recording }
 
 // Over the knee of the curve, it takes `ratio` dB more input to make 1 dB more output.
@@ -12,8 +12,6 @@ pub table Strength | label: Str | ratio: Int {
   balanced         | "Balanced" | 4
   firm             | "Firm"     | 8
 }
-
-pub type Limit = ceiling | noise
 
 // `held_back_by` is the limit that kept the voices from being brought up to a comfortable level.
 pub data Suggestion {

@@ -3,7 +3,7 @@ import ../rules/curve { Curve, Point }
 import ../rules/graph { Spot, bottom, left, right, side, top, x_of, y_of }
 import ../rules/level { db, in_db, notch }
 import ../studio
-import ./colors { class_of }
+import ./looks { class_of }
 
 // Each move is made to the curve as it was when the drag began, so pushed points spring back.
 data Grip { pointer: Int, index: Int, curve: Curve, from: Spot }

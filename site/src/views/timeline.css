@@ -18,18 +18,19 @@
   flex: 1;
   flex-direction: column;
   gap: 4px;
-  margin-left: 2.1rem;
+  margin: 0 3rem 0 2.1rem;
   user-select: none;
 }
 
 .lane { position: relative; border-radius: 4px; background: var(--screen); }
 .levels { flex: 1; min-height: 13rem; }
 .gain { height: 3rem; }
-svg { position: absolute; inset: 0; width: 100%; height: 100%; }
+.lane > svg { position: absolute; inset: 0; width: 100%; height: 100%; }
 path { vector-effect: non-scaling-stroke; }
 
 .grid { stroke: var(--grid); }
 .after { fill: var(--tone); opacity: 0.85; }
+.excess { fill: var(--tone); }
 .before { fill: none; stroke: var(--before); stroke-width: 1; }
 .applied { fill: var(--curve); fill-opacity: 0.25; stroke: var(--curve); stroke-opacity: 0.7; }
 
@@ -44,3 +45,18 @@ path { vector-effect: non-scaling-stroke; }
 .scale { right: calc(100% + 0.4rem); translate: 0 -50%; }
 .times { position: relative; height: 0.9rem; overflow: hidden; }
 .times span { padding: 0.15rem 0 0 0.2rem; border-left: 1px solid var(--input); }
+
+.pins { position: relative; height: 1.25rem; }
+
+.pin {
+  position: absolute;
+  bottom: 0;
+  display: flex;
+  min-width: 3px;
+  height: 100%;
+  border-bottom: 3px solid var(--tone);
+  color: var(--tone);
+  font-size: 0.8rem;
+}
+
+.pin :global(svg) { flex: none; }

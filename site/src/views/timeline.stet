@@ -1,10 +1,12 @@
 // The plot of the recording before and after the compressor, with the gain below it.
 import ../rules/level { db, floor }
+import ../rules/measure { Limit }
 import ../rules/plot { Span, percent_down, y_of }
 import ../studio
-import ./colors { class_of }
+import ./looks { FaultIcon, class_of }
+import ./limit_line { LimitLine }
 
-const grid_decibels = [0, -20, -40, -60, -80]
+const grid_decibels = [0, -20, -40, -60]
 
 pub view Timeline() {
   live span = Span { start: 0, end: studio.input.size }
@@ -15,6 +17,7 @@ pub view Timeline() {
       <Legend/>
     </header>
     <div class="lanes">
+      <Pins span={@span}/>
       <Levels span={@span}/>
       <Gain span={@span}/>
       <div class="times" aria-hidden="true">
@@ -35,8 +38,18 @@ view Legend() {
   </ul>
 }
 
+view Pins(span: Span) {
+  <div class="pins">
+    for pin in plot.pins(studio.flags, span) key (pin.flag.fault.name, pin.flag.stretch.start) {
+      <span class="pin {pin.flag.fault.name}" style.left="{pin.left}%" style.width="{pin.width}%">
+        <FaultIcon fault={pin.flag.fault}/>
+      </span>
+    }
+  </div>
+}
+
 view Levels(span: Span) {
-  <div class="lane levels">
+  <div id="levels" class="lane levels">
     for decibels in grid_decibels {
       <span class="scale" style.top="{percent_down(decibels * db)}%" aria-hidden="true">
         if decibels == 0 { "0 dB" } else { "−{-decibels}" }
@@ -57,8 +70,14 @@ view Levels(span: Span) {
           d={plot.area(studio.recording, studio.output, mark, span)}
         />
       }
+      <path
+        class="excess noise"
+        d={plot.area(studio.recording, studio.output, :pause, span, base: studio.limits.noise)}
+      />
+      <path class="excess ceiling" d={plot.area_over(studio.limits.ceiling, studio.output, span)}/>
       <path class="before" d={plot.outline(studio.input, span)}/>
     </svg>
+    for limit in Limit.all { <LimitLine limit={limit}/> }
   </div>
 }
 

@@ -4,9 +4,9 @@ with test_tabs
 
 test "each handle sets its own time, and its picture passes through 63% there" {
   tab = open_tab("/")
-  expect tab.texts(css(".lag h2")) == ["Reacts in 10 ms", "Lets go in 300 ms"]
+  expect tab.texts(css(".lag h2")) == ["Reacts in 10 ms", "Lets go in 500 ms"]
   tab.type("Reacts in", "9")
-  expect tab.texts(css(".lag h2")) == ["Reacts in 50 ms", "Lets go in 300 ms"]
+  expect tab.texts(css(".lag h2")) == ["Reacts in 50 ms", "Lets go in 500 ms"]
   tab.type("Lets go in", "12")
   expect tab.texts(css(".lag h2")) == ["Reacts in 50 ms", "Lets go in 1000 ms"]
   expect (tab.attribute(css(".attack polyline"), "points") else "").contains(" 9,37 ")
