@@ -3,6 +3,7 @@ import ./rules/conversation { Scene }
 import ./studio
 import ./views/curve_panel { CurvePanel }
 import ./views/scoreboard { Scoreboard }
+import ./views/suggestions { Suggestions }
 import ./views/timeline { Timeline }
 import ./views/timing_panel { TimingPanel }
 
@@ -27,6 +28,7 @@ view Page() {
       <div class="column">
         <Scoreboard/>
         <Timeline/>
+        <Suggestions/>
       </div>
     </main>
   </div>

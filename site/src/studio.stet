@@ -5,6 +5,7 @@ import ./rules/curve { Curve }
 import ./rules/flags { find_flags }
 import ./rules/measure { summarize }
 import ./rules/setup { Setup, first_guess }
+import ./rules/suggest { suggest }
 
 pub var scene = Scene.interview
 var kept = first_guess()
@@ -19,7 +20,7 @@ pub live recording = conversation.perform(@scene)
 pub live curve = @current.settings.curve
 pub live timing = @current.settings.timing
 pub live limits = @current.limits
-live settings = @current.settings
+pub live settings = @current.settings
 
 pub live input = @recording.levels()
 pub live output = compressor.process(@recording, @settings)
@@ -27,6 +28,7 @@ pub live before = summarize(@recording, @input)
 pub live after = summarize(@recording, @output)
 pub live flags = find_flags(@recording, @curve, @output, @limits)
 pub live word_count = @recording.stretches().count(stretch => stretch.mark != :pause)
+pub live suggestions = suggest(@recording, @limits)
 
 pub fn choose_scene(chosen: Scene) { @scene = chosen }
 

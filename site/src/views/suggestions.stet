@@ -1,0 +1,83 @@
+// The suggested settings, which are worked out afresh whenever the recording or a limit changes.
+import icons { Icon }
+import ../rules/graph
+import ../rules/level { from_decibels, in_db, to_decibels }
+import ../rules/measure { Limit }
+import ../rules/suggest { Suggestion }
+import ../studio
+
+pub view Suggestions() {
+  <section class="panel" aria-labelledby="suggestions-title">
+    <header>
+      <h2 id="suggestions-title">"Suggested settings"</h2>
+      <div class="limits">
+        for limit in Limit.all { <LimitField limit={limit}/> }
+      </div>
+    </header>
+    <div class="offers">
+      for offer in studio.suggestions { <Offer offer={offer}/> }
+    </div>
+    <p id="advice" class="hint">{advice(studio.suggestions)}</p>
+  </section>
+}
+
+fn advice(offers: [Suggestion]) -> Text {
+  if studio.before.voices is none {
+    return "Nothing here is marked as speech, so there's nothing to even out."
+  }
+
+  if offers.is_empty() {
+    return "No settings were found that narrow the gap and stay within both limits. Try raising one of them."
+  }
+
+  held = offers.filter(offer => offer.held_back_by is not none)
+  limit = held.last()?.held_back_by
+    else return "Each keeps every peak within your ceiling, and every pause within your noise limit."
+  "Each stays within both limits. Raise your {limit.label.lower_ascii()} and the voices can be louder."
+}
+
+view LimitField(limit: Limit) {
+  <label class="inline {limit.name}">
+    <span>{limit.label}</span>
+    <input
+      type="number"
+      step="0.5"
+      min={to_decibels(limit.lowest)}
+      max={to_decibels(limit.highest)}
+      value={to_decibels(studio.limits.level_of(limit))}
+      on.change={studio.change(it => it.limits.set(limit, from_decibels(value)))}
+    />
+  </label>
+}
+
+view Offer(offer: Suggestion) {
+  live is_in_use = offer.settings == studio.settings
+
+  <button
+    class="offer plain"
+    id={offer.strength.name}
+    aria-pressed={@is_in_use}
+    on.click={studio.change(it => it.settings = offer.settings)}
+  >
+    <svg
+      class="thumbnail"
+      viewBox="{graph.left} {graph.top} {graph.side} {graph.side}"
+      aria-hidden="true"
+    >
+      <path d="M{graph.left} {graph.bottom}L{graph.right} {graph.top}"/>
+      <polyline points={graph.line_of(offer.settings.curve)}/>
+    </svg>
+    <span class="facts">
+      <strong>
+        {offer.strength.label} if @is_in_use { <Icon name={icons.check}/> }
+      </strong>
+      if offer.summary.gap is some(gap) { <span>"Gap " <b>{in_db(gap)}</b></span> }
+      if offer.summary.voices is some(voices) { <span>"Voices at {in_db(voices)}"</span> }
+      if offer.swallowed > 0 {
+        <span class="swallowed">
+          "Swallows {offer.swallowed.with_noun("beginning", "beginnings")}"
+        </span>
+      }
+    </span>
+  </button>
+}

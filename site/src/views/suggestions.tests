@@ -1,0 +1,44 @@
+import test_tabs { BrowserTab, css, open_tab }
+
+with test_tabs
+
+// The number in a score's big figure.
+fn score(tab: BrowserTab, name: Str) -> F64 {
+  figure = tab.texts(css("#{name} .figure"))[0]
+  figure.replace("−", "-").replace(" dB", "").to_float() else panic("{figure} isn't a number")
+}
+
+test "a suggestion does what its card says, within the limits that were typed" {
+  tab = open_tab("/")
+  tab.type("Conversation", each("A shy guest", "A caller on a bad line", "Three friends, one loud"))
+  tab.type("Ceiling", "-14")
+  tab.type("Noise limit", "-54.5")
+  tab.press("enter")
+  for card in ["#gentle", "#balanced", "#firm"] {
+    promised = tab.texts(css("{card} b"))
+    tab.click(css(card))
+    expect tab.texts(css("#gap .figure")) == promised
+    expect score(tab, "peak") <= -14.0 and score(tab, "hiss") <= -54.5
+    expect tab.count(css(".pin.peak, .pin.hiss")) == 0
+    expect tab.texts(css(".offer[aria-pressed=true]")) == tab.texts(css(card))
+  }
+}
+
+test "a suggestion is no longer ticked once the curve has been changed" {
+  tab = open_tab("/")
+  tab.click(css("#firm"))
+  expect tab.count(css(".offer[aria-pressed=true]")) == 1
+  tab.press_in("Point 3", "up")
+  expect tab.count(css(".offer[aria-pressed=true]")) == 0
+}
+
+test "the advice names the limit that holds the voices down" {
+  tab = open_tab("/")
+  expect tab.has_text(css("#advice"), "Raise your noise limit")
+  tab.type("Noise limit", "50")
+  tab.press("enter")
+  expect tab.value("Noise limit") == "-30" and not tab.has_text(css("#advice"), "Raise")
+  tab.type("Ceiling", "-20")
+  tab.press("enter")
+  expect tab.has_text(css("#advice"), "Raise your ceiling")
+}
