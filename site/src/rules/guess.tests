@@ -1,0 +1,36 @@
+import ./conversation { Scene, perform }
+import ./recording { ana, ben, pause, recording_of }
+
+fn guess_at(recording: Recording) -> Recording {
+  levels: List<Level> = recording.readings.map(reading => reading.level)
+  mark_by_loudness(levels, recording.step, pause_threshold(levels))
+}
+
+test "a soft word inside a loud phrase stays with its speaker" {
+  recording = recording_of([
+    (ana, -18, 40),
+    (pause, -64, 5),
+    (ana, -33, 10),
+    (pause, -64, 25),
+    (ben, -35, 50),
+  ])
+  expect guess_at(recording).readings == recording.readings
+  expect guess_at(recording).speakers == ["Louder voice", "Quieter voice"]
+}
+
+test "voices that are close are taken as one, and steady speech has no pauses" {
+  close = guess_at(recording_of([(ana, -20, 40), (pause, -64, 40), (ben, -25, 40)]))
+  expect close.speakers == ["Voice"] and close.stretches().map(it => it.mark) == [ana, pause, ana]
+  expect guess_at(recording_of([(ana, -20, 9), (ana, -30, 9)])).stretches().size == 1
+}
+
+test "the pauses of a made-up conversation are found again" (scene: Scene) {
+  recording = perform(scene)
+  guessed = guess_at(recording)
+  var wrong = 0
+  for at, reading in recording.readings {
+    if (reading.mark == :pause) != (guessed.readings[at].mark == :pause) { wrong += 1 }
+  }
+
+  expect wrong < recording.readings.size / 100 and guessed.speakers.size == 2
+}

@@ -1,0 +1,106 @@
+// Turns pasted level readings into a recording.
+import json { Json }
+import unicode
+import ./guess
+import ./level { Level, from_decibels, silence }
+import ./recording { Mark, Reading, Recording, Step }
+import ./rows { Problem, Row, problem_on, read_rows }
+
+// That's an hour at ten readings a second. With many more, dragging would be jerky.
+pub const max_readings = 36_000
+pub const max_speakers = 12
+
+// `step` is for text that has no times, and `pause_below` for text that has no marks. If that's
+// none, it's guessed.
+pub data Paste { text: Text = "", step: Step = 50, pause_below: Level? = none }
+
+Paste is Json
+
+// `guessed_below` is the level below which a reading was taken as a pause, if the marks were
+// guessed.
+pub data Parsed { recording: Recording, has_times: Bool, guessed_below: Level? }
+
+pub fn Paste.parse(self) -> Parsed {
+  var rows = read_rows(@text)
+  if rows.is_empty() { fail Problem { message: "There are no readings here." } }
+
+  timed_step = step_from_times(rows)
+  has_times = timed_step is not none
+  if has_times {
+    for edit row in rows { _ = row.numbers.remove(0) }
+  }
+
+  count = rows.sum(row => row.numbers.size)
+  if count > max_readings {
+    fail Problem {
+      message: "That's {count.with_commas()} readings. Paste a part with at most {max_readings.with_commas()}.",
+    }
+  }
+
+  step = timed_step else @step
+  if rows.any(row => not row.name.is_empty()) {
+    return Parsed { recording: marked_recording(rows, step), has_times, guessed_below: none }
+  }
+
+  levels = rows.flat_map(row => levels_in(row))
+  below = @pause_below else guess.pause_threshold(levels)
+  Parsed { recording: guess.mark_by_loudness(levels, step, below), has_times, guessed_below: below }
+}
+
+// Rows have times if each has two numbers, and the first ones start from 0 or more and go up.
+fn step_from_times(rows: [Row]) -> Step? {
+  if rows.size < 2 or rows.any(row => row.numbers.size != 2 or row.numbers[0] < 0.0) { return none }
+  seconds = (rows[rows.size - 1].numbers[0] - rows[0].numbers[0]) / F64(rows.size - 1)
+  if seconds <= 0.0 { return none }
+
+  // Times are often rounded, so they only have to be roughly even.
+  for index in 1..rows.size {
+    gap = rows[index].numbers[0] - rows[index - 1].numbers[0]
+    if (gap - seconds).abs() > 0.5 * seconds {
+      fail problem_on(rows[index].line, "the times aren't evenly spaced.")
+    }
+  }
+
+  Step.of((1000.0 * seconds).round().to_int_clamped(0, 1001))
+    else fail Problem { message: "Times have to be in seconds, and from 0.001 to 1 apart." }
+}
+
+fn levels_in(row: Row) -> List<Level> {
+  row.numbers.map(number => {
+    Level.of(max(from_decibels(number), silence))
+      else fail problem_on(row.line, "{number} is over 0 dB. Levels are in dBFS, such as -23.5.")
+  })
+}
+
+fn marked_recording(rows: [Row], step: Step) -> Recording {
+  var speakers = List<Text>(), readings = List<Reading>()
+  var marks = Map<Text, Mark>()
+  for row in rows {
+    levels = levels_in(row)
+    if not marks.has(row.name) { marks[row.name] = mark_for(row, edit speakers) }
+    mark = marks.get(row.name) else panic("it was just added")
+    for level in levels { readings.push(Reading { level, mark }) }
+  }
+
+  Recording { step, speakers, readings }
+}
+
+// Adds the row's speaker to the list, if they're new.
+fn mark_for(row: Row, edit speakers: List<Text>) -> Mark {
+  if row.name.is_empty() {
+    fail problem_on(row.line, "add who's speaking, or “pause”, as the other lines do.")
+  }
+
+  key = unicode.name_key(row.name)
+  if key is "pause" | "pauses" | "silence" | "noise" | "hiss" { return :pause }
+  if speakers.find_where(name => unicode.name_key(name) == key) is some(known) {
+    return :speech(known)
+  }
+
+  if speakers.size == max_speakers {
+    fail problem_on(row.line, "there can be at most {max_speakers} speakers.")
+  }
+
+  speakers.push(row.name)
+  :speech(speakers.size - 1)
+}

@@ -1,0 +1,74 @@
+// Splits pasted text into rows, each of which has some numbers and then perhaps a name.
+
+pub data Row { line: Int, numbers: List<F64>, name: Text }
+
+// What's wrong with some pasted text, as a sentence for the person who pasted it.
+pub data Problem { message: Text }
+
+pub fn problem_on(line: Int, message: Str) -> Problem { Problem { message: "Line {line}: {message}" } }
+
+// Blank lines and comments are skipped, and so is a first line that's only headings.
+pub fn read_rows(text: Str) -> List<Row> {
+  var rows = List<Row>(), is_first = true
+  for index, line in text.replace("\r\n", "\n").replace("\r", "\n").lines() {
+    cells = cells_of(line)
+    if cells.is_empty() or cells[0].starts_with("#") { continue }
+    is_heading = is_first and not cells.any(cell => looks_like_number(cell))
+    is_first = false
+    if not is_heading { rows.push(read_row(index + 1, cells)) }
+  }
+
+  rows
+}
+
+fn read_row(line: Int, cells: [Text]) -> Row {
+  var numbers = List<F64>()
+  for cell in cells { numbers.push(number_in(cell) else break) }
+
+  rest = cells[numbers.size..]
+  if rest.first() is some(first) and looks_like_number(first) {
+    fail problem_on(line, "“{first.first_bytes(24)}” isn't a number.")
+  }
+
+  // A name may be "Guest 2", but a level after it would be lost.
+  if numbers.is_empty() or rest.any(cell => cell.starts_with("-") and number_in(cell) is not none) {
+    fail problem_on(line, "put the levels first, and then who's speaking.")
+  }
+
+  Row { line, numbers, name: rest.join(" ") }
+}
+
+fn cells_of(line: Str) -> List<Text> {
+  var cells = List<Text>()
+  plain = line.replace("−", "-").replace("\u{a0}", " ").replace(";", " ").replace("\"", " ")
+  for word in plain.words() {
+    if has_decimal_comma(word) {
+      cells.push(word.replace(",", "."))
+    } else {
+      for cell in word.split(',') { cells.push(cell) }
+    }
+  }
+
+  cells.filter(cell => not without_unit(cell).is_empty())
+}
+
+// "-23,5" can only be one number, since 5 isn't a level.
+fn has_decimal_comma(word: Str) -> Bool {
+  (whole, some(fraction)) = word.cut(',') else return false
+  whole.to_int() is not none and without_unit(fraction).parse_digits(10) is not none
+}
+
+fn without_unit(cell: Str) -> Text {
+  lower = cell.lower_ascii()
+  lower.strip_suffix("dbfs") else lower.strip_suffix("db") else lower
+}
+
+fn number_in(cell: Str) -> F64? {
+  number = without_unit(cell)
+  if number is "-inf" | "-infinity" | "-∞" { return -F64.infinity() }
+  if not looks_like_number(number) { return none }
+  value = try number.to_float()
+  if value.is_finite() { value } else { none }
+}
+
+fn looks_like_number(cell: Str) -> Bool { cell.bytes.first() is some('0'..='9' | '-' | '+' | '.') }
