@@ -1,6 +1,13 @@
-import test_tabs { css, open_tab }
+import test_tabs { BrowserTab, css, open_tab }
+import ./views/paste_dialog { open_with, short_talk }
 
 with test_tabs
+
+fn scores(tab: BrowserTab) -> List<Text> { tab.texts(css(".scores dd")) }
+
+fn path(tab: BrowserTab, selector: Str) -> Text {
+  tab.attribute(css(selector), "d") else panic("there's no such path")
+}
 
 test "each conversation is plotted with its own speakers" {
   tab = open_tab("/")
@@ -8,4 +15,65 @@ test "each conversation is plotted with its own speakers" {
   tab.type("Conversation", "Three friends, one loud")
   expect tab.texts(css(".legend li")) == ["Before", "Maya", "Priya", "Gus", "Pauses"]
   expect tab.count(css(".after")) == 4
+}
+
+test "a straight curve shows the readings as they came" {
+  tab = open_with(short_talk)
+  tab.click("Straighten")
+  expect scores(tab) == [
+    "20.0 dB",
+    "was 20.0 dB",
+    "−4.0 dB",
+    "2.0 dB over your ceiling",
+    "−60.0 dB",
+    "within your noise limit",
+    "0",
+    "in 2 words",
+  ]
+  expect path(tab, ".after.voice-1") == "M0 80H1V20H2V24H3V4H4V80H8V80H0Z"
+  expect path(tab, ".excess.ceiling") == "M0 6H3V4H4V6H8V6H0Z"
+  expect path(tab, ".applied") == "M0 0H8V0H0Z"
+}
+
+// With readings 100 ms apart, the quickest timing all but follows each one. So each output can be
+// read off the first curve, except that after a fall the compressor still hears 0.7% of the jump.
+test "the figures and the plot are those of the curve" {
+  tab = open_with(short_talk)
+  tab.type("Reacts in", "0")
+  tab.type("Lets go in", "0")
+  expect path(tab, ".before") == "M0 60H1V20H2V24H3V4H4V64H5V40H6V32H7V62H8"
+  expect path(tab, ".after.voice-1") == "M0 80H1V17H2V19.02H3V13H4V80H8V80H0Z"
+  expect path(tab, ".after.voice-2") == "M0 80H5V27H6V23H7V80H8V80H0Z"
+  expect path(tab, ".after.pause") == "M0 42H1V80H4V47.44H5V80H7V44.72H8V80H0Z"
+  expect path(tab, ".excess.noise") == "M0 42H1V50H4V47.44H5V50H7V44.72H8V50H0Z"
+  expect path(tab, ".applied") == "M0 -18H1V-3H2V-4.98H3V9H4V-16.56H5V-13H6V-9H7V-17.28H8V0H0Z"
+  expect scores(tab) == [
+    "8.7 dB",
+    "was 20.0 dB",
+    "−13.0 dB",
+    "within your ceiling",
+    "−42.0 dB",
+    "8.0 dB over your noise limit",
+    "0",
+    "in 2 words",
+  ]
+  expect tab.count(css(".pin.hiss")) == 3
+}
+
+test "a slow release swallows the beginning of the word after the shout" {
+  tab = open_with(short_talk)
+  tab.type("Lets go in", "14")
+  expect tab.texts(css("#swallowed dd")) == ["1", "in 2 words"]
+  expect tab.count(css(".pin.swallowed")) == 1
+}
+
+test "a recording with one voice, or none, says what it can't measure" {
+  tab = open_with("-20 Ana")
+  expect tab.texts(css("#gap dd, #hiss dd"))
+    == ["None", "it takes two speakers", "None", "there are no pauses"]
+  tab.click("Paste readings")
+  tab.type("Readings", "-60 pause")
+  tab.click("Use readings")
+  expect tab.has_text(css("#advice"), "Nothing here is marked as speech")
+    and tab.count(css(".offer")) == 0
 }

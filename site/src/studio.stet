@@ -1,13 +1,12 @@
 // The recording and the settings that are on the page, and all that follows from them.
 import ./rules/compressor
-import ./rules/conversation { Scene }
 import ./rules/curve { Curve }
 import ./rules/flags { find_flags }
 import ./rules/measure { summarize }
 import ./rules/setup { Setup, first_guess }
 import ./rules/suggest { suggest }
+import ./source
 
-pub var scene = Scene.interview
 var kept = first_guess()
 
 // While something is being dragged, the page shows this in place of what's kept.
@@ -16,7 +15,7 @@ var draft: Setup? = none
 pub live is_drafting = @draft is not none
 pub live current = @draft else @kept
 
-pub live recording = conversation.perform(@scene)
+pub live recording = source.recording
 pub live curve = @current.settings.curve
 pub live timing = @current.settings.timing
 pub live limits = @current.limits
@@ -29,8 +28,6 @@ pub live after = summarize(@recording, @output)
 pub live flags = find_flags(@recording, @curve, @output, @limits)
 pub live word_count = @recording.stretches().count(stretch => stretch.mark != :pause)
 pub live suggestions = suggest(@recording, @limits)
-
-pub fn choose_scene(chosen: Scene) { @scene = chosen }
 
 pub fn preview(make_change: fn(edit Setup)) {
   var next = @current

@@ -5,7 +5,9 @@ pub data Row { line: Int, numbers: List<F64>, name: Text }
 // What's wrong with some pasted text, as a sentence for the person who pasted it.
 pub data Problem { message: Text }
 
-pub fn problem_on(line: Int, message: Str) -> Problem { Problem { message: "Line {line}: {message}" } }
+pub fn problem_on(line: Int, message: Str) -> Problem {
+  Problem { message: "Line {line}: {message}" }
+}
 
 // Blank lines and comments are skipped, and so is a first line that's only headings.
 pub fn read_rows(text: Str) -> List<Row> {

@@ -1,0 +1,129 @@
+// The dialog in which the host pastes her own readings, and sees how they'll be understood.
+import icons { Icon }
+import uploads
+import widgets/dialog
+import ../rules/level { from_decibels, silence, to_decibels }
+import ../rules/measure { loudness_of }
+import ../rules/paste { Parsed, Paste }
+import ../rules/recording { Recording, Step }
+import ../source
+import ./looks { class_of }
+
+const example = "-21.5 Maya\n-19.0 Maya\n-63.2 pause\n-36.4 Theo"
+
+// The most readings that can be used take far less room than this.
+const max_file_bytes = 4_000_000
+
+type Attempt = blank | refused(Text) | understood(Parsed)
+
+fn attempt_at(paste: Paste) -> Attempt {
+  if paste.text.is_blank() { return :blank }
+  :understood(paste.parse() catch problem { return :refused(problem.message) })
+}
+
+pub view PasteDialog(on.close) {
+  var text = source.pasted.text
+  var step: Step? = source.pasted.step
+  var pause_below = source.pasted.pause_below
+  var file_problem = ""
+
+  live paste = Paste { text: @text, step: @step else source.pasted.step, pause_below: @pause_below }
+  live attempt = attempt_at(@paste)
+
+  // A threshold that suited the last readings may not suit these.
+  fn start_afresh() {
+    @pause_below = none
+    @file_problem = ""
+  }
+
+  action open_file(file: File) {
+    restart if running
+
+    if Files.size(file) > max_file_bytes {
+      @file_problem = "That file is too large to be a list of levels."
+    } else if await Files.read_text(file) is some(contents) {
+      @text = contents
+      start_afresh()
+    } else {
+      @file_problem = "That isn't a text file. This page reads lists of levels, and not audio."
+    }
+  }
+
+  fn submit() {
+    if @attempt is not :understood(_) { return }
+    source.use_readings(@paste)
+    on.close()
+  }
+
+  <dialog.AlertDialog class="dark" aria-labelledby="paste-title" on.close={on.close()}>
+    <form on.submit={submit()}>
+      <h2 id="paste-title">"Paste level readings"</h2>
+      <p class="hint">
+        "Give each level in dBFS, followed by who's speaking or “pause”. A line may begin with its "
+        "time in seconds. Bare levels work too, and the page then guesses the rest. Nothing leaves your browser."
+      </p>
+      <uploads.DropZone on.files={open_file(value.first() else return)}>
+        <textarea
+          aria-label="Readings"
+          autofocus
+          spellcheck="false"
+          placeholder={example}
+          value={edit @text}
+          on.input={start_afresh()}
+        ></textarea>
+      </uploads.DropZone>
+      <div role="status" class="verdict">
+        if not @file_problem.is_empty() { <p class="danger">{@file_problem}</p> }
+        match @attempt {
+          :blank => {}
+          :refused(message) => <p class="danger">{message}</p>
+          :understood(parsed) => <Contents recording={parsed.recording}/>
+        }
+      </div>
+      if @attempt is :understood(parsed) {
+        if not parsed.has_times {
+          <label class="inline">
+            "Milliseconds between readings" <input inputmode="numeric" required value={edit @step}/>
+          </label>
+        }
+        if parsed.guessed_below is some(below) {
+          <label class="inline">
+            "Count as a pause below (dB)"
+            <input
+              type="number"
+              step="any"
+              value={to_decibels(below)}
+              on.change={@pause_below = from_decibels(value).clamp(silence, 0)}
+            />
+          </label>
+        }
+      }
+      <footer>
+        <uploads.FileButton
+          class="ghost"
+          multiple={false}
+          on.files={open_file(value.first() else return)}
+        >
+          <Icon name={icons.folder_open}/>"Open a file"
+        </uploads.FileButton>
+        <button type="button" on.click={on.close()}>"Cancel"</button>
+        <button class="primary" disabled={@attempt is not :understood(_)}>"Use readings"</button>
+      </footer>
+    </form>
+  </dialog.AlertDialog>
+}
+
+view Contents(recording: Recording) {
+  live count = recording.readings.size
+
+  <p>"{@count.with_noun("reading", "readings")}, lasting {recording.time_of(@count)}"</p>
+  <ul>
+    for i, mark in recording.marks() key i {
+      loudness = loudness_of(recording, recording.levels(), mark) else continue
+      <li>
+        <i class="swatch {class_of(mark)}"></i>
+        "{recording.name_of(mark)} at {level.in_db(loudness.average)}"
+      </li>
+    }
+  </ul>
+}

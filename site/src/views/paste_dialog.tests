@@ -1,0 +1,80 @@
+import test_tabs { BrowserTab, css, open_tab, role }
+
+with test_tabs
+
+// Ana averages -16 dB and peaks at -4, Ben averages -36 dB, and the readings are 100 ms apart.
+pub const short_talk = """
+  seconds,level,who
+  0.0,-60,pause
+  0.1,-20,Ana
+  0.2,-24,Ana
+  0.3,-4,Ana
+  0.4,-64,pause
+  0.5,-40,Ben
+  0.6,-32,Ben
+  0.7,-62,pause
+  """
+
+pub fn open_with(readings: Str) -> BrowserTab {
+  tab = open_tab("/")
+  tab.click("Paste readings")
+  tab.paste("Readings", readings)
+  tab.click("Use readings")
+  tab
+}
+
+test "pasted readings are described, used, and still there after a look at another conversation" {
+  tab = open_tab("/")
+  tab.click("Paste readings")
+  expect tab.is_disabled("Use readings")
+  tab.paste("Readings", short_talk)
+  expect tab.texts(css(".verdict p, .verdict li"))
+    == ["8 readings, lasting 0:00.80", "Ana at −16.0 dB", "Ben at −36.0 dB", "Pauses at −62.0 dB"]
+  tab.click("Use readings")
+  expect tab.count(role(:dialog)) == 0
+  tab.type("Conversation", "A shy guest")
+  expect tab.has_text(css(".legend"), "Theo")
+  tab.type("Conversation", "Your readings")
+  expect tab.texts(css(".legend li")) == ["Before", "Ana", "Ben", "Pauses"]
+}
+
+test "a mistake is pointed out, and canceling leaves the earlier readings" {
+  tab = open_with(short_talk)
+  tab.click("Paste readings")
+  tab.type("Readings", "-20 -2o")
+  expect tab.is_visible("Line 1: “-2o” isn't a number.") and tab.is_disabled("Use readings")
+  tab.click("Cancel")
+  expect tab.has_text(css(".legend"), "Ben")
+  tab.click("Paste readings")
+  expect tab.value("Readings") == short_talk
+}
+
+test "bare levels get a step and a threshold, which can be changed" {
+  tab = open_tab("/")
+  tab.click("Paste readings")
+  tab.paste("Readings", "-60 -20 -22 -60 -50 -60 -36 -38")
+  tab.type("Milliseconds between readings", "500")
+  expect tab.value("Count as a pause below (dB)") == "-54"
+  tab.type("Count as a pause below (dB)", "-45")
+  tab.press("tab")
+  expect tab.texts(css(".verdict p, .verdict li")) == [
+    "8 readings, lasting 0:04.00",
+    "Louder voice at −21.0 dB",
+    "Quieter voice at −37.0 dB",
+    "Pauses at −57.5 dB",
+  ]
+  tab.type("Milliseconds between readings", each("", "0"))
+  tab.click("Use readings")
+  expect tab.count(role(:dialog)) == 1
+}
+
+test "a text file can be dropped, but audio can't" {
+  tab = open_tab("/")
+  tab.add_file("talk.csv", "text/csv", short_talk.bytes)
+  tab.add_file("talk.mp3", "audio/mpeg", [255, 251, 144])
+  tab.click("Paste readings")
+  tab.drop_files("Readings", ["talk.mp3"])
+  expect tab.has_text(css(".verdict"), "That isn't a text file.")
+  tab.drop_files("Readings", ["talk.csv"])
+  expect tab.texts(css(".verdict p")) == ["8 readings, lasting 0:00.80"]
+}
