@@ -1,4 +1,5 @@
-import ./studio
+import widgets/tooltips { Tooltips }
+import ./keys
 import ./views/curve_panel { CurvePanel }
 import ./views/masthead { Masthead }
 import ./views/scoreboard { Scoreboard }
@@ -7,7 +8,7 @@ import ./views/timeline { Timeline }
 import ./views/timing_panel { TimingPanel }
 
 view Page() {
-  <div class="studio dark" on.keydown.escape={studio.drop_draft()}>
+  <div class="studio dark" on.keydown={keys.press(event)}>
     <Masthead/>
     <main class="desk">
       <div class="column">
@@ -20,5 +21,6 @@ view Page() {
         <Suggestions/>
       </div>
     </main>
+    <Tooltips/>
   </div>
 }

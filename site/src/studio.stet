@@ -1,4 +1,6 @@
 // The recording and the settings that are on the page, and all that follows from them.
+import storage
+import extra/undo { History }
 import ./rules/compressor
 import ./rules/curve { Curve }
 import ./rules/flags { find_flags }
@@ -7,13 +9,17 @@ import ./rules/setup { Setup, first_guess }
 import ./rules/suggest { suggest }
 import ./source
 
-var kept = first_guess()
+// Undo would otherwise erase what was done in another tab.
+live kept = storage.slot("setup", first_guess(), on.outside_change: @history.clear())
+var history = History<Setup>.new()
 
 // While something is being dragged, the page shows this in place of what's kept.
 var draft: Setup? = none
 
 pub live is_drafting = @draft is not none
-pub live current = @draft else @kept
+pub live current = @draft else @kept.value
+pub live can_undo = @history.can_undo()
+pub live can_redo = @history.can_redo()
 
 pub live recording = source.recording
 pub live curve = @current.settings.curve
@@ -35,7 +41,13 @@ pub fn preview(make_change: fn(edit Setup)) {
   @draft = next
 }
 
-pub fn keep_draft() { @kept = @draft.take() else return }
+// A whole drag is one step for Undo.
+pub fn keep_draft() {
+  next = @draft.take() else return
+  if next == @kept.value { return }
+  @history.record(@kept.value)
+  @kept.set(next)
+}
 
 pub fn drop_draft() { @draft = none }
 
@@ -46,4 +58,16 @@ pub fn change(make_change: fn(edit Setup)) {
 
 pub fn change_curve(make_change: fn(edit Curve)) {
   change(it => make_change(edit it.settings.curve))
+}
+
+pub fn undo() {
+  drop_draft()
+  var setup = copy @kept.value
+  if @history.undo(edit setup) { @kept.set(setup) }
+}
+
+pub fn redo() {
+  drop_draft()
+  var setup = copy @kept.value
+  if @history.redo(edit setup) { @kept.set(setup) }
 }

@@ -2,6 +2,7 @@
 import icons { Icon }
 import ../rules/conversation { Scene }
 import ../source
+import ../studio
 import ./paste_dialog { PasteDialog }
 
 pub view Masthead() {
@@ -13,6 +14,26 @@ pub view Masthead() {
       <p>"Bend the curve. Quiet speakers rise, shouts soften, and hiss creeps up between words."</p>
     </hgroup>
     <div class="tools">
+      <button
+        class="ghost icon"
+        aria-label="Undo"
+        data-tip="Undo"
+        data-tip-keys="Ctrl+Z"
+        disabled={not studio.can_undo}
+        on.click={studio.undo()}
+      >
+        <Icon name={icons.undo_2}/>
+      </button>
+      <button
+        class="ghost icon"
+        aria-label="Redo"
+        data-tip="Redo"
+        data-tip-keys="Ctrl+Shift+Z"
+        disabled={not studio.can_redo}
+        on.click={studio.redo()}
+      >
+        <Icon name={icons.redo_2}/>
+      </button>
       <select aria-label="Conversation" value={source.scene} on.change={source.choose(value)}>
         for scene in Scene.all { <option value={scene.name}>{scene.title}</option> }
         if source.has_own_readings { <option value="">"Your readings"</option> }
