@@ -29,6 +29,7 @@ pub live settings = @current.settings
 
 pub live input = @recording.levels()
 pub live output = compressor.process(@recording, @settings)
+pub live heard = compressor.follow(@recording, @timing)
 pub live before = summarize(@recording, @input)
 pub live after = summarize(@recording, @output)
 pub live flags = find_flags(@recording, @curve, @output, @limits)

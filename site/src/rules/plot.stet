@@ -6,6 +6,21 @@ import ./recording { Mark, Recording }
 // The readings that are in view.
 pub data Span { start: Size, end: Size } where start < end
 
+const fewest_in_view = 20
+
+// The nearest span to these ends that lies in a recording of `count` readings and isn't too short.
+pub fn Span.within(count: Size, start: Int, end: Int) -> Span {
+  require count > 0
+  claim result.end <= count
+  claim if 0 <= start and start + fewest_in_view <= end <= count {
+    result.start == start and result.end == end
+  }
+
+  size = min(count, max(fewest_in_view, end - start))
+  first = start.clamp(0, count - size)
+  Span { start: first, end: first + size }
+}
+
 pub fn Span.size(self) -> Int { @end - @start }
 
 pub fn Span.overlaps(self, start: Int, end: Int) -> Bool { start < @end and @start < end }

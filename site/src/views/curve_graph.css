@@ -16,6 +16,8 @@ text { fill: var(--muted-foreground); font-size: 11px; }
   cursor: copy;
 }
 
+.heard { fill: var(--tone); stroke: var(--foreground); stroke-width: 2; }
+
 .handle { outline: none; cursor: grab; }
 .halo { fill: var(--curve); fill-opacity: 0; transition: fill-opacity 120ms; }
 .knob { fill: var(--screen); stroke: var(--curve); stroke-width: 2.5; }

@@ -3,6 +3,7 @@ import ../rules/curve { Curve, Point }
 import ../rules/graph { Spot, bottom, left, right, side, top, x_of, y_of }
 import ../rules/level { db, in_db, notch }
 import ../studio
+import ../viewport
 import ./looks { class_of }
 
 // Each move is made to the curve as it was when the drag began, so pushed points spring back.
@@ -49,6 +50,7 @@ pub view CurveGraph(selected: Int, on.select: Int) {
     <Hills/>
     <polygon class="bend" points="{graph.line_of(studio.curve)} {right},{top} {left},{bottom}"/>
     <polyline class="curve" points={graph.line_of(studio.curve)}/>
+    if viewport.cursor is some(at) { <Heard at={at}/> }
     for index, point in studio.curve.points key index {
       <Handle
         index={index}
@@ -122,6 +124,19 @@ fn press(event: KeyEvent, index: Int) {
 fn nudge(index: Int, across: Int, up: Int) {
   point = studio.curve.points.get(index) else return
   studio.change_curve(it => it.move_point(index, point.input + across, point.output + up))
+}
+
+// Where the compressor is on the curve at one reading.
+view Heard(at: Int) {
+  heard = studio.heard.get(at) else return
+  mark = studio.recording.readings[at].mark
+
+  <circle
+    class="heard {class_of(mark)}"
+    cx={x_of(heard)}
+    cy={y_of(heard + studio.curve.gain_at(heard))}
+    r="8"
+  />
 }
 
 view Axes() {

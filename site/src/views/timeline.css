@@ -53,6 +53,10 @@ path { vector-effect: non-scaling-stroke; }
   bottom: 0;
   display: flex;
   min-width: 3px;
+  min-height: 0;
+  padding: 0;
+  border-radius: 0;
+  cursor: zoom-in;
   height: 100%;
   border-bottom: 3px solid var(--tone);
   color: var(--tone);
@@ -60,3 +64,23 @@ path { vector-effect: non-scaling-stroke; }
 }
 
 .pin :global(svg) { flex: none; }
+
+.levels > svg { touch-action: pan-y; }
+.zoomed > svg { cursor: grab; }
+
+.captions { position: relative; height: 1.25rem; }
+
+.caption {
+  position: absolute;
+  overflow: hidden;
+  padding-left: 0.2rem;
+  border-radius: 3px;
+  background: color-mix(in srgb, var(--tone) 28%, transparent);
+  font-size: 0.72rem;
+  line-height: 1.25rem;
+  text-overflow: ellipsis;
+  white-space: nowrap;
+}
+
+.zoom { --primary: #7d889c; --primary-text: #9aa5b8; position: relative; }
+.zoom button { position: absolute; top: 50%; left: calc(100% + 0.3rem); font-size: 0.75rem; white-space: nowrap; translate: 0 -50%; }

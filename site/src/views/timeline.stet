@@ -1,29 +1,35 @@
 // The plot of the recording before and after the compressor, with the gain below it.
+import ../rules/captions { captions }
+import ../rules/flags { Flag }
 import ../rules/level { db, floor }
 import ../rules/measure { Limit }
 import ../rules/plot { Span, percent_down, y_of }
 import ../studio
+import ../viewport
+import ./cursor { Cursor }
 import ./looks { FaultIcon, class_of }
 import ./limit_line { LimitLine }
 
 const grid_decibels = [0, -20, -40, -60]
 
 pub view Timeline() {
-  live span = Span { start: 0, end: studio.input.size }
-
-  <section class="panel" aria-labelledby="timeline-title">
+  <section id="timeline" class="panel" aria-labelledby="timeline-title">
     <header>
       <h2 id="timeline-title">"Before and after"</h2>
       <Legend/>
     </header>
     <div class="lanes">
-      <Pins span={@span}/>
-      <Levels span={@span}/>
-      <Gain span={@span}/>
-      <div class="times" aria-hidden="true">
-        for tick in plot.ticks(@span, studio.recording.step) {
-          <span style.left="{tick.percent}%">{tick.label}</span>
-        }
+      <Pins span={viewport.span}/>
+      <Levels span={viewport.span}/>
+      <Captions span={viewport.span}/>
+      <Gain span={viewport.span}/>
+      <Times span={viewport.span}/>
+      <div class="zoom">
+        <span class="scale" style.top="50%" aria-hidden="true">"Zoom"</span>
+        <viewport.ZoomSlider/>
+        <button class="link" disabled={not viewport.is_zoomed} on.click={viewport.show_all()}>
+          "Show all"
+        </button>
       </div>
     </div>
   </section>
@@ -41,15 +47,42 @@ view Legend() {
 view Pins(span: Span) {
   <div class="pins">
     for pin in plot.pins(studio.flags, span) key (pin.flag.fault.name, pin.flag.stretch.start) {
-      <span class="pin {pin.flag.fault.name}" style.left="{pin.left}%" style.width="{pin.width}%">
-        <FaultIcon fault={pin.flag.fault}/>
-      </span>
+      Flag { fault, stretch, .. } = pin.flag
+      title = "{fault.label} at {studio.recording.time_of(stretch.start)}"
+
+      // The keyboard reaches the flags through their table.
+      <button
+        class="pin plain {fault.name}"
+        style.left="{pin.left}%"
+        style.width="{pin.width}%"
+        tabindex="-1"
+        aria-label={title}
+        data-tip={title}
+        on.click={viewport.show_around(stretch)}
+      >
+        <FaultIcon fault={fault}/>
+      </button>
     }
   </div>
 }
 
+// Where a drag of the plot began, and what was in view then.
+data Grip { x: F64, span: Span }
+
 view Levels(span: Span) {
-  <div id="levels" class="lane levels">
+  var grip: Grip? = none
+
+  fn follow(event: PointerEvent) {
+    readings_per_pixel = F64(viewport.span.size()) / event.width
+    if @grip is some(held) {
+      shift = ((held.x - event.x) * readings_per_pixel).round().to_int_clamped()
+      viewport.show(Span.within(studio.input.size, held.span.start + shift, held.span.end + shift))
+    }
+
+    viewport.point_at(viewport.span.start + (event.x * readings_per_pixel).to_int_clamped())
+  }
+
+  <div id="levels" class="lane levels" class.zoomed={viewport.is_zoomed}>
     for decibels in grid_decibels {
       <span class="scale" style.top="{percent_down(decibels * db)}%" aria-hidden="true">
         if decibels == 0 { "0 dB" } else { "−{-decibels}" }
@@ -60,6 +93,11 @@ view Levels(span: Span) {
       preserveAspectRatio="none"
       role="img"
       aria-label="Levels over time"
+      on.pointerdown={if event.button == 0 { @grip = Grip { x: event.x, span } }}
+      on.pointermove={follow(event)}
+      on.pointerup={@grip = none}
+      on.pointercancel={@grip = none}
+      on.pointerleave={viewport.point_at(none)}
     >
       for decibels in grid_decibels {
         <path class="grid" d="M{span.start} {-decibels}H{span.end}"/>
@@ -78,6 +116,7 @@ view Levels(span: Span) {
       <path class="before" d={plot.outline(studio.input, span)}/>
     </svg>
     for limit in Limit.all { <LimitLine limit={limit}/> }
+    if viewport.cursor is some(at) { <Cursor at={at} span={span}/> }
   </div>
 }
 
@@ -95,5 +134,28 @@ view Gain(span: Span) {
       <path class="grid" d="M{span.start} 0H{span.end}"/>
       <path class="applied" d={plot.gain_area(studio.input, studio.output, span)}/>
     </svg>
+  </div>
+}
+
+view Captions(span: Span) {
+  <div class="captions">
+    for caption in captions(studio.recording, span) {
+      left = span.percent(caption.start)
+      <span
+        class="caption {class_of(caption.mark)}"
+        style.left="{left}%"
+        style.width="{span.percent(caption.end) - left}%"
+      >
+        {caption.text}
+      </span>
+    }
+  </div>
+}
+
+view Times(span: Span) {
+  <div class="times" aria-hidden="true">
+    for tick in plot.ticks(span, studio.recording.step) {
+      <span style.left="{tick.percent}%">{tick.label}</span>
+    }
   </div>
 }

@@ -1,0 +1,59 @@
+import test_tabs { BrowserTab, css, role }
+import ./views/paste_dialog { open_with, short_talk }
+
+with test_tabs
+
+// The first reading in view, and how many there are.
+pub fn in_view(tab: BrowserTab) -> (Int, Int) {
+  box = tab.attribute(role(:img, "Levels over time"), "viewBox") else panic("there's no plot")
+  numbers = box.words().list().filter_map(word => word.to_int())
+  (numbers[0], numbers[2])
+}
+
+const long_talk = "-20 ".repeat(100) + "Ana\n" + "-40 pause\n" + "-30 ".repeat(99) + "Ben"
+
+test "a flag's pin zooms in on it, and a new recording starts with all of it in view" {
+  tab = open_with(long_talk)
+  expect in_view(tab) == (0, 200) and tab.is_disabled("Show all")
+  tab.click("Swelling hiss at 0:05.00")
+  expect in_view(tab) == (80, 41)
+  tab.click("Show all")
+  expect in_view(tab) == (0, 200)
+  tab.click("Swelling hiss at 0:05.00")
+  tab.click("Paste readings")
+  tab.type("Readings", short_talk)
+  tab.click("Use readings")
+  expect in_view(tab) == (0, 8) and tab.texts(css(".caption")) == ["Ana", "Ben"]
+}
+
+test "the slider zooms, though never to nothing" {
+  tab = open_with(long_talk)
+  tab.type("Start of the view", "150")
+  expect in_view(tab) == (150, 50) and tab.texts(css(".caption")) == ["Ben"]
+  tab.type("Start of the view", "200")
+  expect in_view(tab) == (180, 20)
+}
+
+test "dragging the plot slides it along, as far as the end" {
+  tab = open_with(long_talk)
+  tab.type("End of the view", "100")
+  width = tab.bounding_box(css("#levels")).width
+  tab.point_at(css("#levels"), 0.8 * width, 80.0)
+  tab.pointer_down()
+  tab.point_at(css("#levels"), 0.5 * width, 80.0)
+  expect in_view(tab) == (30, 100)
+  tab.point_at(css("#levels"), -0.4 * width, 80.0)
+  tab.pointer_up()
+  expect in_view(tab) == (100, 100)
+}
+
+test "pointing at a reading gives its figures, and shows its place on the curve" {
+  tab = open_with(short_talk)
+  tab.type("Reacts in", "0")
+  tab.point_at(css("#levels"), tab.bounding_box(css("#levels")).width * 3.5 / 8.0, 80.0)
+  expect tab.texts(css(".readout")) == ["0:00.30 Ana −4.0 → −13.0 dB"]
+  expect (tab.attribute(css(".heard"), "cx"), tab.attribute(css(".heard"), "cy"))
+    == (some("344"), some("62"))
+  tab.hover("Straighten")
+  expect tab.count(css(".readout, .heard")) == 0
+}
