@@ -32,6 +32,10 @@
   background: var(--tone);
 }
 
+/* Some words, after a swatch or an icon. */
+.tagged { display: inline-flex; align-items: center; gap: 0.4rem; vertical-align: top; }
+.tagged > svg { flex: none; color: var(--tone); }
+
 .studio { max-width: 100rem; margin: 0 auto; padding: 0.9rem 1.25rem 2rem; }
 
 .masthead {
@@ -49,6 +53,7 @@
 .masthead select { width: auto; }
 
 .panel {
+  --background: var(--card);
   display: flex;
   flex-direction: column;
   gap: 0.6rem;
@@ -68,6 +73,8 @@
 }
 
 .panel h2 { margin: 0; font-size: 0.98rem; }
+.panel table { font-size: 0.87rem; }
+.panel td { padding-block: 0.35rem; vertical-align: middle; }
 .hint { margin: 0; color: var(--muted-foreground); font-size: 0.8rem; }
 .tools { display: flex; flex-wrap: wrap; align-items: center; gap: 0.3rem; }
 

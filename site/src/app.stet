@@ -1,8 +1,10 @@
 import widgets/tooltips { Tooltips }
 import ./keys
 import ./views/curve_panel { CurvePanel }
+import ./views/flag_table { FlagTable }
 import ./views/masthead { Masthead }
 import ./views/scoreboard { Scoreboard }
+import ./views/speaker_table { SpeakerTable }
 import ./views/suggestions { Suggestions }
 import ./views/timeline { Timeline }
 import ./views/timing_panel { TimingPanel }
@@ -20,6 +22,8 @@ view Page() {
         <Timeline/>
         <Suggestions/>
       </div>
+      <SpeakerTable/>
+      <FlagTable/>
     </main>
     <Tooltips/>
   </div>

@@ -77,3 +77,29 @@ test "a recording with one voice, or none, says what it can't measure" {
   expect tab.has_text(css("#advice"), "Nothing here is marked as speech")
     and tab.count(css(".offer")) == 0
 }
+
+test "the tables give each speaker's levels, and each flag" {
+  tab = open_with(short_talk)
+  tab.type("Reacts in", "0")
+  tab.type("Lets go in", "0")
+  tab.type("Ceiling", "-15")
+  tab.press("enter")
+  expect tab.texts(css("#speakers tbody tr"))
+    == ["Ana −16.0 −16.3 −0.3", "Ben −36.0 −25.0 +11.0", "Pauses −62.0 −44.7 +17.3"]
+  expect tab.texts(css("#flags tbody tr:has(button)")) == [
+    "0:00.00 Swelling hiss A pause goes 8.0 dB over your noise limit",
+    "0:00.10 Over the ceiling A word from Ana goes 2.0 dB over your ceiling",
+    "0:00.40 Swelling hiss A pause goes 2.6 dB over your noise limit",
+    "0:00.70 Swelling hiss A pause goes 5.3 dB over your noise limit",
+  ]
+  expect tab.count(css(".remedy")) == 2 and tab.count(css(".remedy.swallowed")) == 0
+}
+
+test "a flag names its word and zooms in on it, and a suggestion clears them all" {
+  tab = open_tab("/")
+  expect tab.has_text(css("#flags"), "Theo's “Forty” begins")
+  tab.click("Show 0:07.81")
+  expect tab.texts(css(".caption")) == ["NO", "WAY!", "Forty", "thousand.", "All"]
+  tab.click(css("#balanced"))
+  expect tab.is_visible("No word is swallowed, and nothing goes over your limits.")
+}

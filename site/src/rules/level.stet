@@ -22,10 +22,12 @@ pub const notch = db / 2
 
 pub fn to_nearest_notch(level: Int) -> Int { (level + notch / 2).floor_div(notch) * notch }
 
+// A half always rounds up, so a level and its distance from a limit round the same way.
+pub fn to_nearest_tenth(level: Int) -> Int { (level + 5).floor_div(10) * 10 }
+
 // Writes a level to a tenth of a decibel, as in "−12.5".
 pub fn figure(level: Int) -> Text {
-  // A half always rounds up, so a level and its distance from a limit round the same way.
-  tenths = (level + 5).floor_div(10)
+  tenths = to_nearest_tenth(level) / 10
   sign = if tenths < 0 { "−" } else { "" }
   "{sign}{tenths.abs() / 10}.{tenths.abs() % 10}"
 }
@@ -35,14 +37,14 @@ pub fn in_db(level: Int) -> Text { "{figure(level)} dB" }
 // However little a limit is passed by, it doesn't read as "0.0 dB over".
 pub fn excess_in_db(excess: Int) -> Text { in_db(max(excess, 10)) }
 
-// Writes a change in level, with its sign, as in "+3.0 dB".
-pub fn change_in_db(change: Int) -> Text {
-  if change >= 5 { "+{in_db(change)}" } else { in_db(change) }
+// Writes a change in level, with its sign, as in "+3.0".
+pub fn signed_figure(change: Int) -> Text {
+  if change >= 5 { "+{figure(change)}" } else { figure(change) }
 }
 
 expect in_db(-4845) == "−48.4 dB" and excess_in_db(155) == "1.6 dB" and excess_in_db(1) == "0.1 dB"
 expect in_db(-1246) == "−12.5 dB" and in_db(-4) == "0.0 dB" and in_db(996) == "10.0 dB"
-expect change_in_db(300) == "+3.0 dB" and change_in_db(4) == "0.0 dB"
-expect change_in_db(-50) == "−0.5 dB"
+expect signed_figure(300) == "+3.0" and signed_figure(4) == "0.0"
+expect signed_figure(-50) == "−0.5"
 expect to_nearest_notch(-1224) == -1200 and to_nearest_notch(-1226) == -1250
 expect from_decibels(-23.456) == -2346

@@ -75,7 +75,7 @@ view PointFields(index: Int) {
         on.change={move_to(point.input, from_decibels(value))}
       />
     </label>
-    <output>{level.change_in_db(point.gain())}</output>
+    <output>"{level.signed_figure(point.gain())} dB"</output>
     <button
       class="ghost small icon"
       aria-label="Remove point"

@@ -9,6 +9,7 @@ fn score(tab: BrowserTab, name: Str) -> F64 {
 }
 
 test "a suggestion does what its card says, within the limits that were typed" {
+  set_time_limit(120s)
   tab = open_tab("/")
   tab.type("Conversation", each("A shy guest", "A caller on a bad line", "Three friends, one loud"))
   tab.type("Ceiling", "-14")

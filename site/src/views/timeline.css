@@ -82,5 +82,6 @@ path { vector-effect: non-scaling-stroke; }
   white-space: nowrap;
 }
 
-.zoom { --primary: #7d889c; --primary-text: #9aa5b8; position: relative; }
+.zoom { position: relative; }
+.zoom > :global(div) { filter: grayscale(1) brightness(0.8); }
 .zoom button { position: absolute; top: 50%; left: calc(100% + 0.3rem); font-size: 0.75rem; white-space: nowrap; translate: 0 -50%; }
