@@ -1,3 +1,4 @@
+import widgets/toasts { ToastList }
 import widgets/tooltips { Tooltips }
 import ./keys
 import ./views/curve_panel { CurvePanel }
@@ -6,6 +7,7 @@ import ./views/masthead { Masthead }
 import ./views/scoreboard { Scoreboard }
 import ./views/speaker_table { SpeakerTable }
 import ./views/suggestions { Suggestions }
+import ./views/takeaway { Takeaway }
 import ./views/timeline { Timeline }
 import ./views/timing_panel { TimingPanel }
 
@@ -16,6 +18,7 @@ view Page() {
       <div class="column">
         <CurvePanel/>
         <TimingPanel/>
+        <Takeaway/>
       </div>
       <div class="column">
         <Scoreboard/>
@@ -26,5 +29,6 @@ view Page() {
       <FlagTable/>
     </main>
     <Tooltips/>
+    <ToastList/>
   </div>
 }
