@@ -103,3 +103,17 @@ test "a flag names its word and zooms in on it, and a suggestion clears them all
   tab.click(css("#balanced"))
   expect tab.is_visible("No word is swallowed, and nothing goes over your limits.")
 }
+
+test "the longest recording can be leveled" {
+  set_time_limit(120s)
+  exchange = "-20 -18 -9 -22 Ana\n-58 -59 pause\n-38 -35 -36 -37 Ben\n-59 -58 pause\n"
+  tab = open_with(exchange.repeat(3000))
+  expect tab.texts(css("#swallowed dd"))[1] == "in 6,000 words"
+  tab.press_in("Point 3", "up")
+  expect tab.count(css(".pin")) < 300
+  tab.type("Noise limit", "-52")
+  tab.press("enter")
+  expect tab.count(css(".offer")) == 3
+  tab.click(css("#firm"))
+  expect tab.count(css(".pin.hiss, .pin.peak")) == 0
+}
