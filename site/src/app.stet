@@ -1,6 +1,7 @@
 import widgets/toasts { ToastList }
 import widgets/tooltips { Tooltips }
 import ./keys
+import ./synth { Loudspeaker, WebAudio }
 import ./views/curve_panel { CurvePanel }
 import ./views/flag_table { FlagTable }
 import ./views/masthead { Masthead }
@@ -10,6 +11,8 @@ import ./views/suggestions { Suggestions }
 import ./views/takeaway { Takeaway }
 import ./views/timeline { Timeline }
 import ./views/timing_panel { TimingPanel }
+
+with Loudspeaker = WebAudio {}
 
 view Page() {
   <div class="studio dark" on.keydown={keys.press(event)}>

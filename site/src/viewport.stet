@@ -5,17 +5,13 @@ import ./rules/recording { Stretch }
 import ./studio
 
 var range = whole_range()
-var pointed_at: Int? = none
+var pointer: Int? = none
 
 live count = studio.input.size
 pub live span = Span.within(@count, @range.low, @range.high)
 pub live is_zoomed = @span.size() < @count
 
-pub live cursor: Int? = if @pointed_at is some(at) and @span.overlaps(at, at + 1) {
-  at
-} else {
-  none
-}
+pub live pointed_at: Int? = if @pointer is some(at) and @span.has(at) { at } else { none }
 
 fn whole_range() -> Range { Range { low: 0, high: studio.input.size } }
 
@@ -35,7 +31,7 @@ pub fn show_around(stretch: Stretch) {
   show(Span.within(@count, stretch.start - margin, stretch.end + margin))
 }
 
-pub fn point_at(at: Int?) { @pointed_at = at }
+pub fn point_at(at: Int?) { @pointer = at }
 
 pub view ZoomSlider() {
   <range_slider.Slider

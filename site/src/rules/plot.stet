@@ -23,6 +23,8 @@ pub fn Span.within(count: Size, start: Int, end: Int) -> Span {
 
 pub fn Span.size(self) -> Int { @end - @start }
 
+pub fn Span.has(self, at: Int) -> Bool { @start <= at < @end }
+
 pub fn Span.overlaps(self, start: Int, end: Int) -> Bool { start < @end and @start < end }
 
 // How far across the plot a reading begins, from 0 to 100.

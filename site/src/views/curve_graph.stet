@@ -1,9 +1,9 @@
 // The graph on which the curve is bent, by the pointer or by the keys.
+import ../player
 import ../rules/curve { Curve, Point }
 import ../rules/graph { Spot, bottom, left, right, side, top, x_of, y_of }
 import ../rules/level { db, in_db, notch }
 import ../studio
-import ../viewport
 import ./looks { class_of }
 
 // Each move is made to the curve as it was when the drag began, so pushed points spring back.
@@ -50,7 +50,7 @@ pub view CurveGraph(selected: Int, on.select: Int) {
     <Hills/>
     <polygon class="bend" points="{graph.line_of(studio.curve)} {right},{top} {left},{bottom}"/>
     <polyline class="curve" points={graph.line_of(studio.curve)}/>
-    if viewport.cursor is some(at) { <Heard at={at}/> }
+    if player.cursor is some(at) { <Heard at={at}/> }
     for index, point in studio.curve.points key index {
       <Handle
         index={index}

@@ -1,4 +1,5 @@
 // The plot of the recording before and after the compressor, with the gain below it.
+import ../player
 import ../rules/captions { captions }
 import ../rules/flags { Flag }
 import ../rules/level { db, floor }
@@ -9,6 +10,7 @@ import ../viewport
 import ./cursor { Cursor }
 import ./looks { FaultIcon, class_of }
 import ./limit_line { LimitLine }
+import ./transport { Transport }
 
 const grid_decibels = [0, -20, -40, -60]
 
@@ -17,6 +19,7 @@ pub view Timeline() {
     <header>
       <h2 id="timeline-title">"Before and after"</h2>
       <Legend/>
+      <Transport/>
     </header>
     <div class="lanes">
       <Pins span={viewport.span}/>
@@ -116,7 +119,7 @@ view Levels(span: Span) {
       <path class="before" d={plot.outline(studio.input, span)}/>
     </svg>
     for limit in Limit.all { <LimitLine limit={limit}/> }
-    if viewport.cursor is some(at) { <Cursor at={at} span={span}/> }
+    if player.cursor is some(at) { <Cursor at={at} span={span}/> }
   </div>
 }
 

@@ -1,0 +1,1 @@
+.primary { min-width: 5.6rem; }
