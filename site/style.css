@@ -14,8 +14,8 @@
 /* Each of these sets the color that an element is drawn in. */
 .voice-1 { --tone: #3fb9ad; }
 .voice-2 { --tone: #8f86f2; }
-.voice-3 { --tone: #5aa7f0; }
-.voice-4 { --tone: #9fcb62; }
+.voice-3 { --tone: #9fcb62; }
+.voice-4 { --tone: #5aa7f0; }
 .voice-5 { --tone: #d98ad6; }
 .voice-6 { --tone: #c9ab8a; }
 .pause { --tone: #566175; }
@@ -53,11 +53,11 @@
 .masthead select { width: auto; }
 
 .panel {
-  --background: var(--card);
   display: flex;
   flex-direction: column;
   gap: 0.6rem;
   min-width: 0;
+  overflow-wrap: break-word;
   padding: 0.8rem 1rem;
   border: 1px solid var(--border);
   border-radius: 12px;
@@ -74,6 +74,7 @@
 
 .panel h2 { margin: 0; font-size: 0.98rem; }
 .panel table { font-size: 0.87rem; }
+.panel :is(tr, th) { --row-background: var(--card); background: var(--card); }
 .panel td { padding-block: 0.35rem; vertical-align: middle; }
 .hint { margin: 0; color: var(--muted-foreground); font-size: 0.8rem; }
 .tools { display: flex; flex-wrap: wrap; align-items: center; gap: 0.3rem; }
@@ -82,8 +83,25 @@ label.inline { display: flex; align-items: center; gap: 0.4rem; font-size: 0.87r
 label.inline input { width: 4.8rem; min-height: 0; height: 1.9rem; padding: 0 0.2rem 0 0.5rem; }
 
 .desk { display: grid; grid-template-columns: minmax(0, 1fr); gap: 0.8rem; }
-.column { display: flex; flex-direction: column; gap: 0.8rem; min-width: 0; }
+.column { display: contents; }
+
+/* In one column, the plot goes right above the curve, so that both are in sight during a drag. */
+@media (max-width: 61.99rem) {
+  #timeline { order: -3; }
+  #curve { order: -2; }
+  #timing { order: -1; }
+  .takeaway, #explanation { order: 1; }
+}
 
 @media (min-width: 62rem) {
   .desk { grid-template-columns: clamp(22rem, 29vw, 28rem) minmax(0, 1fr); }
+  .column { display: flex; flex-direction: column; gap: 0.8rem; min-width: 0; }
+  #curve, #timeline, #explanation { flex: 1; }
+}
+
+@media (max-width: 36rem) {
+  .studio { padding-inline: 0.5rem; }
+  .panel { padding-inline: 0.7rem; }
+  .masthead .tools { flex-wrap: nowrap; width: 100%; }
+  .masthead select { flex: 1; width: 0; min-width: 0; }
 }

@@ -1,3 +1,5 @@
+// The page, which lays out its panels. The state is in the files beside this one, and the rules are
+// in rules/.
 import widgets/toasts { ToastList }
 import widgets/tooltips { Tooltips }
 import ./keys
@@ -28,10 +30,24 @@ view Page() {
         <Timeline/>
         <Suggestions/>
       </div>
-      <SpeakerTable/>
+      <div class="column">
+        <SpeakerTable/>
+        <Explanation/>
+      </div>
       <FlagTable/>
     </main>
     <Tooltips/>
     <ToastList/>
   </div>
+}
+
+view Explanation() {
+  <section id="explanation" class="panel" aria-labelledby="explanation-title">
+    <h2 id="explanation-title">"How it works"</h2>
+    <p class="hint">
+      "A compressor follows the level a moment late, and turns the volume to match the curve. "
+      "Point at the plot to see where on the curve it is. Your own compressor may follow the "
+      "level differently, so take these settings as a place to start."
+    </p>
+  </section>
 }

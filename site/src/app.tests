@@ -117,3 +117,16 @@ test "the longest recording can be leveled" {
   tab.click(css("#firm"))
   expect tab.count(css(".pin.hiss, .pin.peak")) == 0
 }
+
+test "the page fits a phone, with the plot just above the curve" {
+  tab = open_with("-20 Wolfeschlegelsteinhausenbergerdorff-Featherstonehaugh\n-60 pause\n-30 Ben")
+  tab.resize(360, 800)
+  expect not tab.overflows_horizontally(css("html"))
+  (plot, graph) = (tab.bounding_box(css("#levels")), tab.bounding_box(css("#curve-graph")))
+  expect plot.y < graph.y and graph.y + graph.height - plot.y < 800.0
+}
+
+test "the page survives random use" {
+  set_time_limit(120s)
+  open_tab("/").run_random_steps(60)
+}

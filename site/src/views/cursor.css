@@ -15,4 +15,4 @@
 }
 
 .flipped .readout { right: 0.3rem; left: auto; }
-span { display: block; color: var(--muted-foreground); }
+span { display: block; max-width: 11rem; overflow: hidden; text-overflow: ellipsis; color: var(--muted-foreground); }

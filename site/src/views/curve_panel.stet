@@ -17,7 +17,7 @@ pub view CurvePanel() {
     @selected = studio.curve.points.find_where(point => point.input == input) else return
   }
 
-  <section class="panel" aria-labelledby="curve-title">
+  <section id="curve" class="panel" aria-labelledby="curve-title">
     <header>
       <h2 id="curve-title">"The curve"</h2>
       <div class="tools">

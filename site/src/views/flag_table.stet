@@ -57,12 +57,14 @@ pub view FlagTable() {
   <section id="flags" class="panel" aria-labelledby="flags-title">
     <header>
       <h2 id="flags-title">"Flags"</h2>
-      <p class="hint">{studio.flags.size.with_noun("place", "places")}" to check"</p>
+      if not studio.flags.is_empty() {
+        <p class="hint">"{studio.flags.size.with_commas()} to check"</p>
+      }
     </header>
     if studio.flags.is_empty() {
       <p class="muted">"No word is swallowed, and nothing goes over your limits."</p>
     } else {
-      <data_table.Table table={@table} label="Flags" style.max-height="17rem">
+      <data_table.Table table={@table} label="Flags" style.max-height="22.5rem">
         view cell(row, field) {
           match field {
             "time" => <button class="link" aria-label="Show {row.time}" on.click={show(row.index)}>

@@ -11,3 +11,8 @@ dt, dd { margin: 0; color: var(--muted-foreground); font-size: 0.8rem; font-weig
 
 .scores > .faulty { border-color: color-mix(in srgb, var(--tone) 55%, transparent); }
 .faulty dd { color: var(--tone); }
+
+/* There's room kept for a second line, or the plot would jump while a limit is being dragged. */
+@media (max-width: 78rem) {
+  dd:last-child { min-height: 2lh; }
+}

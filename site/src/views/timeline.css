@@ -9,7 +9,7 @@
   font-size: 0.8rem;
 }
 
-.legend li { display: flex; align-items: center; gap: 0.35rem; margin: 0; }
+.legend li { display: flex; overflow-wrap: anywhere; align-items: center; gap: 0.35rem; margin: 0; }
 .dash { width: 0.9rem; border-top: 1.5px solid var(--before); }
 
 .lanes {
@@ -85,3 +85,9 @@ path { vector-effect: non-scaling-stroke; }
 .zoom { position: relative; }
 .zoom > :global(div) { filter: grayscale(1) brightness(0.8); }
 .zoom button { position: absolute; top: 50%; left: calc(100% + 0.3rem); font-size: 0.75rem; white-space: nowrap; translate: 0 -50%; }
+
+@media (max-width: 36rem) {
+  .lanes { margin-left: 1.8rem; }
+  .levels { min-height: 10rem; }
+  .times span:nth-child(even) { display: none; }
+}

@@ -43,7 +43,7 @@ fn response(lag: Lag, time: Milliseconds) -> Text {
 }
 
 pub view TimingPanel() {
-  <section class="panel" aria-label="Timing">
+  <section id="timing" class="panel" aria-label="Timing">
     <div class="lags">
       for lag in Lag.all { <LagHandle lag={lag} time={lag.time_in(studio.timing)}/> }
     </div>
