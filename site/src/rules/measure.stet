@@ -1,6 +1,6 @@
 // The figures that sum up a list of levels, which has one for each reading of a recording.
 import json { Json }
-import ./level { db, to_nearest_notch }
+import ./level { db, to_nearest_notch, to_nearest_tenth }
 import ./recording { Mark, Recording }
 
 pub table Limit | label: Str    | lowest: Int | highest: Int {
@@ -32,7 +32,8 @@ pub spec fn is_within(recording: Recording, levels: [Int], limits: Limits) -> Bo
   }
 }
 
-// The average is of the levels in decibels, so one shout doesn't outweigh a sentence.
+// The average is of the levels in decibels, so one shout doesn't outweigh a sentence. It's rounded
+// as it's shown, so that the figures on the page add up.
 pub data Loudness { average: Int, peak: Int }
 
 // Returns none if no reading has this mark.
@@ -51,7 +52,7 @@ pub fn loudness_of(recording: Recording, levels: [Int], mark: Mark) -> Loudness?
   }
 
   if count == 0 { return none }
-  Loudness { average: total.floor_div(count), peak }
+  Loudness { average: to_nearest_tenth(total.floor_div(count)), peak }
 }
 
 // The average level of each speaker who says anything.

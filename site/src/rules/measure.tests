@@ -20,3 +20,8 @@ test "one speaker has no gap, and unbroken speech has no pauses" {
     == Summary { gap: none, voices: -3000, peak: -3000, pauses: none }
   expect summary_of([]) == Summary { gap: none, voices: none, peak: none, pauses: none }
 }
+
+test "the gap is the difference between the averages as they're shown" {
+  recording = recording_of([(ana, -20, 1), (ben, -30, 1)])
+  expect summarize(recording, [-1764, -3566]).gap == 3570 - 1760
+}

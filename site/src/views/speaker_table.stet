@@ -1,7 +1,7 @@
 // Each speaker's levels, and those of the pauses, before and after.
 import fields
 import extra/data_table { column }
-import ../rules/level { figure, signed_figure, to_nearest_tenth }
+import ../rules/level { figure, signed_figure }
 import ../rules/measure { loudness_of }
 import ../studio
 import ./looks { class_of }
@@ -21,8 +21,7 @@ fn rows() -> List<Row> {
       name: studio.recording.name_of(mark),
       before: before.average,
       after: after.average,
-      // It goes by the figures as they're shown, so that the row adds up.
-      change: to_nearest_tenth(after.average) - to_nearest_tenth(before.average),
+      change: after.average - before.average,
     })
   }
 
