@@ -9,8 +9,7 @@ import ./rules/setup { Setup, first_guess }
 import ./rules/suggest { suggest }
 import ./source
 
-// Undo would otherwise erase what was done in another tab.
-live kept = storage.slot("setup", first_guess(), on.outside_change: @history.clear())
+live kept = storage.slot("setup", first_guess(), on.outside_change: yield_to_other_tab())
 var history = History<Setup>.new()
 
 // While something is being dragged, the page shows this in place of what's kept.
@@ -59,6 +58,12 @@ pub fn change(make_change: fn(edit Setup)) {
 
 pub fn change_curve(make_change: fn(edit Curve)) {
   change(it => make_change(edit it.settings.curve))
+}
+
+// Undo, or the end of a drag, would otherwise erase what was done there.
+fn yield_to_other_tab() {
+  @history.clear()
+  drop_draft()
 }
 
 pub fn undo() {

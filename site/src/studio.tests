@@ -78,3 +78,13 @@ test "the page still works when nothing can be saved" {
   tab.click("Use readings")
   expect drawn_curve(tab) == straight and tab.has_text(css(".legend"), "Ben")
 }
+
+test "another tab's change ends a drag, which would otherwise overwrite it" {
+  (first, second) = (open_tab("/"), open_tab("/"))
+  take_hold(first, -40.0, -27.0)
+  move_to(first, -40.0, -20.0)
+  second.type("Ceiling", "-3")
+  second.press("enter")
+  first.pointer_up()
+  expect first.value("Ceiling") == "-3" and second.value("Ceiling") == "-3"
+}

@@ -1,4 +1,5 @@
 import test_tabs { BrowserTab, css, open_tab }
+import ./paste_dialog { open_with }
 
 with test_tabs
 
@@ -42,4 +43,16 @@ test "the advice names the limit that holds the voices down" {
   tab.type("Ceiling", "-20")
   tab.press("enter")
   expect tab.has_text(css("#advice"), "Raise your ceiling")
+}
+
+test "a limit that's typed just before a card is clicked still counts" {
+  tab = open_tab("/")
+  tab.type("Ceiling", "-20")
+  tab.click(css("#gentle"))
+  expect tab.value("Ceiling") == "-20" and score(tab, "peak") <= -20.0
+}
+
+test "when no settings are found, it says so and offers none" {
+  tab = open_with("-100 Ana\n-120 Ben")
+  expect tab.count(css(".offer")) == 0 and tab.has_text(css("#advice"), "No settings were found")
 }
