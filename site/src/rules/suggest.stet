@@ -119,10 +119,14 @@ fn Shape.comfortable_lift(self) -> Int {
 // Prefers the settings that swallow the fewest words, and then those that leave the voices loudest.
 fn search(recording: Recording, limits: Limits, strength: Strength) -> Suggestion? {
   landmarks = try landmarks_of(recording)
+  gap_before = summarize(recording, recording.levels()).gap else 0
   var found = List<Suggestion>()
   for timing in timings {
     for hiss_cut in hiss_cuts {
       offer = fit(recording, limits, Shape { landmarks, strength, hiss_cut }, timing) else continue
+
+      // Where the speakers are nearly level already, cutting the hiss can pull them apart.
+      if offer.summary.gap is some(gap) and gap >= gap_before and gap > unnoticed_gap { continue }
       if offer.swallowed == 0 and offer.held_back_by is none { return offer }
       found.push(offer)
     }

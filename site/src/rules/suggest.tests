@@ -54,3 +54,19 @@ test "a suggestion's figures are those of its settings" (recording: Recording, l
     expect offer.swallowed == find_flags(recording, offer.settings.curve, output, limits).size
   }
 }
+
+test "there are suggestions however far apart the speakers are" {
+  var recording = perform(each(Scene.interview, Scene.call_in))
+  raised_by = each(-12, -6, 0, 6, 10, 14, 15, 16, 17, 18, 19, 20, 21, 22, 26) * db
+  for edit reading in recording.readings {
+    if reading.mark == ben { reading.level += raised_by }
+  }
+
+  // With readings further apart, the compressor follows the soft ends of words more closely.
+  recording.step = each(10, 100)
+  offers = suggest(recording, usual)
+
+  // Softening one speaker's shouts can keep a small gap from narrowing, and that isn't offered.
+  is_nearly_level = (summarize(recording, recording.levels()).gap else 0) < 2 * db
+  expect offers.size == 3 or (is_nearly_level and not offers.is_empty())
+}
