@@ -130,3 +130,24 @@ test "the page survives random use" {
   set_time_limit(120s)
   open_tab("/").run_random_steps(60)
 }
+
+test "the limits and the pins are drawn at their levels and times" {
+  tab = open_with(short_talk)
+  tab.type("Reacts in", "0")
+  tab.type("Lets go in", "0")
+  lane = tab.bounding_box(css("#levels"))
+
+  // The lane runs from +4 dB down to -80 dB, and is eight readings wide.
+  levels = tab.bounding_boxes(css(".limit"))
+    .map(line => (4.0 - 84.0 * (line.y + line.height / 2.0 - lane.y) / lane.height).round())
+  expect levels == [-6.0, -50.0]
+  starts = tab.bounding_boxes(css(".pin")).map(pin => (8.0 * (pin.x - lane.x) / lane.width).round())
+  expect starts == [0.0, 4.0, 7.0]
+}
+
+// The first curve takes -40 dB to -27, which falls in the hill's step at -26.
+test "a voice's hills stand where it comes in and where it goes out" {
+  tab = open_with("-40 -40 Ana")
+  expect (tab.attribute(css(".hill.coming-in.voice-1"), "points") else "").contains(" 200,292 ")
+  expect (tab.attribute(css(".hill.going-out.voice-1"), "points") else "").contains(" 78,114 ")
+}

@@ -164,11 +164,11 @@ view Axes() {
 view Hills() {
   for i, mark in studio.recording.marks() key i {
     <polygon
-      class="hill {class_of(mark)}"
+      class="hill coming-in {class_of(mark)}"
       points={graph.hill(studio.recording, studio.input, mark, :input)}
     />
     <polygon
-      class="hill {class_of(mark)}"
+      class="hill going-out {class_of(mark)}"
       points={graph.hill(studio.recording, studio.output, mark, :output)}
     />
   }

@@ -3,11 +3,11 @@ import ./paste_dialog { open_with }
 
 with test_tabs
 
-// The number in a score's big figure.
-fn score(tab: BrowserTab, name: Str) -> F64 {
-  figure = tab.texts(css("#{name} .figure"))[0]
+fn number_in(figure: Str) -> F64 {
   figure.replace("−", "-").replace(" dB", "").to_float() else panic("{figure} isn't a number")
 }
+
+fn score(tab: BrowserTab, name: Str) -> F64 { number_in(tab.texts(css("#{name} .figure"))[0]) }
 
 test "a suggestion does what its card says, within the limits that were typed" {
   set_time_limit(120s)
@@ -55,4 +55,23 @@ test "a limit that's typed just before a card is clicked still counts" {
 test "when no settings are found, it says so and offers none" {
   tab = open_with("-100 Ana\n-120 Ben")
   expect tab.count(css(".offer")) == 0 and tab.has_text(css("#advice"), "No settings were found")
+}
+
+test "a card shows the curve that it sets, and the level that it brings a voice to" {
+  tab = open_with("-30 -30 -30 Ana")
+  thumbnail = tab.attribute(css("#firm polyline"), "points")
+  expect thumbnail != tab.attribute(css("polyline.curve"), "points")
+  expect tab.texts(css("#firm .facts > span")) == ["Voices at −19.0 dB"]
+  tab.click(css("#firm"))
+  expect thumbnail == tab.attribute(css("polyline.curve"), "points")
+  expect tab.texts(css("#speakers tbody tr")) == ["Ana −30.0 −19.0 +11.0"]
+}
+
+test "the level on a card is halfway between the two speakers" {
+  tab = open_with("-20 -20 Ana\n-30 -30 Ben")
+  tab.click(css("#gentle"))
+  after = tab.texts(css("#speakers tbody td:nth-child(3)")).map(text => number_in(text))
+  promised =
+    number_in(tab.texts(css("#gentle .facts > span:last-child"))[0].replace("Voices at ", ""))
+  expect after[0] > after[1] + 3.0 and promised.is_near((after[0] + after[1]) / 2.0, 0.06)
 }

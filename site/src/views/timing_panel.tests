@@ -12,3 +12,12 @@ test "each handle sets its own time, and its picture passes through 63% there" {
   expect (tab.attribute(css(".attack polyline"), "points") else "").contains(" 9,37 ")
   expect (tab.attribute(css(".release polyline"), "points") else "").contains(" 12,63 ")
 }
+
+test "a handle that's let go is saved, as one step for Undo" {
+  tab = open_tab("/")
+  tab.type("Reacts in", "9")
+  tab.type("Lets go in", "12")
+  tab.click("Undo")
+  tab.reload()
+  expect tab.texts(css(".lag h2")) == ["Reacts in 50 ms", "Lets go in 500 ms"]
+}
