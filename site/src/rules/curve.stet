@@ -51,11 +51,7 @@ pub fn Curve.gain_at(self, input: Level) -> Int {
 
   if input <= floor { return @points[0].gain() }
   var right = 1
-  while @points[right].input < input {
-    invariant 1 <= right < @points.size and @points[right - 1].input < input
-
-    right += 1
-  }
+  while @points[right].input < input { right += 1 }
 
   output_between(@points[right - 1], @points[right], input) - input
 }

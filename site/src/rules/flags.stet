@@ -13,8 +13,8 @@ pub table Fault | label: Str {
 // `amount` is how much gain the beginning loses, or how far the stretch goes over its limit.
 pub data Flag { fault: Fault, stretch: Stretch, amount: Int }
 
-pub const beginning_milliseconds = 60
-pub const swallowed_loss = 4 * db
+const beginning_milliseconds = 60
+const swallowed_loss = 4 * db
 
 // The flags come in order of time.
 pub fn find_flags(recording: Recording, curve: Curve, output: [Int], limits: Limits) -> List<Flag> {
@@ -98,7 +98,7 @@ fn loudest(levels: [Int], stretch: Stretch) -> Int {
 }
 
 // Where the first 60 ms of a word end. They always have at least one reading.
-pub fn end_of_beginning(recording: Recording, word: Stretch) -> Int {
+fn end_of_beginning(recording: Recording, word: Stretch) -> Int {
   min(word.end, word.start + max(1, beginning_milliseconds / recording.step))
 }
 

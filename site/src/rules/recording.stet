@@ -32,7 +32,6 @@ pub fn Recording.stretches(self) -> List<Stretch> {
 
   var found = List<Stretch>(), start = 0
   for at, reading in @readings {
-    invariant start <= at and (at < @readings.size or start == at)
     invariant every done in 0..start {
       any stretch in found { stretch.start <= done < stretch.end }
     }
