@@ -29,7 +29,13 @@ a time in seconds and one level.
 
 With bare levels, the page guesses the pauses and splits the speech into a louder and a quieter
 voice. It takes up to 36,000 readings and 12 speakers. Levels are rounded to 0.01 dB as they're read,
-anything below −120 dB counts as −120, and times are counted from the first reading.
+and anything below −120 dB counts as −120.
+
+A reading's time is the one that was pasted, less the first reading's, kept to a microsecond. The
+page cuts it to a hundredth of a second, and the download rounds it to a thousandth. The recording
+lasts until its last time, plus the average space between two readings. Times only have to be roughly
+even: the compressor treats them as even and the plot draws every reading equally wide, while the
+time axis, the zoom and **Listen** follow the times.
 
 ## What the words mean
 

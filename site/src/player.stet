@@ -1,6 +1,7 @@
 // Plays the part of the recording that's in view, over and over, while the curve is being bent.
 import ./rules/level { silence }
 import ./rules/murmur { Tone, tone_at }
+import ./rules/recording { millisecond }
 import ./studio
 import ./synth { Loudspeaker }
 import ./viewport
@@ -13,10 +14,10 @@ pub table Side | label: Str {
 pub var side = Side.after
 pub var is_playing = false
 
-// How many milliseconds into the recording it has got.
-var position = 0
+// The time in the recording that it has got to.
+var time = 0
 
-live playhead = @position / studio.recording.step
+live playhead = studio.recording.position_at(@time)
 
 // The reading to mark on the timeline and on the curve.
 pub live cursor: Int? = if @is_playing and viewport.span.has(@playhead) {
@@ -29,7 +30,7 @@ pub fn choose_side(chosen: Side) { @side = chosen }
 
 pub fn toggle() {
   @is_playing = not @is_playing
-  if @is_playing { @position = viewport.span.start * studio.recording.step }
+  if @is_playing { @time = studio.recording.time_at(viewport.span.start) }
 
   // Some browsers only let sound begin in the handler of a click.
   Loudspeaker.play(Tone { voice: 0.0, hiss: 0.0 })
@@ -41,7 +42,7 @@ task play {
 
   var last = Clock.monotonic()
   loop {
-    if not viewport.span.has(@playhead) { @position = viewport.span.start * studio.recording.step }
+    if not viewport.span.has(@playhead) { @time = studio.recording.time_at(viewport.span.start) }
     level = if @side == :before { studio.input[@playhead] } else { studio.output[@playhead] }
     room = studio.before.pauses?.average else silence
     Loudspeaker.play(tone_at(studio.recording, @playhead, level, room))
@@ -49,6 +50,6 @@ task play {
     await sleep(15ms)
     elapsed = (Clock.monotonic() - last).ms()
     last += Duration.from_ms(elapsed)
-    @position += elapsed
+    @time += elapsed * millisecond
   }
 }

@@ -1,7 +1,7 @@
 // Which part of the recording is in view, and which reading is being pointed at.
 import widgets/range_slider { Range }
 import ./rules/plot { Span }
-import ./rules/recording { Stretch }
+import ./rules/recording { Stretch, second }
 import ./studio
 
 var range = whole_range()
@@ -25,10 +25,12 @@ pub fn show_all() { @range = whole_range() }
 
 pub fn show(part: Span) { @range = Range { low: part.start, high: part.end } }
 
-// Shows a word or a pause, with a second on each side of it.
+// Shows a word or a pause, with as many readings as fit in a second on each side of it.
 pub fn show_around(stretch: Stretch) {
-  margin = 1000 / studio.recording.step
-  show(Span.within(@count, stretch.start - margin, stretch.end + margin))
+  recording = studio.recording
+  last_left_out = recording.position_at(recording.time_at(stretch.start) - second - 1)
+  end = recording.position_at(recording.time_at(stretch.end) + second)
+  show(Span.within(@count, last_left_out + 1, end))
 }
 
 pub fn point_at(at: Int?) { @pointer = at }

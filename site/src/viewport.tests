@@ -57,3 +57,21 @@ test "pointing at a reading gives its figures, and shows its place on the curve"
   tab.hover("Straighten")
   expect tab.count(css(".readout, .heard")) == 0
 }
+
+test "a flag near either end is shown with as many readings as any other" {
+  tab = open_with(
+    each(
+      "-40 pause\n" + "-20 ".repeat(198) + "Ana\n-40 pause",
+      List
+        .filled_by(
+          200,
+          at => "{F64(at) / 20.0} {if at % 199 == 0 { "-40 pause" } else { "-20 Ana" }}",
+        )
+        .join("\n"),
+    )
+  )
+  tab.click("Show 0:00.00")
+  expect in_view(tab) == (0, 41)
+  tab.click("Show 0:09.95")
+  expect in_view(tab) == (159, 41)
+}

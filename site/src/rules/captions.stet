@@ -1,15 +1,15 @@
 // The strip under the plot that says who's speaking, and what they say if that's known.
 import ./plot { Span }
-import ./recording { Mark, Recording }
+import ./recording { Mark, Recording, second }
 
 pub data Caption { key start: Int, end: Int, mark: Mark, text: Text }
 
 // A view that's shorter than this has room for each word under its own sound.
-const word_by_word_milliseconds = 5000
+const word_by_word_length = 5 * second
 
 pub fn captions(recording: Recording, span: Span) -> List<Caption> {
-  is_word_by_word =
-    not recording.words.is_empty() and span.size() * recording.step <= word_by_word_milliseconds
+  length = recording.time_at(span.end) - recording.time_at(span.start)
+  is_word_by_word = not recording.words.is_empty() and length <= word_by_word_length
   all = if is_word_by_word { words_of(recording) } else { turns_of(recording) }
 
   // One that's under a hundredth of the plot would be too narrow to see.

@@ -3,7 +3,7 @@ import csv
 import ./compressor { Settings }
 import ./curve { Point }
 import ./level { in_db, to_decibels }
-import ./recording { Recording }
+import ./recording { Recording, millisecond }
 
 pub fn settings_in_words(settings: Settings) -> Text {
   var lines: List<Text> = [
@@ -39,7 +39,8 @@ pub fn levels_as_csv(recording: Recording, output: [Int]) -> Text {
   var sheet = csv.Writer.for_people(',')
   sheet.write_row(["seconds", "who", "before_db", "after_db"])
   for at, reading in recording.readings {
-    seconds = (F64(at * recording.step) / 1000.0).to_fixed(3)
+    milliseconds = (recording.time_at(at) + millisecond / 2) / millisecond
+    seconds = (F64(milliseconds) / 1000.0).to_fixed(3)
     who = if reading.mark == :pause { "pause" } else { recording.name_of(reading.mark) }
     (before, after) = (to_decibels(reading.level), to_decibels(output[at]))
     sheet.write_row([seconds, who, before.to_fixed(2), after.to_fixed(2)])

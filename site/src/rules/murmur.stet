@@ -1,7 +1,7 @@
 // Readings have no sound in them, so the page hums each speaker at their level, over the room's
 // hiss.
 import ./level { to_decibels }
-import ./recording { Recording }
+import ./recording { Recording, second }
 
 // `voice` and `hiss` are amplitudes, where 1 is 0 dB. `pitch` and `brightness` are in hertz.
 pub data Tone { voice: F64, hiss: F64, pitch: F64 = 150.0, brightness: F64 = 900.0 }
@@ -15,7 +15,7 @@ pub fn tone_at(recording: Recording, at: Int, level: Int, room: Int) -> Tone {
   :speech(speaker) = reading.mark else return Tone { voice: 0.0, hiss: amplitude(level) }
 
   // Two slow waves stand in for the tune of a sentence, and a quick one for its vowels.
-  seconds = F64(at * recording.step) / 1000.0
+  seconds = F64(recording.time_at(at)) / F64(second)
   lilt = 0.07 * (5.3 * seconds).sin() + 0.05 * (13.1 * seconds).sin()
   Tone {
     voice: amplitude(level),

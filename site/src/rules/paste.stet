@@ -3,7 +3,7 @@ import json { Json }
 import unicode
 import ./guess
 import ./level { Level, from_decibels, silence }
-import ./recording { Mark, Reading, Recording, Step }
+import ./recording { Mark, Reading, Recording, Step, second }
 import ./rows { Problem, Row, problem_on, read_rows }
 
 // That's an hour at ten readings a second. With many more, dragging would be jerky.
@@ -26,9 +26,7 @@ pub fn Paste.parse(self) -> Parsed {
 
   timed_step = step_from_times(rows)
   has_times = timed_step is not none
-  if has_times {
-    for edit row in rows { _ = row.numbers.remove(0) }
-  }
+  times: List<Int> = if has_times { take_times(edit rows) } else { [] }
 
   count = rows.sum(row => row.numbers.size)
   if count > max_readings {
@@ -39,12 +37,14 @@ pub fn Paste.parse(self) -> Parsed {
 
   step = timed_step else @step
   if rows.any(row => not row.name.is_empty()) {
-    return Parsed { recording: marked_recording(rows, step), has_times, guessed_below: none }
+    recording = Recording { ..marked_recording(rows, step), times }
+    return Parsed { recording, has_times, guessed_below: none }
   }
 
   levels = rows.flat_map(row => levels_in(row))
   below = @pause_below else guess.pause_threshold(levels)
-  Parsed { recording: guess.mark_by_loudness(levels, step, below), has_times, guessed_below: below }
+  recording = Recording { ..guess.mark_by_loudness(levels, step, below), times }
+  Parsed { recording, has_times, guessed_below: below }
 }
 
 // Rows have times if each has two numbers, and the first ones start from 0 or more and go up.
@@ -63,6 +63,18 @@ fn step_from_times(rows: [Row]) -> Step? {
 
   Step.of((1000.0 * seconds).round().to_int_clamped(0, 1001))
     else fail Problem { message: "Times have to be in seconds, and from 0.001 to 1 apart." }
+}
+
+// Removes the column of times, and returns it counted from the first.
+fn take_times(edit rows: List<Row>) -> List<Int> {
+  first = rows[0].numbers[0]
+  var times = List<Int>()
+  for edit row in rows {
+    time = ((row.numbers.remove(0) - first) * F64(second)).round()
+    times.push(time.to_int() else panic("the times are about a second apart at most"))
+  }
+
+  times
 }
 
 fn levels_in(row: Row) -> List<Level> {

@@ -1,7 +1,7 @@
 // The shapes of the timeline. In its SVG, x counts readings and y counts decibels down from 0.
 import ./flags { Fault, Flag }
 import ./level { db, floor, to_decibels }
-import ./recording { Mark, Recording }
+import ./recording { Mark, Recording, millisecond }
 
 // The readings that are in view.
 pub data Span { start: Size, end: Size } where start < end
@@ -127,14 +127,22 @@ const tick_gaps = [
 
 const max_ticks = 8
 
+// How far across the plot a time is, from 0 to 100. Every reading is drawn as wide as the next,
+// however long it lasts.
+fn percent_across(span: Span, recording: Recording, time: Int) -> F64 {
+  at = recording.position_at(time)
+  (begins, ends) = (recording.time_at(at), recording.time_at(at + 1))
+  100.0 * (F64(at - span.start) + F64(time - begins) / F64(ends - begins)) / F64(span.size())
+}
+
 // Round times to write along the bottom.
-pub fn ticks(span: Span, step: Int) -> List<Tick> {
-  (from, length) = (span.start * step, span.size() * step)
-  gap = tick_gaps.first_where(gap => length <= gap * max_ticks) else 7_200_000
+pub fn ticks(span: Span, recording: Recording) -> List<Tick> {
+  (from, to) = (recording.time_at(span.start), recording.time_at(span.end))
+  gap = tick_gaps.first_where(gap => to - from <= gap * millisecond * max_ticks) else 7_200_000
   var found = List<Tick>()
-  for index in from.ceil_div(gap)..(from + length).ceil_div(gap) {
+  for index in from.ceil_div(gap * millisecond)..to.ceil_div(gap * millisecond) {
     milliseconds = index * gap
-    percent = 100.0 * F64(milliseconds - from) / F64(length)
+    percent = percent_across(span, recording, milliseconds * millisecond)
     clock = "{milliseconds / 60_000}:{(milliseconds / 1000 % 60).zero_pad(2)}"
     label = if gap < 1000 { "{clock}.{(milliseconds / 10 % 100).zero_pad(2)}" } else { clock }
     found.push(Tick { milliseconds, percent, label })

@@ -9,8 +9,16 @@ pub data Reading { level: Level, mark: Mark }
 // The milliseconds from one reading to the next.
 pub type Step = Int where 1 <= it <= 1000, "Enter a whole number from 1 to 1000."
 
+// Times are counted in whole microseconds from the first reading.
+pub const millisecond = 1000
+pub const second = 1000 * millisecond
+
 pub data Recording {
+  // The compressor takes the readings to be this far apart. It may be a rounded average, so for
+  // when a reading comes, use `time_at`.
   step: Step,
+  // Each reading's time, if they came with times.
+  times: List<Int> = [],
   speakers: List<Text>,
   readings: List<Reading>,
   // What's said, by the reading at which each word begins. Only a made-up conversation has any.
@@ -59,8 +67,38 @@ pub fn Recording.name_of(self, mark: Mark) -> Text {
   }
 }
 
+// When a reading begins. Past either end, times go on at the average spacing, so the position after
+// the last reading gives the recording's length.
+pub fn Recording.time_at(self, at: Int) -> Int {
+  claim if 0 <= at < @times.size { result == @times[at] }
+  claim if @times.is_empty() { result == at * @step * millisecond }
+
+  if @times.is_empty() { return at * @spacing() }
+  nearest = at.clamp(0, @times.size - 1)
+  @times[nearest] + (at - nearest) * @spacing()
+}
+
+// The position that a time falls in, which may be past either end.
+pub fn Recording.position_at(self, time: Int) -> Int {
+  claim if @times.is_empty() {
+    result * @step * millisecond <= time < (result + 1) * @step * millisecond
+  } else if @times[0] <= time < @times[@times.size - 1] {
+    @times[result] <= time < @times[result + 1]
+  }
+
+  if @times.is_empty() { return time.floor_div(@spacing()) }
+  last = @times.size - 1
+  if time < @times[0] { return (time - @times[0]).floor_div(@spacing()) }
+  if time >= @times[last] { return last + (time - @times[last]) / @spacing() }
+  @times.partition_point(it => it <= time) - 1
+}
+
+fn Recording.spacing(self) -> Int {
+  if @times.size < 2 { @step * millisecond } else { @times[@times.size - 1] / (@times.size - 1) }
+}
+
 // When a reading comes, as in "1:05.20".
 pub fn Recording.time_of(self, at: Int) -> Text {
-  hundredths = at * @step / 10
+  hundredths = @time_at(at) / (10 * millisecond)
   "{hundredths / 6000}:{(hundredths / 100 % 60).zero_pad(2)}.{(hundredths % 100).zero_pad(2)}"
 }

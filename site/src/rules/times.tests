@@ -65,7 +65,7 @@ test "each time on the axis stands at the reading that it falls in" (meter: Mete
   times = meter.times()
   start = Int(a) % (times.size - 1)
   span = Span { start, end: start + 1 + Int(b) % (times.size - 1 - start) }
-  found = ticks(span, meter.recording().step)
+  found = ticks(span, meter.recording())
   expect not found.is_empty() or times[span.end] - times[span.start] < 10_000
   for tick in found {
     time = read_back(tick.label)

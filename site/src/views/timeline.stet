@@ -157,7 +157,7 @@ view Captions(span: Span) {
 
 view Times(span: Span) {
   <div class="times" aria-hidden="true">
-    for tick in plot.ticks(span, studio.recording.step) {
+    for tick in plot.ticks(span, studio.recording) {
       <span style.left="{tick.percent}%">{tick.label}</span>
     }
   </div>
