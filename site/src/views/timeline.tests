@@ -1,5 +1,12 @@
+import random
 import test_tabs { BoundingBox, BrowserTab, css, open_tab }
+import ../rules/compressor
+import ../rules/flags { Fault, Flag, find_flags }
+import ../rules/measure { Limits }
+import ../rules/paste { Paste }
+import ../rules/setup { first_guess }
 import ../viewport { in_view }
+import ./paste_dialog { open_with }
 
 with test_tabs
 
@@ -48,4 +55,60 @@ test "one shout among the hiss has its own icon, and zooming in brings back the 
   tab.click("Over the ceiling at 4:57.00")
   expect in_view(tab) == (2960, 45) and icons_apart(tab).size == 3
   expect tab.is_visible("Swelling hiss at 4:56.50") and tab.is_visible("Swelling hiss at 4:59.50")
+}
+
+// Words and pauses of any length and level, in any order. Most have only a reading or two.
+fn jumble(edit rng: random.Rng) -> Text {
+  var lines = List<Text>()
+  for _ in 0..200 {
+    length = 1 + rng.below(if rng.below(10) == 0 { 40 } else { 2 })
+    lines.push("-{rng.below(60)} ".repeat(length) + ["Ana", "Ben", "pause"][rng.below(3)])
+  }
+
+  lines.join("\n")
+}
+
+test "at any width and zoom, the icons are apart, show each kind, and lead to their own flags" {
+  set_time_limit(120s)
+  var rng = random.new(each(0..3))
+  text = jumble(edit rng)
+  (recording, settings) = (Paste { text }.parse().recording, first_guess().settings)
+  output = compressor.process(recording, settings)
+  all = find_flags(recording, settings.curve, output, Limits { ceiling: -2000, noise: -5000 })
+  tab = open_with(text)
+  tab.type("Ceiling", "-20")
+  tab.press("enter")
+  for width in [320, 390, 700 + rng.below(600), 1440] {
+    tab.resize(width, 900)
+    for size in [output.size, 21 + rng.below(200), 20] {
+      start = rng.below(output.size - size + 1)
+      tab.type("Start of the view", "0")
+      tab.type("End of the view", "{start + size}")
+      tab.type("Start of the view", "{start}")
+      due = all.filter(flag => flag.stretch.start < start + size and start < flag.stretch.end)
+      for fault in Fault.all {
+        (flagged, shown) = (due.count(it => it.fault == fault), tab.count(css(".pin.{fault.name}")))
+        expect if size == 20 { shown == flagged } else { min(1, flagged) <= shown <= flagged }
+      }
+
+      if due.is_empty() { continue }
+      _ = icons_apart(tab)
+      titles = due.map(it => "{it.fault.label} at {recording.time_of(it.stretch.start)}")
+      pinned = List.filled_by(due.size, it => it).filter(it => tab.is_visible(titles[it]))
+      chosen = pinned[rng.below(pinned.size)]
+      click_icon(tab, titles[chosen])
+      stretch = due[chosen].stretch
+      count = stretch.end - stretch.start + 40
+      expect in_view(tab) == ((stretch.start - 20).clamp(0, output.size - count), count)
+    }
+  }
+}
+
+// The click goes to whatever is on top there.
+fn click_icon(tab: BrowserTab, title: Str) {
+  icon = css(".pin[aria-label='{title}'] svg")
+  box = tab.bounding_box(icon)
+  tab.point_at(icon, box.width - 1.0, box.height / 2.0)
+  tab.pointer_down()
+  tab.pointer_up()
 }
