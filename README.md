@@ -37,6 +37,9 @@ lasts until its last time, plus the average space between two readings. Times on
 even: the compressor treats them as even and the plot draws every reading equally wide, while the
 time axis, the zoom and **Listen** follow the times.
 
+Each kind of flag has its own row of icons over the plot. Where a row has no room for them all it
+shows fewer, and the closest zoom shows every one. The Flags table always lists them all.
+
 ## What the words mean
 
 - The **compressor** follows the level in decibels with a lag, and applies the curve's gain for the
@@ -60,6 +63,9 @@ These are proved for every recording and every setting, in site/src/rules.
   also makes the gap narrower than the recording's own, or leaves it at 1 dB or less. Both are
   checked on every call: a search proposes settings, and the proof is that any which fail the check
   are dropped. The averaging behind the gap is only tested.
+- At any zoom and width, every kind of flag that's in view is given an icon, and no two icons of one
+  kind are given overlapping places. That they're drawn in those places, and that the rows are
+  apart, is only tested.
 
 These are only tested.
 
@@ -67,6 +73,9 @@ These are only tested.
   can come back with fewer than three suggestions, and if it has none the page says so.
 - The compressor's lag, the gain between two points, and which beginnings are swallowed.
 - Reading pasted text, and guessing its marks.
+- That the times which are shown and downloaded are the pasted ones. Only the lookup between a
+  reading and its time is proved.
+- That the closest zoom has an icon for every flag.
 - All that the page shows, saves and exports. The tests check which levels are sent to be played,
   but not the sound that comes out.
 

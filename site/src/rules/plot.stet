@@ -151,22 +151,67 @@ pub fn ticks(span: Span, recording: Recording) -> List<Tick> {
   found
 }
 
-// A flag's place along the top of the plot, in percent.
-pub data Pin { flag: Flag, left: F64, width: F64 }
+// A part of the plot's width, in pixels from its left edge.
+pub data Extent { left: Int, right: Int }
 
-// Of the flags of one kind that would be drawn on top of each other, only the first gets a pin.
-pub fn pins(flags: [Flag], span: Span) -> List<Pin> {
-  var found = List<Pin>()
-  for fault in Fault.all {
-    var free_from = 0.0
-    for flag in flags {
-      if flag.fault != fault or not span.overlaps(flag.stretch.start, flag.stretch.end) { continue }
-      left = span.percent(flag.stretch.start)
-      if left < free_from { continue }
-      found.push(Pin { flag, left, width: span.percent(flag.stretch.end) - left })
-      free_from = left + 1.0
+// A flag's place above the plot. Each kind of flag has a row of its own, since one word may have
+// two.
+pub data Pin { flag: Flag, bar: Extent, icon: Extent }
+
+// This includes a little room on each side.
+const icon_pixels = 18
+
+// A flag in view gets a pin if its icon is clear of the last one of its kind.
+pub fn pins(flags: [Flag], span: Span, plot_pixels: Size) -> List<Pin> {
+  // No icon covers another in its row.
+  claim every later in 0..result.size {
+    every earlier in 0..later {
+      result[earlier].flag.fault != result[later].flag.fault
+        or result[earlier].icon.right <= result[later].icon.left
     }
   }
 
+  // Every kind of flag that's in view has a pin, and every pin is for a flag that's in view.
+  claim every flag in flags {
+    not is_in_view(flag, span) or any pin in result { pin.flag.fault == flag.fault }
+  }
+
+  claim every pin in result { flags.has(pin.flag) and is_in_view(pin.flag, span) }
+
+  var found = List<Pin>(), free_from = Map<Fault, Int>()
+  for flag in flags {
+    invariant every pin in found {
+      free_from.get(pin.flag.fault) is some(free) and pin.icon.right <= free
+    }
+
+    if not is_in_view(flag, span) { continue }
+    pin = pin_for(flag, span, plot_pixels)
+    if free_from.get(flag.fault) is some(free) and pin.icon.left < free { continue }
+    free_from[flag.fault] = pin.icon.right
+    found.push(pin)
+  }
+
   found
+}
+
+fn is_in_view(flag: Flag, span: Span) -> Bool {
+  span.overlaps(flag.stretch.start, flag.stretch.end)
+}
+
+fn pin_for(flag: Flag, span: Span, plot_pixels: Size) -> Pin {
+  left = span.pixel(flag.stretch.start, plot_pixels)
+  right = span.pixel(flag.stretch.end, plot_pixels)
+
+  // The closest zoom has to show every flag, and on a phone a reading is narrower than an icon.
+  width = if span.size() <= fewest_in_view { min(icon_pixels, right - left) } else { icon_pixels }
+  icon_left = left + (right - left - width).floor_div(2)
+  Pin {
+    flag,
+    bar: Extent { left, right },
+    icon: Extent { left: icon_left, right: icon_left + width },
+  }
+}
+
+fn Span.pixel(self, at: Int, plot_pixels: Size) -> Int {
+  plot_pixels * (at.clamp(@start, @end) - @start) / @size()
 }

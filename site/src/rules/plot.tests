@@ -36,13 +36,28 @@ test "only what's over the base is in its area" {
 
 test "flags of one kind that would overlap share a pin, and those out of view have none" {
   flags = [(Fault.hiss, 10), (:hiss, 1200), (:hiss, 1205), (:peak, 1205), (:hiss, 1500)].map(
-    ((fault, start)) => Flag {
-      fault,
-      stretch: recording.Stretch { start, end: start + 5, mark: pause },
-      amount: 1,
-    }
+    ((fault, start)) => flag_on(fault, start, start + 5)
   )
-  expect pins(flags, Span { start: 1000, end: 2000 })
-      .map(pin => (pin.flag.fault, pin.left, pin.width))
-    == [(:hiss, 20.0, 0.5), (:hiss, 50.0, 0.5), (:peak, 20.5, 0.5)]
+  expect pins(flags, Span { start: 1000, end: 2000 }, 2000)
+      .map(pin => (pin.flag.fault, pin.bar.left, pin.bar.right))
+    == [(:hiss, 400, 410), (:peak, 410, 420), (:hiss, 1000, 1010)]
+}
+
+fn flag_on(fault: Fault, start: Size, end: Size) -> Flag {
+  Flag { fault, stretch: recording.Stretch { start, end, mark: pause }, amount: 1 }
+}
+
+fn icons(flags: [Flag], end: Size, plot_pixels: Size) -> List<(Int, Int)> {
+  pins(flags, Span { start: 0, end }, plot_pixels).map(pin => (pin.icon.left, pin.icon.right))
+}
+
+test "an icon is over the middle of what's in view of its flag, and is left out only for want of room" {
+  flags = [flag_on(:peak, 10, 12), flag_on(:peak, 12, 14), flag_on(:peak, 14, 500)]
+  expect icons(flags, 100, 900) == [(90, 108), (108, 126), (504, 522)]
+  expect icons(flags, 100, 800) == [(79, 97), (447, 465)]
+}
+
+test "at the closest zoom, an icon shrinks to fit a narrow flag" {
+  flags = [flag_on(:peak, 0, 1), flag_on(:peak, 1, 2), flag_on(:peak, 2, 4)]
+  expect icons(flags, 20, 260) == [(0, 13), (13, 26), (30, 48)]
 }

@@ -46,24 +46,28 @@ path { vector-effect: non-scaling-stroke; }
 .times { position: relative; height: 0.9rem; overflow: hidden; }
 .times span { padding: 0.15rem 0 0 0.2rem; border-left: 1px solid var(--input); }
 
-.pins { position: relative; height: 1.25rem; }
+/* Each kind of flag has a row. They stay when empty, or the plot would move during a drag. */
+.pins { --row: 1.15rem; position: relative; height: calc(3 * var(--row)); }
+.pin.peak { top: 0; }
+.pin.swallowed { top: var(--row); }
+.pin.hiss { top: calc(2 * var(--row)); }
 
 .pin {
   position: absolute;
-  bottom: 0;
-  display: flex;
   min-width: 3px;
   min-height: 0;
   padding: 0;
   border-radius: 0;
   cursor: zoom-in;
-  height: 100%;
+  height: var(--row);
   border-bottom: 3px solid var(--tone);
   color: var(--tone);
   font-size: 0.8rem;
 }
 
-.pin :global(svg) { flex: none; }
+/* An icon may reach over the next flag's bar, and still takes its own clicks there. */
+.pin span { position: absolute; z-index: 1; inset-block: 0; display: flex; align-items: center; justify-content: center; }
+.pin :global(svg) { max-width: 100%; max-height: 100%; }
 
 .levels > svg { touch-action: pan-y; }
 .zoomed > svg { cursor: grab; }

@@ -1,4 +1,5 @@
 // The plot of the recording before and after the compressor, with the gain below it.
+import page
 import ../player
 import ../rules/captions { captions }
 import ../rules/flags { Flag }
@@ -48,22 +49,34 @@ view Legend() {
 }
 
 view Pins(span: Span) {
+  var pixels: Size = 0
+
+  task measure {
+    await page.watch_rect(".pins", box => @pixels = Size((box?.width else 0.0).to_int_clamped()))
+  }
+
   <div class="pins">
-    for pin in plot.pins(studio.flags, span) key (pin.flag.fault.name, pin.flag.stretch.start) {
+    for pin in plot.pins(studio.flags, span, @pixels)
+        key (pin.flag.fault.name, pin.flag.stretch.start) {
       Flag { fault, stretch, .. } = pin.flag
       title = "{fault.label} at {studio.recording.time_of(stretch.start)}"
 
       // The keyboard reaches the flags through their table.
       <button
         class="pin plain {fault.name}"
-        style.left="{pin.left}%"
-        style.width="{pin.width}%"
+        style.left="{pin.bar.left}px"
+        style.width="{pin.bar.right - pin.bar.left}px"
         tabindex="-1"
         aria-label={title}
         data-tip={title}
         on.click={viewport.show_around(stretch)}
       >
-        <FaultIcon fault={fault}/>
+        <span
+          style.left="{pin.icon.left - pin.bar.left}px"
+          style.width="{pin.icon.right - pin.icon.left}px"
+        >
+          <FaultIcon fault={fault}/>
+        </span>
       </button>
     }
   </div>
