@@ -56,7 +56,11 @@ test "a reading for every 1,024 samples keeps its time, after a reload too" {
     expect_one_flag(tab, "9:36.00")
     expect downloaded_row(tab, 27_000) == "576.000,Ben,-2.00,-2.00"
     tab.click("Over the ceiling at 9:36.00")
-    expect reading_at_tick(tab, "9:36.00") == 27_000.0
+    for width in [390, 1440] {
+      tab.resize(width, 900)
+      expect reading_at_tick(tab, "9:36.00") == 27_000.0
+    }
+
     tab.reload()
   }
 }

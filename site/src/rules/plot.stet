@@ -118,7 +118,8 @@ pub fn gain_area(input: [Int], output: [Int], span: Span) -> Text {
   "{edge}V0H{span.start}Z"
 }
 
-pub data Tick { key milliseconds: Int, percent: F64, label: Text }
+// Every other tick is minor, and a phone leaves it out.
+pub data Tick { key milliseconds: Int, percent: F64, label: Text, is_minor: Bool }
 
 const tick_gaps = [
   10, 20, 50, 100, 200, 500, 1000, 2000, 5000, 10_000, 30_000, 60_000, 120_000, 300_000, 600_000,
@@ -145,7 +146,7 @@ pub fn ticks(span: Span, recording: Recording) -> List<Tick> {
     percent = percent_across(span, recording, milliseconds * millisecond)
     clock = "{milliseconds / 60_000}:{(milliseconds / 1000 % 60).zero_pad(2)}"
     label = if gap < 1000 { "{clock}.{(milliseconds / 10 % 100).zero_pad(2)}" } else { clock }
-    found.push(Tick { milliseconds, percent, label })
+    found.push(Tick { milliseconds, percent, label, is_minor: index % 2 == 1 })
   }
 
   found

@@ -93,5 +93,5 @@ path { vector-effect: non-scaling-stroke; }
 @media (max-width: 36rem) {
   .lanes { margin-left: 1.8rem; }
   .levels { min-height: 10rem; }
-  .times span:nth-child(even) { display: none; }
+  .times .minor { display: none; }
 }

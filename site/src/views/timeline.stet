@@ -171,7 +171,7 @@ view Captions(span: Span) {
 view Times(span: Span) {
   <div class="times" aria-hidden="true">
     for tick in plot.ticks(span, studio.recording) {
-      <span style.left="{tick.percent}%">{tick.label}</span>
+      <span class.minor={tick.is_minor} style.left="{tick.percent}%">{tick.label}</span>
     }
   </div>
 }
