@@ -1,7 +1,7 @@
 // Whatever times a meter writes, they're the ones that come back.
 import csv
 import ./export { levels_as_csv }
-import ./paste { Paste }
+import ./paste { Paste, max_readings }
 import ./plot { Span, ticks }
 import ./recording { Recording }
 
@@ -24,6 +24,7 @@ fn Meter.times(self) -> List<Int> {
     }
   }
 
+  times.truncate(max_readings)
   times
 }
 
