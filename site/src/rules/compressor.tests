@@ -28,7 +28,7 @@ test "what follows a shout is held down until the compressor lets go" {
 
 test "the timing goes by the clock, and not by the number of readings" {
   fine = recording_of([(ana, -40, 1), (ana, -10, 5)])
-  coarse = Recording { ..recording_of([(ana, -40, 1), (ana, -10, 1)]), step: 50 }
+  coarse = recording_of([(ana, -40, 1), (ana, -10, 1)], step: 50)
   expect process(fine, two_to_one(50, 500)).last() == process(coarse, two_to_one(50, 500)).last()
 }
 

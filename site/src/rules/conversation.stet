@@ -70,35 +70,43 @@ fn script_for(scene: Scene) -> Script {
 // A scene always gives the same readings.
 pub fn perform(scene: Scene) -> Recording {
   script = script_for(scene)
-  var stage = Stage {
-    recording: Recording { step, speakers: script.voices.map(voice => voice.name), readings: [] },
-    rng: random.new(Int(scene)),
-    hiss: scene.hiss,
-  }
+  var stage = Stage { voices: script.voices, rng: random.new(Int(scene)), hiss: scene.hiss }
 
   for line in script.lines {
     stage.wait(if line.cuts_in { 90 } else { 650 })
-    stage.say_line(line, script.voices[line.speaker])
+    stage.say_line(line)
   }
 
   stage.wait(700)
-  stage.recording
+  var recording = Recording(step, stage.voices.map(voice => voice.name), stage.readings)
+  recording.words = stage.words
+  recording
 }
 
-type Stage { recording: Recording, rng: Rng, hiss: F64 }
+type Stage {
+  voices: List<Voice>,
+  rng: Rng,
+  hiss: F64,
+  readings: List<Reading> = [],
+  words: Map<Int, Text> = Map(),
+}
+  claim every reading in @readings { reading.mark.is_among(@voices.size) }
 
-fn Stage.say_line(edit self, line: Line, voice: Voice) {
+fn Stage.say_line(edit self, line: Line) {
+  decibels = @voices[line.speaker].decibels
   words = line.text.words().list()
   for index, word in words {
     if index > 0 { @wait(pause_after(words[index - 1])) }
     stress = if is_shouted(word) { shout_decibels } else { @wobble(2.5) }
-    @say_word(word, :speech(line.speaker), voice.decibels + stress)
+    @say_word(word, :speech(line.speaker), decibels + stress)
   }
 }
 
 // A word rises quickly, swells once for each syllable, and dies away.
 fn Stage.say_word(edit self, word: Str, mark: Mark, decibels: F64) {
-  @recording.words[@recording.readings.size] = word
+  require mark.is_among(@voices.size)
+
+  @words[@readings.size] = word
   length = (120 + 38 * word.size) / step
   syllables = F64(word.size.ceil_div(4))
   for at in 0..length {
@@ -114,8 +122,10 @@ fn Stage.wait(edit self, milliseconds: Int) {
 }
 
 fn Stage.add(edit self, decibels: F64, mark: Mark) {
+  require mark.is_among(@voices.size)
+
   level: Level = from_decibels(decibels + @wobble(0.7)).clamp(silence, 0)
-  @recording.readings.push(Reading { level, mark })
+  @readings.push(Reading { level, mark })
 }
 
 fn Stage.wobble(edit self, most: F64) -> F64 { most * (2.0 * @rng.float() - 1.0) }

@@ -28,7 +28,7 @@ pub fn mark_by_loudness(levels: [Level], step: Step, pause_below: Level) -> Reco
   })
 
   phrases = phrases_in(readings, step)
-  divide = dividing_level(phrases) else return Recording { step, speakers: ["Voice"], readings }
+  divide = dividing_level(phrases) else return Recording(step, ["Voice"], readings)
 
   for phrase in phrases.filter(phrase => phrase.average() < divide) {
     for at in phrase.start..phrase.end {
@@ -36,7 +36,7 @@ pub fn mark_by_loudness(levels: [Level], step: Step, pause_below: Level) -> Reco
     }
   }
 
-  Recording { step, speakers: ["Louder voice", "Quieter voice"], readings }
+  Recording(step, ["Louder voice", "Quieter voice"], readings)
 }
 
 // `total` and `count` are of its speech, and leave out the short pauses in it.

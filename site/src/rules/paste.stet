@@ -29,6 +29,7 @@ pub fn Paste.parse(self) -> Parsed {
   times: List<Int> = if has_times { take_times(edit rows) } else { [] }
 
   count = rows.sum(row => row.numbers.size)
+  prove if has_times { count == times.size }
   if count > max_readings {
     fail Problem {
       message: "That's {count.with_commas()} readings. Paste a part with at most {max_readings.with_commas()}.",
@@ -37,18 +38,24 @@ pub fn Paste.parse(self) -> Parsed {
 
   step = timed_step else @step
   if rows.any(row => not row.name.is_empty()) {
-    recording = Recording { ..marked_recording(rows, step), times }
+    var recording = marked_recording(rows, step)
+    recording.set_times(times)
     return Parsed { recording, has_times, guessed_below: none }
   }
 
-  levels = rows.flat_map(row => levels_in(row))
+  levels = all_levels(rows)
   below = @pause_below else guess.pause_threshold(levels)
-  recording = Recording { ..guess.mark_by_loudness(levels, step, below), times }
+  var recording = guess.mark_by_loudness(levels, step, below)
+  recording.set_times(times)
   Parsed { recording, has_times, guessed_below: below }
 }
 
 // Rows have times if each has two numbers, and the first ones start from 0 or more and go up.
 fn step_from_times(rows: [Row]) -> Step? {
+  claim if succeeds and result is not none {
+    every row in rows { row.numbers.size == 2 }
+  }
+
   if rows.size < 2 or rows.any(row => row.numbers.size != 2 or row.numbers[0] < 0.0) { return none }
   seconds = (rows[rows.size - 1].numbers[0] - rows[0].numbers[0]) / F64(rows.size - 1)
   if seconds <= 0.0 { return none }
@@ -67,6 +74,9 @@ fn step_from_times(rows: [Row]) -> Step? {
 
 // Removes the column of times, and returns it counted from the first.
 fn take_times(edit rows: List<Row>) -> List<Int> {
+  claim result.size == rows.size == (old rows).size
+  claim every index, row in old rows { rows[index].numbers.size == row.numbers.size - 1 }
+
   first = rows[0].numbers[0]
   var times = List<Int>()
   for edit row in rows {
@@ -77,6 +87,15 @@ fn take_times(edit rows: List<Row>) -> List<Int> {
   times
 }
 
+fn all_levels(rows: [Row]) -> List<Level> {
+  claim if succeeds { result.size == rows.sum(row => row.numbers.size) }
+
+  var levels = List<Level>()
+  for row in rows { levels.append(levels_in(row)) }
+
+  levels
+}
+
 fn levels_in(row: Row) -> List<Level> {
   row.numbers.map(number => {
     Level.of(max(from_decibels(number), silence))
@@ -85,20 +104,28 @@ fn levels_in(row: Row) -> List<Level> {
 }
 
 fn marked_recording(rows: [Row], step: Step) -> Recording {
+  claim if succeeds { result.readings.size == rows.sum(row => row.numbers.size) }
+
   var speakers = List<Text>(), readings = List<Reading>()
   var marks = Map<Text, Mark>()
   for row in rows {
+    invariant every _, mark in marks { mark.is_among(speakers.size) }
+    invariant every reading in readings { reading.mark.is_among(speakers.size) }
+
     levels = levels_in(row)
     if not marks.has(row.name) { marks[row.name] = mark_for(row, edit speakers) }
     mark = marks.get(row.name) else panic("it was just added")
     for level in levels { readings.push(Reading { level, mark }) }
   }
 
-  Recording { step, speakers, readings }
+  Recording(step, speakers, readings)
 }
 
 // Adds the row's speaker to the list, if they're new.
 fn mark_for(row: Row, edit speakers: List<Text>) -> Mark {
+  claim (old speakers).is_prefix_of(speakers)
+  claim if succeeds { result.is_among(speakers.size) }
+
   if row.name.is_empty() {
     fail problem_on(row.line, "add who's speaking, or “pause”, as the other lines do.")
   }

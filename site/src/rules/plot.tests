@@ -24,7 +24,7 @@ test "the ticks are at round times" {
   expect ticks(Span { start: 0, end: 2000 }, recording_of([]))
       .map(tick => (tick.label, tick.percent))
     == [("0:00", 0.0), ("0:05", 25.0), ("0:10", 50.0), ("0:15", 75.0)]
-  expect ticks(Span { start: 3010, end: 3110 }, Recording { ..recording_of([]), step: 20 })
+  expect ticks(Span { start: 3010, end: 3110 }, recording_of([], step: 20))
       .map(tick => (tick.label, tick.percent))
     == [("1:00.50", 15.0), ("1:01.00", 40.0), ("1:01.50", 65.0), ("1:02.00", 90.0)]
 }

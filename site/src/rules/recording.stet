@@ -4,6 +4,10 @@ import ./level { Level }
 // A speaker is known by their position in the recording's list of speakers.
 pub type Mark = pause | speech(Size)
 
+pub fn Mark.is_among(self, speaker_count: Int) -> Bool {
+  if self is :speech(speaker) { speaker < speaker_count } else { true }
+}
+
 pub data Reading { level: Level, mark: Mark }
 
 // The milliseconds from one reading to the next.
@@ -13,16 +17,41 @@ pub type Step = Int where 1 <= it <= 1000, "Enter a whole number from 1 to 1000.
 pub const millisecond = 1000
 pub const second = 1000 * millisecond
 
-pub data Recording {
+pub type Recording {
   // The compressor takes the readings to be this far apart. It may be a rounded average, so for
   // when a reading comes, use `time_at`.
-  step: Step,
+  pub step: Step,
   // Each reading's time, if they came with times.
-  times: List<Int> = [],
-  speakers: List<Text>,
-  readings: List<Reading>,
+  pub readonly times: List<Int> = [],
+  pub readonly speakers: List<Text>,
+  pub readonly readings: List<Reading>,
   // What's said, by the reading at which each word begins. Only a made-up conversation has any.
-  words: Map<Int, Text> = Map(),
+  pub words: Map<Int, Text> = Map(),
+}
+  // If there are times, there's one for each reading, and they go up from 0.
+  claim @times.is_empty() or (@times.size == @readings.size and @times[0] == 0)
+  claim every at in 1..@times.size { @times[at - 1] < @times[at] }
+  // Whoever speaks is on the list, so nobody is left out of the gap or the tables.
+  claim every reading in @readings { reading.mark.is_among(@speakers.size) }
+
+pub fn Recording.new(
+  step: Step,
+  take speakers: List<Text>,
+  take readings: List<Reading>,
+) -> Recording {
+  proved require every reading in readings { reading.mark.is_among(speakers.size) }
+
+  Recording { step, speakers, readings }
+}
+
+pub fn Recording.set_times(edit self, take times: List<Int>) {
+  proved require times.is_empty() or times.size == @readings.size
+
+  // Pasted times are worked out in floats, which no proof here follows, so this is checked.
+  require times.is_empty() or times[0] == 0
+  require every at in 1..times.size { times[at - 1] < times[at] }
+
+  @times = times
 }
 
 // One word or one pause: the readings from `start` up to `end`, which all have the same mark.
@@ -53,7 +82,12 @@ pub fn Recording.stretches(self) -> List<Stretch> {
   found
 }
 
-pub fn Recording.levels(self) -> List<Int> { @readings.map(reading => reading.level) }
+pub fn Recording.levels(self) -> List<Int> {
+  claim result.size == @readings.size
+  claim every at, reading in @readings { result[at] == reading.level }
+
+  @readings.map(reading => reading.level)
+}
 
 // Each speaker's mark, and then that of the pauses.
 pub fn Recording.marks(self) -> List<Mark> {
@@ -86,6 +120,10 @@ pub fn Recording.position_at(self, time: Int) -> Int {
     @times[result] <= time < @times[result + 1]
   }
 
+  // That holds in the last reading and past the ends too, as far as an Int can count.
+  claim if @time_at(result) returns begins { begins <= time }
+  claim if result < Int.max_value() and @time_at(result + 1) returns ends { time < ends }
+
   if @times.is_empty() { return time.floor_div(@spacing()) }
   last = @times.size - 1
   if time < @times[0] { return (time - @times[0]).floor_div(@spacing()) }
@@ -93,7 +131,15 @@ pub fn Recording.position_at(self, time: Int) -> Int {
   @times.partition_point(it => it <= time) - 1
 }
 
+// Each position has a later time than the one before, so a time is never in two of them.
+pub proof fn time_goes_on(recording: Recording, earlier: Int, later: Int) {
+  require earlier < later
+  claim recording.time_at(earlier) < recording.time_at(later)
+}
+
 fn Recording.spacing(self) -> Int {
+  claim result > 0
+
   if @times.size < 2 { @step * millisecond } else { @times[@times.size - 1] / (@times.size - 1) }
 }
 

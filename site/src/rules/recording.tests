@@ -4,14 +4,14 @@ pub const pause = Mark.pause
 pub const ana = Mark.speech(0)
 pub const ben = Mark.speech(1)
 
-// Each run is a mark, a level in decibels, and a number of readings, which are 10 ms apart.
-pub fn recording_of(runs: [(Mark, Int, Int)]) -> Recording {
+// Each run is a mark, a level in decibels, and a number of readings.
+pub fn recording_of(runs: [(Mark, Int, Int)], step: Step = 10) -> Recording {
   readings = runs.flat_map(((mark, decibels, count)) => List.filled(count, Reading {
     level: decibels * db,
     mark,
   }))
 
-  Recording { step: 10, speakers: ["Ana", "Ben"], readings }
+  Recording { step, speakers: ["Ana", "Ben"], readings }
 }
 
 test "a stretch ends where the mark changes, and not where the level does" {
@@ -26,3 +26,11 @@ test "a stretch ends where the mark changes, and not where the level does" {
 
 expect recording_of([]).time_of(6520) == "1:05.20"
 expect recording_of([]).time_of(7) == "0:00.07"
+
+test "a recording goes on at its average spacing, past both ends" {
+  var recording = recording_of([(ana, -20, 3)])
+  recording.set_times([0, 8000, 20_000])
+  expect [-1, 0, 1, 2, 3].map(at => recording.time_at(at)) == [-10_000, 0, 8000, 20_000, 30_000]
+  expect [-1, 0, 7999, 8000, 29_999, 30_000].map(time => recording.position_at(time))
+    == [-1, 0, 0, 1, 2, 3]
+}

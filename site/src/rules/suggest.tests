@@ -56,14 +56,15 @@ test "a suggestion's figures are those of its settings" (recording: Recording, l
 }
 
 test "there are suggestions however far apart the speakers are" {
-  var recording = perform(each(Scene.interview, Scene.call_in))
+  original = perform(each(Scene.interview, Scene.call_in))
+  var readings = original.readings
   raised_by = each(-12, -6, 0, 6, 10, 14, 15, 16, 17, 18, 19, 20, 21, 22, 26) * db
-  for edit reading in recording.readings {
+  for edit reading in readings {
     if reading.mark == ben { reading.level += raised_by }
   }
 
   // With readings further apart, the compressor follows the soft ends of words more closely.
-  recording.step = each(10, 100)
+  recording = Recording(each(10, 100), original.speakers, readings)
   offers = suggest(recording, usual)
 
   // Softening one speaker's shouts can keep a small gap from narrowing, and that isn't offered.
