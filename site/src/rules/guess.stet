@@ -19,8 +19,12 @@ const distinct_gap = 6 * db
 
 // Readings below the threshold are pauses, and each phrase goes to a louder or a quieter voice.
 pub fn mark_by_loudness(levels: [Level], step: Step, pause_below: Level) -> Recording {
+  claim result.step == step and result.speakers.size <= 2
   claim result.readings.size == levels.size
   claim every at, level in levels { result.readings[at].level == level }
+  claim every at, level in levels {
+    (result.readings[at].mark == :pause) == (level < pause_below)
+  }
 
   var readings = levels.map(level => Reading {
     level,

@@ -14,6 +14,10 @@ pub type GraphLevel = Int where floor <= it <= 0
 pub fn to_decibels(level: Int) -> F64 { F64(level) / F64(db) }
 
 pub fn from_decibels(decibels: F64) -> Int {
+  claim if -1000.0 <= decibels <= 1000.0 { (F64(result) - 100.0 * decibels).abs() <= 0.501 }
+  claim if decibels < -120.0 { result <= -12_000 }
+  claim if decibels > 1000.0 { result > 0 }
+
   (decibels * F64(db)).round().to_int_clamped(-1000 * db, 1000 * db)
 }
 

@@ -1,6 +1,10 @@
 // Turns pasted level readings into a recording.
 import json { Json }
 import unicode
+import ./faithful {
+  all_numbers, are_distinct, are_levels_of, are_marks_of, are_times_of, is_faithful, is_level_of,
+  is_mark_of, looks_timed, second_numbers,
+}
 import ./guess
 import ./level { Level, from_decibels, silence }
 import ./recording { Mark, Reading, Recording, Step, second }
@@ -21,7 +25,19 @@ Paste is Json
 pub data Parsed { recording: Recording, has_times: Bool, guessed_below: Level? }
 
 pub fn Paste.parse(self) -> Parsed {
-  var rows = read_rows(@text)
+  claim if succeeds and read_rows(@text) returns rows { is_faithful(result, rows) }
+  claim if succeeds { 1 <= result.recording.readings.size <= max_readings }
+  claim if succeeds { result.recording.speakers.size <= max_speakers }
+  claim if succeeds and not result.has_times { result.recording.step == @step }
+  claim if succeeds and result.guessed_below is some(below) { below == (@pause_below else below) }
+
+  @understand(read_rows(@text))
+}
+
+fn Paste.understand(self, take rows: List<Row>) -> Parsed {
+  proved require every row in rows { row.numbers.size >= 1 }
+  claim if succeeds { is_faithful(result, old rows) }
+
   if rows.is_empty() { fail Problem { message: "There are no readings here." } }
 
   timed_step = step_from_times(rows)
@@ -30,6 +46,7 @@ pub fn Paste.parse(self) -> Parsed {
 
   count = rows.sum(row => row.numbers.size)
   prove if has_times { count == times.size }
+  proof faithful.count_numbers(rows)
   if count > max_readings {
     fail Problem {
       message: "That's {count.with_commas()} readings. Paste a part with at most {max_readings.with_commas()}.",
@@ -52,13 +69,12 @@ pub fn Paste.parse(self) -> Parsed {
 
 // Rows have times if each has two numbers, and the first ones start from 0 or more and go up.
 fn step_from_times(rows: [Row]) -> Step? {
-  claim if succeeds and result is not none {
-    every row in rows { row.numbers.size == 2 }
-  }
+  claim if succeeds { (result is not none) == looks_timed(rows) }
 
   if rows.size < 2 or rows.any(row => row.numbers.size != 2 or row.numbers[0] < 0.0) { return none }
-  seconds = (rows[rows.size - 1].numbers[0] - rows[0].numbers[0]) / F64(rows.size - 1)
-  if seconds <= 0.0 { return none }
+  (first, last) = (rows[0].numbers[0], rows[rows.size - 1].numbers[0])
+  if last <= first { return none }
+  seconds = (last - first) / F64(rows.size - 1)
 
   // Times are often rounded, so they only have to be roughly even.
   for index in 1..rows.size {
@@ -74,8 +90,14 @@ fn step_from_times(rows: [Row]) -> Step? {
 
 // Removes the column of times, and returns it counted from the first.
 fn take_times(edit rows: List<Row>) -> List<Int> {
-  claim result.size == rows.size == (old rows).size
-  claim every index, row in old rows { rows[index].numbers.size == row.numbers.size - 1 }
+  proved require every row in rows { row.numbers.size == 2 }
+  claim are_times_of(result, old rows)
+  claim rows.size == (old rows).size
+  claim every at, row in old rows {
+    identical(rows[at], Row { ..row, numbers: [row.numbers[1]] })
+  }
+
+  claim identical(all_numbers(rows), second_numbers(old rows))
 
   first = rows[0].numbers[0]
   var times = List<Int>()
@@ -88,7 +110,10 @@ fn take_times(edit rows: List<Row>) -> List<Int> {
 }
 
 fn all_levels(rows: [Row]) -> List<Level> {
-  claim if succeeds { result.size == rows.sum(row => row.numbers.size) }
+  claim if succeeds { result.size == all_numbers(rows).size }
+  claim if succeeds {
+    every at, it in all_numbers(rows) { is_level_of(result[at], it.decibels) }
+  }
 
   var levels = List<Level>()
   for row in rows { levels.append(levels_in(row)) }
@@ -97,6 +122,11 @@ fn all_levels(rows: [Row]) -> List<Level> {
 }
 
 fn levels_in(row: Row) -> List<Level> {
+  claim if succeeds { result.size == row.numbers.size }
+  claim if succeeds {
+    every at, number in row.numbers { is_level_of(result[at], number) }
+  }
+
   row.numbers.map(number => {
     Level.of(max(from_decibels(number), silence))
       else fail problem_on(row.line, "{number} is over 0 dB. Levels are in dBFS, such as -23.5.")
@@ -104,18 +134,35 @@ fn levels_in(row: Row) -> List<Level> {
 }
 
 fn marked_recording(rows: [Row], step: Step) -> Recording {
-  claim if succeeds { result.readings.size == rows.sum(row => row.numbers.size) }
+  claim if succeeds { result.step == step }
+  claim if succeeds { are_levels_of(result.readings, all_numbers(rows)) }
+  claim if succeeds {
+    are_marks_of(result.readings, result.speakers, all_numbers(rows))
+  }
+
+  claim if succeeds {
+    are_distinct(result.speakers) and result.speakers.size <= max_speakers
+  }
 
   var speakers = List<Text>(), readings = List<Reading>()
   var marks = Map<Text, Mark>()
-  for row in rows {
-    invariant every _, mark in marks { mark.is_among(speakers.size) }
+  for index, row in rows {
+    invariant every name, mark in marks { is_mark_of(mark, speakers, name) }
+    invariant are_levels_of(readings, all_numbers(rows[..index]))
+    invariant are_marks_of(readings, speakers, all_numbers(rows[..index]))
+    invariant are_distinct(speakers) and speakers.size <= max_speakers
     invariant every reading in readings { reading.mark.is_among(speakers.size) }
 
     levels = levels_in(row)
+    spec earlier = all_numbers(rows[..index])
+    spec these = row.numbers.map(decibels => faithful.Written { decibels, name: row.name })
     if not marks.has(row.name) { marks[row.name] = mark_for(row, edit speakers) }
     mark = marks.get(row.name) else panic("it was just added")
-    for level in levels { readings.push(Reading { level, mark }) }
+    prove are_marks_of(readings, speakers, earlier)
+    prove is_mark_of(mark, speakers, row.name)
+    readings.append(levels.map(level => Reading { level, mark }))
+    prove identical(all_numbers(rows[..index + 1]), earlier + these)
+    prove are_marks_of(readings, speakers, earlier + these)
   }
 
   Recording(step, speakers, readings)
@@ -124,7 +171,9 @@ fn marked_recording(rows: [Row], step: Step) -> Recording {
 // Adds the row's speaker to the list, if they're new.
 fn mark_for(row: Row, edit speakers: List<Text>) -> Mark {
   claim (old speakers).is_prefix_of(speakers)
-  claim if succeeds { result.is_among(speakers.size) }
+  claim if are_distinct(old speakers) { are_distinct(speakers) }
+  claim if (old speakers).size <= max_speakers { speakers.size <= max_speakers }
+  claim if succeeds { is_mark_of(result, speakers, row.name) }
 
   if row.name.is_empty() {
     fail problem_on(row.line, "add who's speaking, or “pause”, as the other lines do.")

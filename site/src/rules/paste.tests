@@ -68,3 +68,13 @@ test "any text is either read or explained" (paste: Paste) {
   parsed = paste.parse() catch _ { return }
   expect not parsed.recording.readings.is_empty()
 }
+
+test "every level to a hundredth is read back exactly" {
+  levels = List.filled_by(12_001, hundredths => -hundredths)
+  text = levels.map(it => "-{-it / 100}.{(-it % 100).zero_pad(2)}").join(" ")
+  expect parse(text).levels() == levels
+}
+
+test "times that rise too little to divide aren't taken for levels" {
+  expect problem_with("0 -20\n0 -20\n5e-324 -20") == "Line 3: the times aren't evenly spaced."
+}

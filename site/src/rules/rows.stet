@@ -11,6 +11,10 @@ pub fn problem_on(line: Int, message: Str) -> Problem {
 
 // Blank lines and comments are skipped, and so is a first line that's only headings.
 pub fn read_rows(text: Str) -> List<Row> {
+  claim if succeeds {
+    every row in result { row.numbers.size >= 1 }
+  }
+
   var rows = List<Row>(), is_first = true
   for index, line in text.replace("\r\n", "\n").replace("\r", "\n").lines() {
     cells = cells_of(line)
