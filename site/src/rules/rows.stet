@@ -15,9 +15,48 @@ pub fn read_rows(text: Str) -> List<Row> {
     every row in result { row.numbers.size >= 1 }
   }
 
+  claim if succeeds and cells_by_line(text) returns lines { are_rows_of(result, lines) }
+
+  rows_from(cells_by_line(text))
+}
+
+fn cells_by_line(text: Str) -> List<List<Text>> {
+  text.replace("\r\n", "\n").replace("\r", "\n").lines().map(line => cells_of(line))
+}
+
+// Each row is its own line's, they're in order, and no line with a number is left out unless it's a
+// comment.
+spec fn are_rows_of(rows: [Row], lines: [List<Text>]) -> Bool {
+  (every row in rows {
+    1 <= row.line <= lines.size and is_row_of(row, lines[row.line - 1])
+  })
+    and (every at in 1..rows.size { rows[at - 1].line < rows[at].line })
+    and every index, cells in lines {
+      not has_readings(cells) or any row in rows { row.line == index + 1 }
+    }
+}
+
+spec fn has_readings(cells: [Text]) -> Bool {
+  (any cell in cells { looks_like_number(cell) }) and not cells[0].starts_with("#")
+}
+
+// The row has all the numbers that the line begins with, and no level is lost in its name.
+spec fn is_row_of(row: Row, cells: [Text]) -> Bool {
+  count = row.numbers.size
+  1 <= count <= cells.size
+    and (every at, number in row.numbers { identical(number_in(cells[at]), some(number)) })
+    and row.name == cells[count..].join(" ")
+    and (count == cells.size or not looks_like_number(cells[count]))
+    and every cell in cells[count..] { not cell.starts_with("-") or number_in(cell) is none }
+}
+
+fn rows_from(lines: [List<Text>]) -> List<Row> {
+  claim if succeeds { are_rows_of(result, lines) }
+
   var rows = List<Row>(), is_first = true
-  for index, line in text.replace("\r\n", "\n").replace("\r", "\n").lines() {
-    cells = cells_of(line)
+  for index, cells in lines {
+    invariant are_rows_of(rows, lines[..index])
+
     if cells.is_empty() or cells[0].starts_with("#") { continue }
     is_heading = is_first and not cells.any(cell => looks_like_number(cell))
     is_first = false
@@ -28,6 +67,8 @@ pub fn read_rows(text: Str) -> List<Row> {
 }
 
 fn read_row(line: Int, cells: [Text]) -> Row {
+  claim if succeeds { result.line == line and is_row_of(result, cells) }
+
   var numbers = List<F64>()
   for cell in cells { numbers.push(number_in(cell) else break) }
 
