@@ -36,6 +36,49 @@ pub spec fn is_within(recording: Recording, levels: [Int], limits: Limits) -> Bo
 // as it's shown, so that the figures on the page add up.
 pub data Loudness { average: Int, peak: Int }
 
+// The spec functions below say what the averages and the gap are, for the claims. They call none of
+// the code that works them out, so that a slip there can't change both.
+pub spec fn is_heard(recording: Recording, mark: Mark) -> Bool {
+  recording.readings.any(reading => reading.mark == mark)
+}
+
+// The mean of the levels that have this mark, to the nearest tenth of a decibel. A half rounds up.
+pub spec fn mean_level(recording: Recording, levels: [Int], mark: Mark) -> Int {
+  require levels.size == recording.readings.size
+
+  count = recording.readings.count(reading => reading.mark == mark)
+  total = range_list(0, levels.size)
+    .sum(at => if recording.readings[at].mark == mark { levels[at] } else { 0 })
+  if count == 0 { 0 } else { (total + 5 * count).floor_div(10 * count) * 10 }
+}
+
+// The mean level of each speaker who says anything.
+pub spec fn speaker_means(recording: Recording, levels: [Int]) -> [Int] {
+  require levels.size == recording.readings.size
+
+  range_list(0, recording.speakers.size)
+    .filter(speaker => is_heard(recording, :speech(speaker)))
+    .map(speaker => mean_level(recording, levels, :speech(speaker)))
+}
+
+pub spec fn lowest(levels: [Int]) -> Int {
+  claim every level in levels { result <= level }
+  claim levels.size == 0 or any level in levels { level == result }
+
+  last = levels.last() else return 0
+  if levels.size == 1 { last } else { min(lowest(levels[..levels.size - 1]), last) }
+}
+
+pub spec fn highest(levels: [Int]) -> Int {
+  claim every level in levels { level <= result }
+  claim levels.size == 0 or any level in levels { level == result }
+
+  last = levels.last() else return 0
+  if levels.size == 1 { last } else { max(highest(levels[..levels.size - 1]), last) }
+}
+
+pub spec fn spread(levels: [Int]) -> Int { highest(levels) - lowest(levels) }
+
 // Returns none if no reading has this mark.
 pub fn loudness_of(recording: Recording, levels: [Int], mark: Mark) -> Loudness? {
   require levels.size == recording.readings.size
@@ -43,8 +86,25 @@ pub fn loudness_of(recording: Recording, levels: [Int], mark: Mark) -> Loudness?
     reading.mark != mark or (result is some(loudness) and levels[at] <= loudness.peak)
   }
 
+  claim (result is not none) == is_heard(recording, mark)
+  claim if result is some(loudness) {
+    loudness.average == mean_level(recording, levels, mark)
+      and any at, reading in recording.readings {
+        reading.mark == mark and levels[at] == loudness.peak
+      }
+  }
+
   var total = 0, count = 0, peak = Int.min_value()
   for at, reading in recording.readings {
+    invariant count == recording.readings[..at].count(it => it.mark == mark)
+    invariant total
+      == range_list(0, at).sum(i => if recording.readings[i].mark == mark { levels[i] } else { 0 })
+    invariant if count == 0 {
+      peak == Int.min_value()
+    } else {
+      any i in 0..at { recording.readings[i].mark == mark and levels[i] == peak }
+    }
+
     if reading.mark != mark { continue }
     total += levels[at]
     count += 1
@@ -52,15 +112,27 @@ pub fn loudness_of(recording: Recording, levels: [Int], mark: Mark) -> Loudness?
   }
 
   if count == 0 { return none }
+  proof rounds_once(total, count)
   Loudness { average: to_nearest_tenth(total.floor_div(count)), peak }
+}
+
+// Rounding down to a hundredth first doesn't change which tenth is nearest.
+proof fn rounds_once(total: Int, count: Int) {
+  require count > 0
+  claim (total.floor_div(count) + 5).floor_div(10) == (total + 5 * count).floor_div(10 * count)
 }
 
 // The average level of each speaker who says anything.
 pub fn voice_levels(recording: Recording, levels: [Int]) -> List<Int> {
   require levels.size == recording.readings.size
+  claim result == speaker_means(recording, levels)
 
   var averages = List<Int>()
   for speaker in 0..recording.speakers.size {
+    invariant averages == range_list(0, speaker)
+      .filter(it => is_heard(recording, :speech(it)))
+      .map(it => mean_level(recording, levels, :speech(it)))
+
     if loudness_of(recording, levels, :speech(speaker)) is some(voice) {
       averages.push(voice.average)
     }
@@ -71,7 +143,7 @@ pub fn voice_levels(recording: Recording, levels: [Int]) -> List<Int> {
 
 // How far the loudest speaker is above the quietest, which takes at least two of them.
 pub fn gap_between(voices: [Int]) -> Int? {
-  claim (result is none) == (voices.size < 2)
+  claim (result is none) == (voices.size < 2) and (result else 0) == spread(voices)
   claim if result is some(gap) {
     every a in voices {
       every b in voices { a - b <= gap }
@@ -93,6 +165,12 @@ pub data Summary { gap: Int?, voices: Int?, peak: Int?, pauses: Loudness? }
 
 pub fn summarize(recording: Recording, levels: [Int]) -> Summary {
   require levels.size == recording.readings.size
+  spec means = speaker_means(recording, levels)
+  claim (result.gap is none) == (means.size < 2) and (result.gap else 0) == spread(means)
+  claim (result.voices is none) == means.is_empty()
+  claim if result.voices is some(mean) { 0 <= means.sum() - mean * means.size < means.size }
+  claim result.peak == levels.max()
+  claim result.pauses == loudness_of(recording, levels, :pause)
 
   voices = voice_levels(recording, levels)
   Summary {

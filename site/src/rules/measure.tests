@@ -25,3 +25,9 @@ test "the gap is the difference between the averages as they're shown" {
   recording = recording_of([(ana, -20, 1), (ben, -30, 1)])
   expect summarize(recording, [-1764, -3566]).gap == 3570 - 1760
 }
+
+test "an average is the nearest tenth, and a half rounds up" {
+  recording = recording_of([(ana, -20, 2), (ben, -30, 3)])
+  expect voice_levels(recording, [-2004, -2006, -3005, -3005, -3006]) == [-2000, -3010]
+  expect voice_levels(recording, [4, 6, 5, 5, 4]) == [10, 0]
+}

@@ -3,7 +3,9 @@ import ./compressor { Settings, Timing, process }
 import ./curve { Curve, Point, spacing }
 import ./flags { count_of, find_flags }
 import ./level { db, floor, notch, to_nearest_notch }
-import ./measure { Limit, Limits, Summary, gap_between, is_within, summarize, voice_levels }
+import ./measure {
+  Limit, Limits, Summary, gap_between, is_within, speaker_means, spread, summarize, voice_levels,
+}
 import ./recording { Recording }
 
 // Over the knee of the curve, it takes `ratio` dB more input to make 1 dB more output.
@@ -43,7 +45,7 @@ pub fn suggest(recording: Recording, limits: Limits) -> List<Suggestion> {
     is_within(recording, process(recording, offer.settings), limits)
   }
 
-  claim every offer in result { narrows_gap(recording, process(recording, offer.settings)) }
+  claim every offer in result { is_closer(recording, process(recording, offer.settings)) }
 
   var offers = List<Suggestion>()
   for strength in Strength.all {
@@ -52,6 +54,15 @@ pub fn suggest(recording: Recording, limits: Limits) -> List<Suggestion> {
   }
 
   offers
+}
+
+// The speakers end up closer together than they were, or within 1 dB.
+spec fn is_closer(recording: Recording, output: [Int]) -> Bool {
+  require output.size == recording.readings.size
+
+  before = spread(speaker_means(recording, recording.readings.map(reading => reading.level)))
+  after = spread(speaker_means(recording, output))
+  after < before or after <= 100
 }
 
 fn is_acceptable(recording: Recording, limits: Limits, settings: Settings) -> Bool {
@@ -66,6 +77,7 @@ fn is_acceptable(recording: Recording, limits: Limits, settings: Settings) -> Bo
 
 fn narrows_gap(recording: Recording, output: [Int]) -> Bool {
   require output.size == recording.readings.size
+  claim result == is_closer(recording, output)
 
   before = gap_between(voice_levels(recording, recording.levels())) else return true
   after = gap_between(voice_levels(recording, output)) else return true
