@@ -1,7 +1,8 @@
 // Finds the places where the compressor spoils the recording, or leaves it outside the limits.
+import ./compressor { Settings, process }
 import ./curve { Curve }
 import ./level { Level, db, silence }
-import ./measure { Limits }
+import ./measure { Limits, highest }
 import ./recording { Recording, Stretch }
 
 pub table Fault | label: Str {
@@ -16,7 +17,6 @@ pub data Flag { fault: Fault, stretch: Stretch, amount: Int }
 const beginning_milliseconds = 60
 const swallowed_loss = 4 * db
 
-// The flags come in order of time.
 pub fn find_flags(recording: Recording, curve: Curve, output: [Int], limits: Limits) -> List<Flag> {
   require output.size == recording.readings.size
 
@@ -27,11 +27,39 @@ pub fn find_flags(recording: Recording, curve: Curve, output: [Int], limits: Lim
     every flag in result { flag.fault == :swallowed }
   }
 
+  // Each flag is true, down to its amount, and every swallowed beginning has one.
+  claim every flag in result { is_true(flag, recording, curve, output, limits) }
+  claim every word: Stretch {
+    if recording.is_whole(word) and is_swallowed(word, recording, curve, output) {
+      any flag in result { flag.fault == :swallowed and flag.stretch == word }
+    }
+  }
+
+  // They're in order of time, and none is counted twice.
+  claim every later in 0..result.size {
+    every earlier in 0..later { comes_before(result[earlier], result[later]) }
+  }
+
   var flags = List<Flag>()
   stretches = recording.stretches()
   for index, stretch in stretches {
     invariant every done in stretches[..index] {
       every at in done.start..done.end { is_reported(recording, output, limits, flags, at) }
+    }
+
+    invariant every flag in flags { is_true(flag, recording, curve, output, limits) }
+    invariant every word in stretches[..index] {
+      if is_swallowed(word, recording, curve, output) {
+        any flag in flags { flag.fault == :swallowed and flag.stretch == word }
+      }
+    }
+
+    invariant every flag in flags {
+      any done in 0..index { flag.stretch == stretches[done] }
+    }
+
+    invariant every later in 0..flags.size {
+      every earlier in 0..later { comes_before(flags[earlier], flags[later]) }
     }
 
     flags.append(flags_in(stretch, recording, curve, output, limits))
@@ -48,6 +76,19 @@ fn flags_in(
   limits: Limits,
 ) -> List<Flag> {
   require stretch.end <= output.size == recording.readings.size
+  proved require recording.is_whole(stretch)
+  claim every flag in result {
+    flag.stretch == stretch and is_true(flag, recording, curve, output, limits)
+  }
+
+  claim if is_swallowed(stretch, recording, curve, output) {
+    any flag in result { flag.fault == :swallowed }
+  }
+
+  claim every later in 0..result.size {
+    every earlier in 0..later { result[earlier].fault != result[later].fault }
+  }
+
   claim every at in stretch.start..stretch.end {
     (output[at] <= limits.ceiling or is_flagged(result, :peak, at))
       and (stretch.mark != :pause or output[at] <= limits.noise or is_flagged(result, :hiss, at))
@@ -69,6 +110,63 @@ fn flags_in(
   }
 
   flags
+}
+
+// The spec functions below say what a flag means, for the claims. Of the code that finds the flags
+// they call only `gain_at`, which has claims of its own.
+spec fn is_true(
+  flag: Flag,
+  recording: Recording,
+  curve: Curve,
+  output: [Int],
+  limits: Limits,
+) -> Bool {
+  require output.size == recording.readings.size
+
+  Flag { stretch, amount, .. } = flag
+  if not recording.is_whole(stretch) { return false }
+  peak = highest(output[stretch.start..stretch.end])
+  match flag.fault {
+    :peak => amount > 0 and amount == peak - limits.ceiling
+    :hiss => stretch.mark == :pause and amount > 0 and amount == peak - limits.noise
+    :swallowed => is_swallowed(stretch, recording, curve, output)
+      and amount == gain_lost(stretch, recording, curve, output)
+  }
+}
+
+spec fn is_swallowed(word: Stretch, recording: Recording, curve: Curve, output: [Int]) -> Bool {
+  require word.end <= output.size == recording.readings.size
+
+  word.mark != :pause and gain_lost(word, recording, curve, output) >= 400
+}
+
+// The curve's gain at a word's loudest level, less the mean gain of the readings that fit in its
+// first 60 ms, or else of its first one.
+spec fn gain_lost(word: Stretch, recording: Recording, curve: Curve, output: [Int]) -> Int {
+  require word.end <= output.size == recording.readings.size
+
+  count = min(word.end - word.start, max(1, 60 / recording.step))
+  gains =
+    range_list(word.start, word.start + count).sum(at => output[at] - recording.readings[at].level)
+  peak = highest(recording.readings[word.start..word.end].map(reading => Int(reading.level)))
+  curve.gain_at(peak) - gains.floor_div(count)
+}
+
+spec fn comes_before(a: Flag, b: Flag) -> Bool {
+  a.stretch.end <= b.stretch.start or (a.stretch == b.stretch and a.fault != b.fault)
+}
+
+// Whatever the timing, a straight curve swallows no beginning.
+pub proof fn straight_curve_swallows_nothing(
+  recording: Recording,
+  settings: Settings,
+  limits: Limits,
+) {
+  require settings.curve.is_straight()
+  claim if process(recording, settings) returns output
+      and find_flags(recording, settings.curve, output, limits) returns flags {
+    every flag in flags { flag.fault != :swallowed }
+  }
 }
 
 spec fn is_reported(
@@ -105,12 +203,29 @@ fn end_of_beginning(recording: Recording, word: Stretch) -> Int {
 // How much less gain a word's beginning gets than the curve gives to its loudest moment. That
 // happens when the compressor is still holding down a shout, or is slow to rise out of a pause.
 fn loss_at_beginning(recording: Recording, curve: Curve, output: [Int], word: Stretch) -> Int {
+  require word.end <= output.size == recording.readings.size
+  claim result == gain_lost(word, recording, curve, output)
+
   var peak: Level = silence
-  for reading in recording.readings[word.start..word.end] { peak = max(peak, reading.level) }
+  for at in word.start..word.end {
+    invariant every done in word.start..at { recording.readings[done].level <= peak }
+    invariant peak == silence
+      or any done in word.start..at { recording.readings[done].level == peak }
+
+    peak = max(peak, recording.readings[at].level)
+  }
+
+  spec levels = recording.readings[word.start..word.end].map(reading => Int(reading.level))
+  prove every at in word.start..word.end { levels[at - word.start] == recording.readings[at].level }
+  prove peak == highest(levels)
 
   end = end_of_beginning(recording, word)
   var gain = 0
-  for at in word.start..end { gain += output[at] - recording.readings[at].level }
+  for at in word.start..end {
+    invariant gain == range_list(word.start, at).sum(i => output[i] - recording.readings[i].level)
+
+    gain += output[at] - recording.readings[at].level
+  }
 
   curve.gain_at(peak) - gain.floor_div(end - word.start)
 }

@@ -1,4 +1,4 @@
-import ./compressor { Settings, Timing, process }
+import ./compressor { Timing }
 import ./curve { curve_of }
 import ./recording { ana, ben, pause, recording_of }
 
@@ -52,4 +52,14 @@ test "a beginning is swallowed once its first 60 ms lose 4 dB" {
 
 test "a straight curve swallows nothing" (recording: Recording, timing: Timing) {
   expect faults(recording, Curve.straight(), timing).all(((fault, _)) => fault != :swallowed)
+}
+
+test "a beginning is measured against the curve's gain at the word's loudest moment" {
+  recording = recording_of([(ana, -40, 2), (ana, -20, 1), (pause, -70, 1), (ben, -40, 2)], step: 30)
+
+  // The gain is 10 dB at -40 and 5 dB at -20, and Ana's first two readings get 0 and 1 dB.
+  curve = curve_of([(-80, -70), (-40, -30), (0, 0)])
+  found = find_flags(recording, curve, [-4000, -3900, -100, -7000, -3000, -3000], limits)
+  expect found.map(flag => (flag.fault, flag.stretch.start, flag.stretch.end, flag.amount))
+    == [(:swallowed, 0, 3, 450), (:peak, 0, 3, 500)]
 }

@@ -57,10 +57,19 @@ pub fn Recording.set_times(edit self, take times: List<Int>) {
 // One word or one pause: the readings from `start` up to `end`, which all have the same mark.
 pub data Stretch { start: Size, end: Size, mark: Mark } where start < end
 
+// The stretch is all of one word or pause, and no more.
+pub spec fn Recording.is_whole(self, stretch: Stretch) -> Bool {
+  stretch.end <= @readings.size
+    and (every at in stretch.start..stretch.end { @readings[at].mark == stretch.mark })
+    and (stretch.start == 0 or @readings[stretch.start - 1].mark != stretch.mark)
+    and (stretch.end == @readings.size or @readings[stretch.end].mark != stretch.mark)
+}
+
 pub fn Recording.stretches(self) -> List<Stretch> {
-  claim every stretch in result { stretch.end <= @readings.size }
-  claim every stretch in result {
-    every at in stretch.start..stretch.end { @readings[at].mark == stretch.mark }
+  claim every stretch in result { @is_whole(stretch) }
+  claim every stretch: Stretch { not @is_whole(stretch) or result.has(stretch) }
+  claim every later in 0..result.size {
+    every earlier in 0..later { result[earlier].end <= result[later].start }
   }
 
   claim every at in 0..@readings.size {
@@ -69,6 +78,12 @@ pub fn Recording.stretches(self) -> List<Stretch> {
 
   var found = List<Stretch>(), start = 0
   for at, reading in @readings {
+    invariant every stretch in found { @is_whole(stretch) }
+    invariant start == 0
+      or start == @readings.size
+      or @readings[start - 1].mark != @readings[start].mark
+    invariant start <= at and (start == at or at < @readings.size)
+    invariant every done in start..at { @readings[done].mark == @readings[at].mark }
     invariant every done in 0..start {
       any stretch in found { stretch.start <= done < stretch.end }
     }
@@ -79,7 +94,25 @@ pub fn Recording.stretches(self) -> List<Stretch> {
     }
   }
 
+  prove every stretch: Stretch {
+    if @is_whole(stretch) { found.has(stretch) }
+  } by {
+    if found.first_where(it => it.start <= stretch.start < it.end) is some(other) {
+      proof never_overlap(self, other, stretch)
+    }
+  }
+
   found
+}
+
+proof fn never_overlap(recording: Recording, a: Stretch, b: Stretch) {
+  require recording.is_whole(a) and recording.is_whole(b) and a.start <= b.start < a.end
+  claim a == b
+
+  prove recording.readings[b.start].mark == a.mark
+  prove if a.start < b.start { recording.readings[b.start - 1].mark == a.mark }
+  prove if a.end < b.end { recording.readings[a.end].mark == b.mark }
+  prove if b.end < a.end { recording.readings[b.end].mark == a.mark }
 }
 
 pub fn Recording.levels(self) -> List<Int> {
