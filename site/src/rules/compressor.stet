@@ -43,6 +43,13 @@ pub fn process(recording: Recording, settings: Settings) -> List<Int> {
     every at, reading in recording.readings { result[at] == reading.level }
   }
 
+  // Each reading gets the curve's gain for the level that the compressor hears then.
+  claim if follow(recording, settings.timing) returns heard {
+    every at, reading in recording.readings {
+      result[at] == reading.level + settings.curve.gain_at(heard[at])
+    }
+  }
+
   // However the timing is set, no reading gets more gain than one of the curve's points shows.
   claim every at, reading in recording.readings {
     any point in settings.curve.points { result[at] - reading.level <= point.gain() }

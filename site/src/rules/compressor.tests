@@ -45,3 +45,18 @@ test "a steady sound comes out where the curve says" (bends: List<Bend>, timing:
       == List.filled(3, level + curve.gain_at(level))
   }
 }
+
+// The lag as a formula: what's left of a jump shrinks by a factor of e in each attack or release
+// time.
+test "the compressor hears what the formula says" (recording: Recording, timing: Timing) {
+  heard = follow(recording, timing)
+  var model: F64? = none
+  for at, reading in recording.readings {
+    level = F64(reading.level)
+    before = model else level
+    lag = if level > before { timing.attack } else { timing.release }
+    after = level + (before - level) / (F64(recording.step) / F64(lag)).exp()
+    expect (F64(heard[at]) - after).abs() <= 0.501
+    model = after
+  }
+}

@@ -9,11 +9,20 @@ pub const spacing = 2 * db
 
 pub data Point { input: GraphLevel, output: GraphLevel }
 
-pub fn Point.gain(self) -> Int { @output - @input }
+pub fn Point.gain(self) -> Int {
+  claim @input + result == @output
+
+  @output - @input
+}
 
 // Straight lines join the points, which go from one side of the graph to the other and never down.
 pub type Curve { pub readonly points: List<Point> }
-  claim is_curve(@points)
+  claim 2 <= @points.size <= max_points
+  claim @points[0].input == floor and @points[@points.size - 1].input == 0
+  claim every i in 1..@points.size {
+    @points[i - 1].input + spacing <= @points[i].input
+      and @points[i - 1].output <= @points[i].output
+  }
 
 pub Curve is Json
 
@@ -40,7 +49,11 @@ pub fn Curve.straight() -> Curve {
   Curve { points: inputs.map(input => Point { input, output: input }) }
 }
 
-pub fn Curve.is_straight(self) -> Bool { @points.all(point => point.output == point.input) }
+pub fn Curve.is_straight(self) -> Bool {
+  claim result == every point in @points { point.output == point.input }
+
+  @points.all(point => point.output == point.input)
+}
 
 // How much louder the curve makes a steady sound at this level. A sound that's below the graph gets
 // the same gain as one at its edge.
@@ -48,6 +61,12 @@ pub fn Curve.gain_at(self, input: Level) -> Int {
   claim if @is_straight() { result == 0 }
   claim input + result <= 0
   claim any point in @points { result <= point.gain() }
+  claim if input <= floor { result == @points[0].output - floor }
+  claim every i in 1..@points.size {
+    if @points[i - 1].input <= input <= @points[i].input {
+      is_on_line(@points[i - 1], @points[i], input, input + result)
+    }
+  }
 
   if input <= floor { return @points[0].gain() }
   var right = 1
@@ -56,8 +75,15 @@ pub fn Curve.gain_at(self, input: Level) -> Int {
   output_between(@points[right - 1], @points[right], input) - input
 }
 
+// The output is on the straight line between the two points, or less than a hundredth under it.
+spec fn is_on_line(left: Point, right: Point, input: Int, output: Int) -> Bool {
+  (run, rise) = (right.input - left.input, right.output - left.output)
+  0 <= rise * (input - left.input) - run * (output - left.output) < run
+}
+
 fn output_between(left: Point, right: Point, input: Int) -> Int {
   require left.input <= input <= right.input and is_in_order(left, right)
+  claim is_on_line(left, right, input, result)
   claim left.output <= result <= right.output
   claim result - input <= max(left.gain(), right.gain())
   claim if left.output == left.input and right.output == right.input { result == input }

@@ -196,6 +196,8 @@ pub fn pins(flags: [Flag], span: Span, plot_pixels: Size) -> List<Pin> {
 }
 
 fn is_in_view(flag: Flag, span: Span) -> Bool {
+  claim result == (max(flag.stretch.start, span.start) < min(flag.stretch.end, span.end))
+
   span.overlaps(flag.stretch.start, flag.stretch.end)
 }
 
