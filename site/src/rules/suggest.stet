@@ -29,6 +29,9 @@ pub const unnoticed_gap = db
 
 const comfortable_level = -19 * db
 
+// Turning a voice down further than this would keep the limits, but nobody could hear it.
+const faintest_voice = -60 * db
+
 // Where two timings do equally well the earlier one wins, since slower ones sound more natural.
 const timings = [
   Timing { attack: 7, release: 200 },
@@ -46,42 +49,62 @@ pub fn suggest(recording: Recording, limits: Limits) -> List<Suggestion> {
   }
 
   claim every offer in result { is_closer(recording, process(recording, offer.settings)) }
+  claim every offer in result { mutes_nobody(recording, process(recording, offer.settings)) }
 
   var offers = List<Suggestion>()
   for strength in Strength.all {
-    offer = search(recording, limits, strength) else continue
-    if is_acceptable(recording, limits, offer.settings) { offers.push(offer) }
+    offers.push(search(recording, limits, strength) else continue)
   }
 
   offers
+}
+
+spec fn keeps_promises(recording: Recording, output: [Int], limits: Limits) -> Bool {
+  is_within(recording, output, limits)
+    and is_closer(recording, output)
+    and mutes_nobody(recording, output)
+}
+
+spec fn means_before(recording: Recording) -> [Int] {
+  speaker_means(recording, recording.readings.map(reading => reading.level))
 }
 
 // The speakers end up closer together than they were, or within 1 dB.
 spec fn is_closer(recording: Recording, output: [Int]) -> Bool {
   require output.size == recording.readings.size
 
-  before = spread(speaker_means(recording, recording.readings.map(reading => reading.level)))
-  after = spread(speaker_means(recording, output))
-  after < before or after <= 100
+  gap = spread(speaker_means(recording, output))
+  gap < spread(means_before(recording)) or gap <= 100
 }
 
-fn is_acceptable(recording: Recording, limits: Limits, settings: Settings) -> Bool {
-  output = process(recording, settings)
+// Nobody is turned down to below -60 dB.
+spec fn mutes_nobody(recording: Recording, output: [Int]) -> Bool {
+  require output.size == recording.readings.size
+
+  (before, after) = (means_before(recording), speaker_means(recording, output))
+  before.size == after.size and every at, level in after { level >= -6000 or level >= before[at] }
+}
+
+fn is_acceptable(recording: Recording, limits: Limits, offer: Suggestion) -> Bool {
+  claim result == keeps_promises(recording, process(recording, offer.settings), limits)
+
+  output = process(recording, offer.settings)
   for at, level in output {
     if level > limits.ceiling { return false }
     if level > limits.noise and recording.readings[at].mark == :pause { return false }
   }
 
-  narrows_gap(recording, output)
+  before = voice_levels(recording, recording.levels())
+  after = voice_levels(recording, output)
+  for at, level in after {
+    if level < min(before[at], faintest_voice) { return false }
+  }
+
+  is_narrower(gap_between(after), gap_between(before))
 }
 
-fn narrows_gap(recording: Recording, output: [Int]) -> Bool {
-  require output.size == recording.readings.size
-  claim result == is_closer(recording, output)
-
-  before = gap_between(voice_levels(recording, recording.levels())) else return true
-  after = gap_between(voice_levels(recording, output)) else return true
-  after < before or after <= unnoticed_gap
+fn is_narrower(gap: Int?, gap_before: Int?) -> Bool {
+  (gap else 0) < (gap_before else 0) or (gap else 0) <= unnoticed_gap
 }
 
 // The input levels at which a suggested curve bends, and the one that it brings to a comfortable
@@ -130,21 +153,30 @@ fn Shape.comfortable_lift(self) -> Int {
 
 // Prefers the settings that swallow the fewest words, and then those that leave the voices loudest.
 fn search(recording: Recording, limits: Limits, strength: Strength) -> Suggestion? {
+  claim if result is some(offer) {
+    keeps_promises(recording, process(recording, offer.settings), limits)
+  }
+
   landmarks = try landmarks_of(recording)
-  gap_before = summarize(recording, recording.levels()).gap else 0
+  gap_before = summarize(recording, recording.levels()).gap
   var found = List<Suggestion>()
   for timing in timings {
     for hiss_cut in hiss_cuts {
       offer = fit(recording, limits, Shape { landmarks, strength, hiss_cut }, timing) else continue
 
       // Where the speakers are nearly level already, cutting the hiss can pull them apart.
-      if offer.summary.gap is some(gap) and gap >= gap_before and gap > unnoticed_gap { continue }
-      if offer.swallowed == 0 and offer.held_back_by is none { return offer }
-      found.push(offer)
+      if not is_narrower(offer.summary.gap, gap_before) { continue }
+      is_ideal = offer.swallowed == 0 and offer.held_back_by is none
+      if not is_ideal {
+        found.push(offer)
+      } else if is_acceptable(recording, limits, offer) {
+        return offer
+      }
     }
   }
 
-  found.min_by(offer => (offer.swallowed, steps_below_comfortable(offer.summary)))
+  found.sort_by(offer => (offer.swallowed, steps_below_comfortable(offer.summary)))
+  found.first_where(offer => is_acceptable(recording, limits, offer))
 }
 
 // This is coarse, so that a difference that nobody would hear doesn't decide between two offers.

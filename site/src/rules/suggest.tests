@@ -71,3 +71,17 @@ test "there are suggestions however far apart the speakers are" {
   is_nearly_level = (summarize(recording, recording.levels()).gap else 0) < 2 * db
   expect offers.size == 3 or (is_nearly_level and not offers.is_empty())
 }
+
+test "a cough in a pause doesn't get everyone turned down to nothing" {
+  recording = recording_of([
+    (ana, -20, 40),
+    (pause, -65, 40),
+    (pause, -12, 3),
+    (pause, -65, 20),
+    (ben, -32, 40),
+  ])
+
+  // Only a curve that lies along the bottom of the graph could keep the cough under this limit.
+  expect suggest(recording, Limits { ceiling: -6 * db, noise: -78 * db }).is_empty()
+  expect suggest(recording, usual).size == 3
+}

@@ -27,7 +27,7 @@ fn advice(offers: [Suggestion]) -> Text {
   }
 
   if offers.is_empty() {
-    return "No settings were found that narrow the gap and stay within both limits. Try raising one of them."
+    return "No settings were found that narrow the gap, keep everyone audible and stay within both limits. Try raising one of them."
   }
 
   held = offers.filter(offer => offer.held_back_by is not none)

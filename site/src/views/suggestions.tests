@@ -75,3 +75,11 @@ test "the level on a card is halfway between the two speakers" {
     number_in(tab.texts(css("#gentle .facts > span:last-child"))[0].replace("Voices at ", ""))
   expect after[0] > after[1] + 3.0 and promised.is_near((after[0] + after[1]) / 2.0, 0.06)
 }
+
+test "settings that would leave nobody audible aren't offered" {
+  tab = open_with("-20 -20 Ana\n-65 -65 -12 -65 pause\n-32 -32 Ben")
+  expect tab.count(css(".offer")) == 3
+  tab.type("Noise limit", "-78")
+  tab.press("enter")
+  expect tab.count(css(".offer")) == 0 and tab.has_text(css("#advice"), "keep everyone audible")
+}
