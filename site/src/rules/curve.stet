@@ -81,6 +81,21 @@ spec fn is_on_line(left: Point, right: Point, input: Int, output: Int) -> Bool {
   0 <= rise * (input - left.input) - run * (output - left.output) < run
 }
 
+// If no point is lowered by more than `drop`, nor is the line between them.
+pub proof fn gain_drops_no_further(upper: Curve, lower: Curve, drop: Int, input: Level) {
+  require lower.points.size == upper.points.size
+  require every i, point in upper.points {
+    lower.points[i].input == point.input and lower.points[i].output >= point.output - drop
+  }
+
+  claim lower.gain_at(input) >= upper.gain_at(input) - drop
+
+  if input > floor and upper.points.find_where(point => point.input >= input) is some(i) {
+    prove is_on_line(upper.points[i - 1], upper.points[i], input, input + upper.gain_at(input))
+    prove is_on_line(lower.points[i - 1], lower.points[i], input, input + lower.gain_at(input))
+  }
+}
+
 fn output_between(left: Point, right: Point, input: Int) -> Int {
   require left.input <= input <= right.input and is_in_order(left, right)
   claim is_on_line(left, right, input, result)

@@ -2,9 +2,10 @@
 import ./compressor { Settings, Timing, process }
 import ./curve { Curve, Point, spacing }
 import ./flags { count_of, find_flags }
-import ./level { db, floor, notch, to_nearest_notch }
+import ./level { Level, db, floor, notch, to_nearest_notch }
 import ./measure {
-  Limit, Limits, Summary, gap_between, is_within, speaker_means, spread, summarize, voice_levels,
+  Limit, Limits, Summary, gap_between, is_within, lowest, speaker_means, spread, summarize,
+  voice_levels,
 }
 import ./recording { Recording }
 
@@ -50,6 +51,9 @@ pub fn suggest(recording: Recording, limits: Limits) -> List<Suggestion> {
 
   claim every offer in result { is_closer(recording, process(recording, offer.settings)) }
   claim every offer in result { mutes_nobody(recording, process(recording, offer.settings)) }
+  claim every offer in result {
+    is_loud_enough(offer, recording, process(recording, offer.settings), limits)
+  }
 
   var offers = List<Suggestion>()
   for strength in Strength.all {
@@ -85,6 +89,36 @@ spec fn mutes_nobody(recording: Recording, output: [Int]) -> Bool {
   before.size == after.size and every at, level in after { level >= -6000 or level >= before[at] }
 }
 
+// Either the output comes within half a decibel of the limit that's blamed, or the curve lifts the
+// quietest speaker.
+spec fn is_loud_enough(
+  offer: Suggestion,
+  recording: Recording,
+  output: [Int],
+  limits: Limits,
+) -> Bool {
+  match offer.held_back_by {
+    some(limit) => exceeds(recording, output, limit, limits.level_of(limit) - 50)
+    none => lifts_quietest(offer.settings.curve, means_before(recording))
+  }
+}
+
+// One of the readings that this limit is about comes out over `level`.
+spec fn exceeds(recording: Recording, output: [Int], limit: Limit, level: Int) -> Bool {
+  output.size == recording.readings.size and any at, reading in recording.readings {
+    (limit == :ceiling or reading.mark == :pause) and output[at] > level
+  }
+}
+
+// The curve has a point at the quietest speaker's level, with at least the gain that would bring
+// the speakers' average to -20 dB. It can't have one within 4 dB of the graph's edges.
+spec fn lifts_quietest(curve: Curve, voices: [Int]) -> Bool {
+  voices.size > 0 and any point in curve.points {
+    (point.input - max(-7600, min(lowest(voices), -400))).abs() <= 25
+      and point.gain() >= -2000 - max(-7600, voices.sum() / voices.size)
+  }
+}
+
 fn is_acceptable(recording: Recording, limits: Limits, offer: Suggestion) -> Bool {
   claim result == keeps_promises(recording, process(recording, offer.settings), limits)
 
@@ -111,7 +145,19 @@ fn is_narrower(gap: Int?, gap_before: Int?) -> Bool {
 // level.
 data Landmarks { hiss: Int, knee: Int, voices: Int, shouts: Int }
 
+spec fn are_landmarks_of(landmarks: Landmarks, voices: [Int]) -> Bool {
+  voices.size > 0
+    and (landmarks.knee - max(-7600, min(lowest(voices), -400))).abs() <= 25
+    and landmarks.knee % 50 == 0
+    and -7600 <= landmarks.knee <= -400
+    and landmarks.voices == voices.sum() / voices.size
+    and landmarks.voices >= lowest(voices)
+}
+
 fn landmarks_of(recording: Recording) -> Landmarks? {
+  claim (result is none) == means_before(recording).is_empty()
+  claim if result is some(landmarks) { are_landmarks_of(landmarks, means_before(recording)) }
+
   levels = recording.levels()
   voices = voice_levels(recording, levels)
 
@@ -128,6 +174,10 @@ data Shape { landmarks: Landmarks, strength: Strength, hiss_cut: Int }
 
 // `lift` is the gain at the knee. Shouts are squeezed twice as hard as the voices are.
 fn Shape.curve(self, lift: Int) -> Curve {
+  claim result.points.size == 5
+  claim result.points[2].input == @landmarks.knee
+  claim result.points[2].output == to_nearest_notch(@landmarks.knee + lift).clamp(floor, 0)
+
   Landmarks { hiss, knee, shouts, .. } = @landmarks
   at_shouts = knee + lift + (shouts - knee) / @strength.ratio
   corners = [
@@ -155,6 +205,10 @@ fn Shape.comfortable_lift(self) -> Int {
 fn search(recording: Recording, limits: Limits, strength: Strength) -> Suggestion? {
   claim if result is some(offer) {
     keeps_promises(recording, process(recording, offer.settings), limits)
+  }
+
+  claim if result is some(offer) {
+    is_loud_enough(offer, recording, process(recording, offer.settings), limits)
   }
 
   landmarks = try landmarks_of(recording)
@@ -187,10 +241,31 @@ fn steps_below_comfortable(summary: Summary) -> Int {
 // Lowers the curve until the output is within the limits. That takes one step, unless part of the
 // curve is pressed against an edge of the graph.
 fn fit(recording: Recording, limits: Limits, shape: Shape, timing: Timing) -> Suggestion? {
+  proved require are_landmarks_of(shape.landmarks, means_before(recording))
+  claim if result is some(offer) {
+    is_loud_enough(offer, recording, process(recording, offer.settings), limits)
+  }
+
   var lift = shape.comfortable_lift(), held_back_by: Limit? = none
+  spec var last_lift = lift
   for _ in 0..6 {
+    invariant if held_back_by is none { lift == shape.comfortable_lift() }
+    invariant Int.min_value() <= lift <= last_lift <= Int.max_value()
+      and (last_lift - lift) % notch == 0
+    invariant if held_back_by is some(limit) {
+      shape.curve(last_lift) returns _
+        and process(recording, Settings { curve: shape.curve(last_lift), timing }) returns _
+        and exceeds(
+          recording,
+          process(recording, Settings { curve: shape.curve(last_lift), timing }),
+          limit,
+          limits.level_of(limit) - 50 + last_lift - lift,
+        )
+    }
+
     settings = Settings { curve: shape.curve(lift), timing }
     output = process(recording, settings)
+    proof if held_back_by is not none { lowers_evenly(recording, shape, timing, last_lift, lift) }
     summary = summarize(recording, output)
     (limit, excess) = worst_excess(summary, limits)
     if excess <= 0 {
@@ -198,6 +273,7 @@ fn fit(recording: Recording, limits: Limits, shape: Shape, timing: Timing) -> Su
       return Suggestion { strength: shape.strength, settings, summary, swallowed, held_back_by }
     }
 
+    spec last_lift = lift
     lift -= excess.ceil_div(notch) * notch
     held_back_by = limit
   }
@@ -209,4 +285,26 @@ fn worst_excess(summary: Summary, limits: Limits) -> (Limit, Int) {
   over_ceiling = (summary.peak else limits.ceiling) - limits.ceiling
   over_noise = (summary.pauses?.peak else limits.noise) - limits.noise
   if over_ceiling > over_noise { (:ceiling, over_ceiling) } else { (:noise, over_noise) }
+}
+
+// Taking some notches off the lift takes no more than that off any reading.
+proof fn lowers_evenly(recording: Recording, shape: Shape, timing: Timing, high: Int, low: Int) {
+  require low <= high and (high - low) % notch == 0
+  require shape.curve(high) returns _ and shape.curve(low) returns _
+  require process(recording, Settings { curve: shape.curve(high), timing }) returns _
+  require process(recording, Settings { curve: shape.curve(low), timing }) returns _
+
+  spec before = process(recording, Settings { curve: shape.curve(high), timing })
+  spec after = process(recording, Settings { curve: shape.curve(low), timing })
+  claim every at in 0..before.size { after[at] >= before[at] - (high - low) }
+
+  spec (upper, lower) = (shape.curve(high), shape.curve(low))
+  prove every i in 0..5 {
+    lower.points[i].input == upper.points[i].input
+      and lower.points[i].output >= upper.points[i].output - (high - low)
+  }
+
+  prove every heard: Level { lower.gain_at(heard) >= upper.gain_at(heard) - (high - low) } by {
+    curve.gain_drops_no_further(upper, lower, high - low, heard)
+  }
 }

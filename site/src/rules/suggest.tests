@@ -1,5 +1,5 @@
 import ./conversation { Scene, perform }
-import ./recording { ana, ben, pause, recording_of }
+import ./recording { Mark, ana, ben, pause, recording_of }
 
 const usual = Limits { ceiling: -6 * db, noise: -50 * db }
 
@@ -84,4 +84,79 @@ test "a cough in a pause doesn't get everyone turned down to nothing" {
   // Only a curve that lies along the bottom of the graph could keep the cough under this limit.
   expect suggest(recording, Limits { ceiling: -6 * db, noise: -78 * db }).is_empty()
   expect suggest(recording, usual).size == 3
+}
+
+type Loud = Int where -30 <= it <= -10
+type Apart = Int where 6 <= it <= 20
+type Headroom = Int where 22 <= it <= 40
+type WordLength = Int where 200 <= it <= 900
+type PauseLength = Int where 50 <= it <= 900
+type Stress = Int where -2 <= it <= 2
+type Pace = Int where 10 <= it <= 100
+
+// Lengths are in milliseconds, and levels in decibels.
+data Word { length: WordLength, stress: Stress, pause_after: PauseLength }
+data Exchange { question: Word, answer: Word }
+
+// The guest is `apart` below the host, and the hiss is `headroom` below the guest.
+data Interview {
+  host: Loud,
+  apart: Apart,
+  headroom: Headroom,
+  step: Pace,
+  first: Exchange,
+  rest: List<Exchange>,
+}
+
+fn Interview.recording(self) -> Recording {
+  guest = @host - @apart
+  var runs = List<(Mark, Int, Int)>()
+  for exchange in [@first].list() + @rest {
+    for (mark, level, word) in [(ana, @host, exchange.question), (ben, guest, exchange.answer)] {
+      runs.push((mark, level + word.stress, word.length.ceil_div(@step)))
+      runs.push((pause, guest - @headroom, word.pause_after.ceil_div(@step)))
+    }
+  }
+
+  recording_of(runs, step: @step)
+}
+
+// The mean of a speaker's levels in decibels, worked out apart from the page's own averages.
+fn mean_of(mark: Mark, recording: Recording, levels: [Int]) -> F64 {
+  var total = 0, count = 0
+  for at, reading in recording.readings {
+    if reading.mark == mark { (total, count) = (total + levels[at], count + 1) }
+  }
+
+  F64(total) / F64(count * db)
+}
+
+test "any interview gets three suggestions, if its hiss may stay as it is" (
+  interview: Interview,
+  drawn: Limits,
+) {
+  hiss = (interview.host - interview.apart - interview.headroom) * db
+  offers = suggest(interview.recording(), Limits { ..drawn, noise: max(drawn.noise, hiss) })
+  expect offers.map(offer => offer.strength) == [:gentle, :balanced, :firm]
+}
+
+test "with room under the limits, any interview's guest is brought up to the host" (
+  interview: Interview,
+) {
+  recording = interview.recording()
+  guest_before = mean_of(ben, recording, recording.levels())
+  gap_before = mean_of(ana, recording, recording.levels()) - guest_before
+  offers = suggest(recording, Limits { ceiling: 0, noise: -30 * db })
+  expect offers.size == 3
+  for offer in offers {
+    output = process(recording, offer.settings)
+    (host, guest) = (mean_of(ana, recording, output), mean_of(ben, recording, output))
+
+    // The ratio says what's left of the gap, which should lie evenly around -19 dB. A guest who
+    // cuts in is held down by the lag, but by less than the 4 dB that would swallow a word.
+    half_gap = gap_before / F64(2 * offer.strength.ratio)
+    expect offer.swallowed == 0
+    expect (guest - (-19.0 - half_gap)).abs() < 4.0 and (host - (-19.0 + half_gap)).abs() < 2.0
+    expect guest > guest_before or guest_before > -28.0
+  }
 }
