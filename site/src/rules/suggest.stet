@@ -3,10 +3,8 @@ import ./compressor { Settings, Timing, process }
 import ./curve { Curve, Point, spacing }
 import ./flags { count_of, find_flags }
 import ./level { Level, db, floor, notch, to_nearest_notch }
-import ./measure {
-  Limit, Limits, Summary, gap_between, is_within, lowest, speaker_means, spread, summarize,
-  voice_levels,
-}
+import ./measure { Limit, Limits, Summary, gap_between, is_within, lowest, summarize, voice_levels }
+import ./promises { exceeds, is_closer, is_loud_enough, keeps_promises, means_before, mutes_nobody }
 import ./recording { Recording }
 
 // Over the knee of the curve, it takes `ratio` dB more input to make 1 dB more output.
@@ -61,62 +59,6 @@ pub fn suggest(recording: Recording, limits: Limits) -> List<Suggestion> {
   }
 
   offers
-}
-
-spec fn keeps_promises(recording: Recording, output: [Int], limits: Limits) -> Bool {
-  is_within(recording, output, limits)
-    and is_closer(recording, output)
-    and mutes_nobody(recording, output)
-}
-
-spec fn means_before(recording: Recording) -> [Int] {
-  speaker_means(recording, recording.readings.map(reading => reading.level))
-}
-
-// The speakers end up closer together than they were, or within 1 dB.
-spec fn is_closer(recording: Recording, output: [Int]) -> Bool {
-  require output.size == recording.readings.size
-
-  gap = spread(speaker_means(recording, output))
-  gap < spread(means_before(recording)) or gap <= 100
-}
-
-// Nobody is turned down to below -60 dB.
-spec fn mutes_nobody(recording: Recording, output: [Int]) -> Bool {
-  require output.size == recording.readings.size
-
-  (before, after) = (means_before(recording), speaker_means(recording, output))
-  before.size == after.size and every at, level in after { level >= -6000 or level >= before[at] }
-}
-
-// Either the output comes within half a decibel of the limit that's blamed, or the curve lifts the
-// quietest speaker.
-spec fn is_loud_enough(
-  offer: Suggestion,
-  recording: Recording,
-  output: [Int],
-  limits: Limits,
-) -> Bool {
-  match offer.held_back_by {
-    some(limit) => exceeds(recording, output, limit, limits.level_of(limit) - 50)
-    none => lifts_quietest(offer.settings.curve, means_before(recording))
-  }
-}
-
-// One of the readings that this limit is about comes out over `level`.
-spec fn exceeds(recording: Recording, output: [Int], limit: Limit, level: Int) -> Bool {
-  output.size == recording.readings.size and any at, reading in recording.readings {
-    (limit == :ceiling or reading.mark == :pause) and output[at] > level
-  }
-}
-
-// The curve has a point at the quietest speaker's level, with at least the gain that would bring
-// the speakers' average to -20 dB. It can't have one within 4 dB of the graph's edges.
-spec fn lifts_quietest(curve: Curve, voices: [Int]) -> Bool {
-  voices.size > 0 and any point in curve.points {
-    (point.input - max(-7600, min(lowest(voices), -400))).abs() <= 25
-      and point.gain() >= -2000 - max(-7600, voices.sum() / voices.size)
-  }
 }
 
 fn is_acceptable(recording: Recording, limits: Limits, offer: Suggestion) -> Bool {

@@ -1,0 +1,62 @@
+// What a suggestion promises. Only claims use this, and it calls none of the code that searches or
+// checks, so that a slip there can't change both.
+import ./curve { Curve }
+import ./measure { Limit, Limits, is_within, lowest, speaker_means, spread }
+import ./recording { Recording }
+import ./suggest { Suggestion }
+
+pub spec fn keeps_promises(recording: Recording, output: [Int], limits: Limits) -> Bool {
+  is_within(recording, output, limits)
+    and is_closer(recording, output)
+    and mutes_nobody(recording, output)
+}
+
+pub spec fn means_before(recording: Recording) -> [Int] {
+  speaker_means(recording, recording.readings.map(reading => reading.level))
+}
+
+// The speakers end up closer together than they were, or within 1 dB.
+pub spec fn is_closer(recording: Recording, output: [Int]) -> Bool {
+  require output.size == recording.readings.size
+
+  gap = spread(speaker_means(recording, output))
+  gap < spread(means_before(recording)) or gap <= 100
+}
+
+// Nobody is turned down to below -60 dB.
+pub spec fn mutes_nobody(recording: Recording, output: [Int]) -> Bool {
+  require output.size == recording.readings.size
+
+  (before, after) = (means_before(recording), speaker_means(recording, output))
+  before.size == after.size and every at, level in after { level >= -6000 or level >= before[at] }
+}
+
+// Either the output comes within half a decibel of the limit that's blamed, or the curve lifts the
+// quietest speaker.
+pub spec fn is_loud_enough(
+  offer: Suggestion,
+  recording: Recording,
+  output: [Int],
+  limits: Limits,
+) -> Bool {
+  match offer.held_back_by {
+    some(limit) => exceeds(recording, output, limit, limits.level_of(limit) - 50)
+    none => lifts_quietest(offer.settings.curve, means_before(recording))
+  }
+}
+
+// One of the readings that this limit is about comes out over `level`.
+pub spec fn exceeds(recording: Recording, output: [Int], limit: Limit, level: Int) -> Bool {
+  output.size == recording.readings.size and any at, reading in recording.readings {
+    (limit == :ceiling or reading.mark == :pause) and output[at] > level
+  }
+}
+
+// The curve has a point at the quietest speaker's level, with at least the gain that would bring
+// the speakers' average to -20 dB. It can't have one within 4 dB of the graph's edges.
+pub spec fn lifts_quietest(curve: Curve, voices: [Int]) -> Bool {
+  voices.size > 0 and any point in curve.points {
+    (point.input - max(-7600, min(lowest(voices), -400))).abs() <= 25
+      and point.gain() >= -2000 - max(-7600, voices.sum() / voices.size)
+  }
+}
