@@ -53,12 +53,52 @@ pub fn suggest(recording: Recording, limits: Limits) -> List<Suggestion> {
     is_loud_enough(offer, recording, process(recording, offer.settings), limits)
   }
 
+  // The figures on a card are those of its settings.
+  claim every offer in result { has_own_figures(offer, recording, limits) }
+
+  // A strength is left out only if each of its tries finds no curve, or one that breaks a promise.
+  claim every strength in Strength.all {
+    not has_good_try(recording, limits, strength)
+      or any offer in result { offer.strength == strength }
+  }
+
   var offers = List<Suggestion>()
   for strength in Strength.all {
     offers.push(search(recording, limits, strength) else continue)
   }
 
   offers
+}
+
+spec fn has_own_figures(offer: Suggestion, recording: Recording, limits: Limits) -> Bool {
+  output = process(recording, offer.settings)
+  flags = find_flags(recording, offer.settings.curve, output, limits)
+  offer.summary == summarize(recording, output)
+    and offer.swallowed == flags.count(flag => flag.fault == :swallowed)
+}
+
+spec fn has_good_try(recording: Recording, limits: Limits, strength: Strength) -> Bool {
+  any timing in timings {
+    any hiss_cut in hiss_cuts { is_good_try(recording, limits, strength, timing, hiss_cut) }
+  }
+}
+
+spec fn is_good_try(
+  recording: Recording,
+  limits: Limits,
+  strength: Strength,
+  timing: Timing,
+  hiss_cut: Int,
+) -> Bool {
+  landmarks_of(recording) is some(landmarks)
+    and fit(recording, limits, Shape { landmarks, strength, hiss_cut }, timing) is some(offer)
+    and keeps_promises(recording, process(recording, offer.settings), limits)
+}
+
+spec fn has_good_offer(offers: [Suggestion], recording: Recording, limits: Limits) -> Bool {
+  any offer in offers {
+    keeps_promises(recording, process(recording, offer.settings), limits)
+  }
 }
 
 fn is_acceptable(recording: Recording, limits: Limits, offer: Suggestion) -> Bool {
@@ -153,12 +193,52 @@ fn search(recording: Recording, limits: Limits, strength: Strength) -> Suggestio
     is_loud_enough(offer, recording, process(recording, offer.settings), limits)
   }
 
+  claim if result is some(offer) {
+    offer.strength == strength and has_own_figures(offer, recording, limits)
+  }
+
+  claim if has_good_try(recording, limits, strength) { result is not none }
+
   landmarks = try landmarks_of(recording)
   gap_before = summarize(recording, recording.levels()).gap
+  prove (gap_before else 0) == measure.spread(means_before(recording))
   var found = List<Suggestion>()
-  for timing in timings {
-    for hiss_cut in hiss_cuts {
+  for row, timing in timings {
+    invariant every done in timings[..row] {
+      every hiss_cut in hiss_cuts {
+        if is_good_try(recording, limits, strength, done, hiss_cut) {
+          has_good_offer(found, recording, limits)
+        }
+      }
+    }
+
+    invariant every offer in found {
+      offer.strength == strength
+        and has_own_figures(offer, recording, limits)
+        and is_loud_enough(offer, recording, process(recording, offer.settings), limits)
+    }
+
+    spec had_good = has_good_offer(found, recording, limits)
+    for column, hiss_cut in hiss_cuts {
+      invariant every offer in found {
+        offer.strength == strength
+          and has_own_figures(offer, recording, limits)
+          and is_loud_enough(offer, recording, process(recording, offer.settings), limits)
+      }
+
+      invariant if had_good { has_good_offer(found, recording, limits) }
+      invariant every done in hiss_cuts[..column] {
+        if is_good_try(recording, limits, strength, timing, done) {
+          has_good_offer(found, recording, limits)
+        }
+      }
+
       offer = fit(recording, limits, Shape { landmarks, strength, hiss_cut }, timing) else continue
+
+      prove is_good_try(recording, limits, strength, timing, hiss_cut)
+        == keeps_promises(recording, process(recording, offer.settings), limits)
+      prove is_narrower(offer.summary.gap, gap_before)
+        == is_closer(recording, process(recording, offer.settings))
 
       // Where the speakers are nearly level already, cutting the hiss can pull them apart.
       if not is_narrower(offer.summary.gap, gap_before) { continue }
@@ -187,6 +267,19 @@ fn fit(recording: Recording, limits: Limits, shape: Shape, timing: Timing) -> Su
   claim if result is some(offer) {
     is_loud_enough(offer, recording, process(recording, offer.settings), limits)
   }
+
+  claim if result is some(offer) {
+    offer.strength == shape.strength and has_own_figures(offer, recording, limits)
+  }
+
+  claim if result is some(offer) {
+    (offer.summary.gap else 0)
+      == measure.spread(measure.speaker_means(recording, process(recording, offer.settings)))
+  }
+
+  // It doesn't give up on a curve that's within the limits already.
+  spec first = Settings { curve: shape.curve(shape.comfortable_lift()), timing }
+  claim if is_within(recording, process(recording, first), limits) { result?.settings == first }
 
   var lift = shape.comfortable_lift(), held_back_by: Limit? = none
   spec var last_lift = lift
