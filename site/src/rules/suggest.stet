@@ -39,7 +39,7 @@ const timings = [
 ]
 
 // How much less gain the hiss may be given than the quietest voice, again from the best down.
-const hiss_cuts = [10 * db, 5 * db, 0]
+const hiss_cuts: List<Size> = [10 * db, 5 * db, 0]
 
 // Has a suggestion of each strength for which the search finds one.
 pub fn suggest(recording: Recording, limits: Limits) -> List<Suggestion> {
@@ -88,7 +88,7 @@ spec fn is_good_try(
   limits: Limits,
   strength: Strength,
   timing: Timing,
-  hiss_cut: Int,
+  hiss_cut: Size,
 ) -> Bool {
   landmarks_of(recording) is some(landmarks)
     and fit(recording, limits, Shape { landmarks, strength, hiss_cut }, timing) is some(offer)
@@ -126,6 +126,7 @@ fn is_narrower(gap: Int?, gap_before: Int?) -> Bool {
 // The input levels at which a suggested curve bends, and the one that it brings to a comfortable
 // level.
 data Landmarks { hiss: Int, knee: Int, voices: Int, shouts: Int }
+  where floor + spacing <= hiss and hiss + spacing <= knee and knee + spacing <= shouts <= -spacing
 
 spec fn are_landmarks_of(landmarks: Landmarks, voices: [Int]) -> Bool {
   voices.size > 0
@@ -152,7 +153,7 @@ fn landmarks_of(recording: Recording) -> Landmarks? {
   Landmarks { hiss, knee, voices: voices.sum() / voices.size, shouts }
 }
 
-data Shape { landmarks: Landmarks, strength: Strength, hiss_cut: Int }
+data Shape { landmarks: Landmarks, strength: Strength, hiss_cut: Size }
 
 // `lift` is the gain at the knee. Shouts are squeezed twice as hard as the voices are.
 fn Shape.curve(self, lift: Int) -> Curve {
@@ -175,6 +176,8 @@ fn Shape.curve(self, lift: Int) -> Curve {
     output: to_nearest_notch(output).clamp(floor, 0),
   })
 
+  // The panic below would take all the suggestions off the page, so it's ruled out.
+  prove Curve.through(points) is not none
   Curve.through(points) else panic("the corners are always in order")
 }
 
