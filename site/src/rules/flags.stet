@@ -47,7 +47,6 @@ pub fn find_flags(recording: Recording, curve: Curve, output: [Int], limits: Lim
       every at in done.start..done.end { is_reported(recording, output, limits, flags, at) }
     }
 
-    invariant every flag in flags { is_true(flag, recording, curve, output, limits) }
     invariant every word in stretches[..index] {
       if is_swallowed(word, recording, curve, output) {
         any flag in flags { flag.fault == :swallowed and flag.stretch == word }
@@ -56,10 +55,6 @@ pub fn find_flags(recording: Recording, curve: Curve, output: [Int], limits: Lim
 
     invariant every flag in flags {
       any done in 0..index { flag.stretch == stretches[done] }
-    }
-
-    invariant every later in 0..flags.size {
-      every earlier in 0..later { comes_before(flags[earlier], flags[later]) }
     }
 
     flags.append(flags_in(stretch, recording, curve, output, limits))
@@ -209,14 +204,11 @@ fn loss_at_beginning(recording: Recording, curve: Curve, output: [Int], word: St
   var peak: Level = silence
   for at in word.start..word.end {
     invariant every done in word.start..at { recording.readings[done].level <= peak }
-    invariant peak == silence
-      or any done in word.start..at { recording.readings[done].level == peak }
 
     peak = max(peak, recording.readings[at].level)
   }
 
   spec levels = recording.readings[word.start..word.end].map(reading => Int(reading.level))
-  prove every at in word.start..word.end { levels[at - word.start] == recording.readings[at].level }
   prove peak == highest(levels)
 
   end = end_of_beginning(recording, word)

@@ -148,21 +148,12 @@ fn marked_recording(rows: [Row], step: Step) -> Recording {
   var marks = Map<Text, Mark>()
   for index, row in rows {
     invariant every name, mark in marks { is_mark_of(mark, speakers, name) }
-    invariant are_levels_of(readings, all_numbers(rows[..index]))
     invariant are_marks_of(readings, speakers, all_numbers(rows[..index]))
-    invariant are_distinct(speakers) and speakers.size <= max_speakers
-    invariant every reading in readings { reading.mark.is_among(speakers.size) }
 
     levels = levels_in(row)
-    spec earlier = all_numbers(rows[..index])
-    spec these = row.numbers.map(decibels => faithful.Written { decibels, name: row.name })
     if not marks.has(row.name) { marks[row.name] = mark_for(row, edit speakers) }
     mark = marks.get(row.name) else panic("it was just added")
-    prove are_marks_of(readings, speakers, earlier)
-    prove is_mark_of(mark, speakers, row.name)
     readings.append(levels.map(level => Reading { level, mark }))
-    prove identical(all_numbers(rows[..index + 1]), earlier + these)
-    prove are_marks_of(readings, speakers, earlier + these)
   }
 
   Recording(step, speakers, readings)

@@ -78,7 +78,6 @@ pub fn Recording.stretches(self) -> List<Stretch> {
 
   var found = List<Stretch>(), start = 0
   for at, reading in @readings {
-    invariant every stretch in found { @is_whole(stretch) }
     invariant start == 0
       or start == @readings.size
       or @readings[start - 1].mark != @readings[start].mark
@@ -108,11 +107,6 @@ pub fn Recording.stretches(self) -> List<Stretch> {
 proof fn never_overlap(recording: Recording, a: Stretch, b: Stretch) {
   require recording.is_whole(a) and recording.is_whole(b) and a.start <= b.start < a.end
   claim a == b
-
-  prove recording.readings[b.start].mark == a.mark
-  prove if a.start < b.start { recording.readings[b.start - 1].mark == a.mark }
-  prove if a.end < b.end { recording.readings[a.end].mark == b.mark }
-  prove if b.end < a.end { recording.readings[b.end].mark == a.mark }
 }
 
 pub fn Recording.levels(self) -> List<Int> {

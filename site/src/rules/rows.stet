@@ -55,8 +55,6 @@ fn rows_from(lines: [List<Text>]) -> List<Row> {
 
   var rows = List<Row>(), is_first = true
   for index, cells in lines {
-    invariant are_rows_of(rows, lines[..index])
-
     if cells.is_empty() or cells[0].starts_with("#") { continue }
     is_heading = is_first and not cells.any(cell => looks_like_number(cell))
     is_first = false

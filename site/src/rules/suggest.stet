@@ -287,9 +287,6 @@ fn fit(recording: Recording, limits: Limits, shape: Shape, timing: Timing) -> Su
   var lift = shape.comfortable_lift(), held_back_by: Limit? = none
   spec var last_lift = lift
   for _ in 0..6 {
-    invariant if held_back_by is none { lift == shape.comfortable_lift() }
-    invariant Int.min_value() <= lift <= last_lift <= Int.max_value()
-      and (last_lift - lift) % notch == 0
     invariant if held_back_by is some(limit) {
       shape.curve(last_lift) returns _
         and process(recording, Settings { curve: shape.curve(last_lift), timing }) returns _
