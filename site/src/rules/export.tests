@@ -1,5 +1,6 @@
 import ./compressor { Timing }
 import ./curve { curve_of }
+import ./recording { ana, ben, pause, recording_of }
 
 test "the settings give each stretch of the curve as a ratio" {
   curve = curve_of([(-80, -80), (-60, -60), (-40, -30), (-10, -20), (0, -20)])
@@ -17,4 +18,15 @@ test "the settings give each stretch of the curve as a ratio" {
         then limit
       0.0 dB in, -20.0 dB out
     """
+}
+
+test "the download has a row for each reading, even one that would clip" {
+  recording = recording_of([(ana, -3, 1), (pause, -120, 1), (ben, -30, 1)])
+  expect csv.rows(levels_as_csv(recording, [125, -12_550, -2001]), ',').map(row => row.join("|"))
+    == [
+      "seconds|who|before_db|after_db",
+      "0.000|Ana|-3.00|1.25",
+      "0.010|pause|-120.00|-125.50",
+      "0.020|Ben|-30.00|-20.01",
+    ]
 }

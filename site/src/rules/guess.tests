@@ -34,3 +34,15 @@ test "the pauses of a made-up conversation are found again" (scene: Scene) {
 
   expect wrong < recording.readings.size / 100 and guessed.speakers.size == 2
 }
+
+test "there are pauses only if the voices are 15 dB over the quietest readings" {
+  expect pause_threshold([-2000, -2000, -3500]) == -2900
+  expect pause_threshold([-2000, -2000, -3499]) == silence and pause_threshold([]) == silence
+}
+
+test "it takes a pause of 250 ms and a difference of 6 dB to make a second voice" {
+  for (pause_count, quiet, voices) in [(5, -26, 2), (4, -26, 1), (5, -25, 1)] {
+    runs = [(ana, -20, 10), (pause, -64, pause_count), (ben, quiet, 10)]
+    expect guess_at(recording_of(runs, step: 50)).speakers.size == voices
+  }
+}

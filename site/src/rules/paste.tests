@@ -78,3 +78,33 @@ test "every level to a hundredth is read back exactly" {
 test "times that rise too little to divide aren't taken for levels" {
   expect problem_with("0 -20\n0 -20\n5e-324 -20") == "Line 3: the times aren't evenly spaced."
 }
+
+test "a time may be off by up to half of the average spacing" {
+  expect parse("0 -20\n0.149 -20\n0.2 -20").times == [0, 149_000, 200_000]
+  expect problem_with("0 -20\n0.151 -20\n0.2 -20") == "Line 2: the times aren't evenly spaced."
+}
+
+test "times may be from a millisecond to a second apart" {
+  expect parse("0 -20\n.001 -20").step == 1 and parse("0 -20\n1 -20").step == 1000
+  expect problem_with("0 -20\n{each("0.0004", "1.001")} -20")
+    == "Times have to be in seconds, and from 0.001 to 1 apart."
+}
+
+test "only the first line can be headings, so that a line that lost its level is noticed" {
+  expect problem_with("-20 Ana\nBen\n-30 Ben")
+    == "Line 2: put the levels first, and then who's speaking."
+}
+
+test "silence can be spelled out, but a number can't be endless" {
+  expect parse("-Infinity -20").levels() == [-12_000, -2000]
+  expect problem_with("-20 -1e999") == "Line 1: “-1e999” isn't a number."
+}
+
+test "bare levels are pauses below the guessed level, or below the one that's chosen" {
+  text = "-20 -21 -58 -65 -20"
+  guessed = Paste { text }.parse()
+  expect guessed.guessed_below == -5900
+  expect guessed.recording.readings.map(it => it.mark) == [ana, ana, ana, pause, ana]
+  chosen = Paste { text, pause_below: -5000 }.parse()
+  expect chosen.recording.readings.map(it => it.mark) == [ana, ana, pause, pause, ana]
+}

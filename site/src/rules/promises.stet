@@ -40,7 +40,8 @@ pub spec fn is_loud_enough(
   limits: Limits,
 ) -> Bool {
   match offer.held_back_by {
-    some(limit) => exceeds(recording, output, limit, limits.level_of(limit) - 50)
+    some(:ceiling) => exceeds(recording, output, :ceiling, limits.ceiling - 50)
+    some(:noise) => exceeds(recording, output, :noise, limits.noise - 50)
     none => lifts_quietest(offer.settings.curve, means_before(recording))
   }
 }

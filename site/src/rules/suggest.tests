@@ -160,3 +160,34 @@ test "with room under the limits, any interview's guest is brought up to the hos
     expect guest > guest_before or guest_before > -28.0
   }
 }
+
+test "a curve that's pressed against the bottom of the graph is lowered until it fits" {
+  recording = recording_of([(ana, -20, 40), (pause, -65, 40), (pause, -40, 3), (ben, -32, 40)])
+  landmarks = landmarks_of(recording) else panic("they both speak")
+  limits = Limits { ceiling: 0, noise: -78 * db }
+  expect fit(recording, limits, Shape { landmarks, strength: :firm, hiss_cut: 0 }, timings[2])
+    is not none
+}
+
+test "of the tries that swallow the fewest words, one of the loudest is offered" (
+  interview: Interview,
+  limits: Limits,
+) {
+  recording = interview.recording()
+  landmarks = landmarks_of(recording) else panic("they both speak")
+  for offer in suggest(recording, limits) {
+    if offer.swallowed == 0 and offer.held_back_by is none { continue }
+    for timing in timings {
+      for hiss_cut in hiss_cuts {
+        shape = Shape { landmarks, strength: offer.strength, hiss_cut }
+        other = fit(recording, limits, shape, timing) else continue
+        if not is_acceptable(recording, limits, other) { continue }
+        expect offer.swallowed <= other.swallowed
+
+        // Loudness counts in steps of 2 dB, and only up to -19.
+        rival = min(other.summary.voices else 0, -19 * db)
+        expect offer.swallowed < other.swallowed or (offer.summary.voices else 0) > rival - 2 * db
+      }
+    }
+  }
+}
