@@ -52,36 +52,71 @@ shows fewer, and the closest zoom shows every one. The Flags table always lists 
 
 ## The rules
 
-These are proved for every recording and every setting, in site/src/rules.
+The claims are in site/src/rules. They hold for every recording and every setting, in each call that
+returns: it isn't proved that the code never panics. They end where a view takes over, so all that
+the page shows, saves and exports is only tested. The tests check which levels are sent to be
+played, but not the sound that comes out.
 
-- The output has as many readings as the input.
-- A straight one-to-one curve returns every reading unchanged, whatever the timing.
-- No reading gets more gain than one of the curve's points shows, and the points never slope down.
-- Every reading over the ceiling, and every pause over the noise limit, is flagged. If both limits
-  are kept everywhere, there are no such flags.
-- A suggestion keeps every reading within the ceiling, and every pause within the noise limit. It
-  also makes the gap narrower than the recording's own, or leaves it at 1 dB or less. Both are
-  checked on every call: a search proposes settings, and the proof is that any which fail the check
-  are dropped. The averaging behind the gap is only tested.
-- At any zoom and width, every kind of flag that's in view is given an icon, and no two icons of one
-  kind are given overlapping places. That they're drawn in those places, and that the rows are
-  apart, is only tested.
+### Pasting
 
-These are only tested.
+- **Proved:** if a paste is accepted, every level in it becomes one reading, in order, with its own
+  line's speaker and time, and there are no other readings. No line with a number is skipped, unless
+  it's a comment. Nobody is listed twice. With bare levels, the pauses are exactly the readings
+  below the threshold.
+- **Proved:** a recording has one time for each reading or none at all, and everyone who speaks is
+  on its list of speakers. Each reading has a later time than the one before, and looking a time up
+  finds the reading that it falls in.
+- **Checked on every paste:** that its times go up from 0. No recording can be made without that.
+- **Only tested:** splitting the text into lines and cells, and reading a cell as a number, which is
+  where the proof begins. So is that a good paste is accepted, the step that's worked out from its
+  times, and guessing the threshold and the two voices.
 
-- That the search finds anything, and that it raises the quiet speaker without swallowing words. It
-  can come back with fewer than three suggestions, and if it has none the page says so.
-- The compressor's lag, the gain between two points, and which beginnings are swallowed.
-- Reading pasted text, and guessing its marks.
-- That the times which are shown and downloaded are the pasted ones. Only the lookup between a
-  reading and its time is proved.
-- That the closest zoom has an icon for every flag.
-- All that the page shows, saves and exports. The tests check which levels are sent to be played,
-  but not the sound that comes out.
+### The compressor
+
+- **Proved:** the output has as many readings as the input. A straight one-to-one curve returns
+  every reading unchanged, whatever the timing.
+- **Proved:** each reading gets the curve's gain for the level that the compressor hears, and that
+  gain follows the straight lines between the points, to a hundredth of a decibel. No reading gets
+  more gain than one of the points shows, and the points never slope down.
+- **Only tested:** the lag, which decides what level it hears. It's compared with its formula.
+
+### Flags and figures
+
+- **Proved:** every reading over the ceiling, every pause over the noise limit and every swallowed
+  beginning is flagged. Each flag is true, covers one whole word or pause, and has the right amount.
+  They're in order of time, and none comes twice. A straight curve swallows no beginning.
+- **Proved:** each average is the mean of its speaker's levels to the nearest tenth, the gap is the
+  highest average less the lowest, and a peak is the highest level.
+- **Proved:** at any zoom and width, every kind of flag that's in view is given an icon, and no two
+  icons of one kind are given overlapping places.
+- **Only tested:** that icons are drawn in those places, that their rows are apart, and that the
+  closest zoom has one for every flag.
+
+### Suggestions
+
+For each strength, a search makes up to nine tries, with different timings and cuts to the hiss.
+
+- **Checked on every call:** a suggestion keeps every reading within the ceiling, and every pause
+  within the noise limit. It makes the gap narrower than the recording's own, or leaves it at 1 dB
+  or less. It turns no speaker's average down to below −60 dB. The proof is that the check tests
+  exactly these rules, and that a try which fails it is never offered.
+- **Proved:** if a suggestion is said to be held back by a limit, it comes within half a decibel of
+  that limit, so it may be quieter than the recording. Otherwise its curve has a point at the
+  quietest speaker's level, with at least the gain that would bring the speakers' average to −20 dB.
+  For this, levels below −76 dB count as −76, and the point is never over −4 dB.
+- **Proved:** a suggestion's figures are those of its settings, and a strength is left out only if
+  none of its tries passes the check.
+- **Only tested:** that any try passes, and that the quiet speaker still rises once the lag is
+  counted, with no words swallowed. The tests use the made-up conversations, and generated
+  interviews of two speakers who are 6 to 20 dB apart. There can be fewer than three suggestions,
+  and if there are none the page says so.
 
 ## The code
 
 site/src/rules has plain functions and their claims, site/src has the state, and site/src/views has
-the panels. The page uses Stet's look, data tables, dialog, uploads, range slider, toasts, tooltips,
-shortcuts, icons and undo. It leaves out extra/zoomable, which scales a picture in both directions,
-since the plot has to zoom in time alone and be redrawn in more detail.
+the panels. In rules/, faithful.stet and promises.stet say what a paste and a suggestion have to be,
+apart from the code that they judge.
+
+The page uses Stet's look, data tables, dialog, uploads, range slider, toasts, tooltips, shortcuts,
+icons and undo. It leaves out extra/zoomable, which scales a picture in both directions, since the
+plot has to zoom in time alone and be redrawn in more detail.
