@@ -108,3 +108,14 @@ test "bare levels are pauses below the guessed level, or below the one that's ch
   chosen = Paste { text, pause_below: -5000 }.parse()
   expect chosen.recording.readings.map(it => it.mark) == [ana, ana, pause, pause, ana]
 }
+
+test "a level with a word processor's dash is a level, and not a heading or part of a name" {
+  expect parse("–2 Ana\n-30 Ben").levels() == [-200, -3000]
+  expect parse("-20 –2 Ana\n-30 Ben").speakers == ["Ana", "Ben"]
+}
+
+test "a level that can't be read is pointed out, and not taken for a heading or a name" {
+  expect problem_with("<-90 pause\n-30 Ben") == "Line 1: “<-90” isn't a number."
+  expect problem_with("-20 (-2) Ana") == "Line 1: “(-2)” isn't a number."
+  expect problem_with("-20 Ana -2x") == "Line 1: put the levels first, and then who's speaking."
+}
