@@ -123,3 +123,45 @@ test "a paste is read back as it was written" (layout: Layout, a: Line, b: Line,
   expect recording.times
     == List.filled_by(time_count, index => 10_000 * hundredths_after_start(index))
 }
+
+// What a meter, a spreadsheet or a word processor may do to a level. Each dash is only a minus.
+const dashes = ["-", "−", "–", "—", "‐", "‑", "‒"]
+
+const wrappings = [
+  ("", ""),
+  ("<", ""),
+  ("(", ")"),
+  ("'", ""),
+  ("peak:", ""),
+  ("\u{200b}", ""),
+  ("\u{200e}", ""),
+  ("", "*"),
+]
+
+test "wherever a level is and however it's written, it's read or its line is refused" {
+  (dash, (before, after)) = (each(dashes), each(wrappings))
+  (digits, level) = each(("2", -200), (".5", -50), ("inf", -12_000), ("∞", -12_000))
+  written = "{before}{dash}{digits}{after}"
+  (text, line, levels) = each(
+    ("{written} Ana\n-30 Ben", 1, [level, -3000].list()),
+    ("{written}\n-30", 1, [level, -3000].list()),
+    ("-20 {written} Ana", 1, [-2000, level].list()),
+    ("-20 Ana\n-30 {written}\n", 2, [-2000, -3000, level].list()),
+    ("-20 Ana\n-30 Ben {written}", 2, [-2000, -3000, level].list()),
+  )
+
+  parsed = Paste { text }.parse() catch problem {
+    expect problem.message.starts_with("Line {line}:")
+
+    // Only a line that lacks its name, or has it too soon, is refused for a level that's plain.
+    expect before + after != "" or line == 2
+    return
+  }
+
+  expect parsed.recording.levels() == levels
+}
+
+test "a hyphen or a number in a name or a heading isn't a level" {
+  name = each("Guest-2", "Zoë-2", "Zoe\u{308}-2", "Anne-Marie", "Ana - host", "Guest 2", "R2-D2")
+  expect Paste { text: "level_1 mic-1\n-20 {name}" }.parse().recording.speakers == [name]
+}
