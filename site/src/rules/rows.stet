@@ -1,4 +1,5 @@
 // Splits pasted text into rows, each of which has some numbers and then perhaps a name.
+import unicode
 
 pub data Row { line: Int, numbers: List<F64>, name: Text }
 
@@ -37,7 +38,7 @@ spec fn are_rows_of(rows: [Row], lines: [List<Text>]) -> Bool {
 }
 
 spec fn has_readings(cells: [Text]) -> Bool {
-  (any cell in cells { looks_like_number(cell) }) and not cells[0].starts_with("#")
+  (any cell in cells { looks_like_number(cell) or has_level_in(cell) }) and not cells[0].starts_with("#")
 }
 
 // The row has all the numbers that the line begins with, and no level is lost in its name.
@@ -47,7 +48,7 @@ spec fn is_row_of(row: Row, cells: [Text]) -> Bool {
     and (every at, number in row.numbers { identical(number_in(cells[at]), some(number)) })
     and row.name == cells[count..].join(" ")
     and (count == cells.size or not looks_like_number(cells[count]))
-    and every cell in cells[count..] { not cell.starts_with("-") or number_in(cell) is none }
+    and every cell in cells[count..] { not has_level_in(cell) }
 }
 
 fn rows_from(lines: [List<Text>]) -> List<Row> {
@@ -56,7 +57,7 @@ fn rows_from(lines: [List<Text>]) -> List<Row> {
   var rows = List<Row>(), is_first = true
   for index, cells in lines {
     if cells.is_empty() or cells[0].starts_with("#") { continue }
-    is_heading = is_first and not cells.any(cell => looks_like_number(cell))
+    is_heading = is_first and not cells.any(cell => looks_like_number(cell) or has_level_in(cell))
     is_first = false
     if not is_heading { rows.push(read_row(index + 1, cells)) }
   }
@@ -71,21 +72,26 @@ fn read_row(line: Int, cells: [Text]) -> Row {
   for cell in cells { numbers.push(number_in(cell) else break) }
 
   rest = cells[numbers.size..]
-  if rest.first() is some(first) and looks_like_number(first) {
+  if rest.first() is some(first) and (looks_like_number(first) or has_level_in(first)) {
     fail problem_on(line, "“{first.first_bytes(24)}” isn't a number.")
   }
 
   // A name may be "Guest 2", but a level after it would be lost.
-  if numbers.is_empty() or rest.any(cell => cell.starts_with("-") and number_in(cell) is not none) {
+  if numbers.is_empty() or rest.any(cell => has_level_in(cell)) {
     fail problem_on(line, "put the levels first, and then who's speaking.")
   }
 
   Row { line, numbers, name: rest.join(" ") }
 }
 
+// Typesetters and word processors write these in place of a minus.
+const dashes = ["−", "–", "—", "‐", "‑", "‒"]
+
 fn cells_of(line: Str) -> List<Text> {
+  var plain = line.replace("\u{a0}", " ").replace(";", " ").replace("\"", " ")
+  for dash in dashes { plain = plain.replace(dash, "-") }
+
   var cells = List<Text>()
-  plain = line.replace("−", "-").replace("\u{a0}", " ").replace(";", " ").replace("\"", " ")
   for word in plain.words() {
     if has_decimal_comma(word) {
       cells.push(word.replace(",", "."))
@@ -117,3 +123,19 @@ fn number_in(cell: Str) -> F64? {
 }
 
 fn looks_like_number(cell: Str) -> Bool { cell.bytes.first() is some('0'..='9' | '-' | '+' | '.') }
+
+// Whether a negative number is anywhere in a cell, as in "(-3)". The hyphen in "Guest-2" joins a
+// word, and isn't a minus.
+fn has_level_in(cell: Str) -> Bool {
+  var is_in_word = false
+  for (at, character) in unicode.char_indices(cell) {
+    if character == '-' and not is_in_word and begins_with_amount(cell.bytes[at + 1..]) { return true }
+    is_in_word = unicode.is_word_char(character)
+  }
+
+  false
+}
+
+fn begins_with_amount(text: [u8]) -> Bool {
+  text.first() is some('0'..='9' | '.') or text.starts_with("∞") or text[..min(3, text.size)].equals_no_case_ascii("inf")
+}
