@@ -119,3 +119,11 @@ test "a level that can't be read is pointed out, and not taken for a heading or 
   expect problem_with("-20 (-2) Ana") == "Line 1: “(-2)” isn't a number."
   expect problem_with("-20 Ana -2x") == "Line 1: put the levels first, and then who's speaking."
 }
+
+test "a mistake in timed readings is blamed on its own line" {
+  expect problem_with("0 -20\n0.1 -20\n0.2 -20\n0.3 -20\n10 -20\n10.1 -20")
+    == "Line 5: the times aren't evenly spaced."
+  expect problem_with("0 -20\n0.1 -20\n0.2 -20\n0 -20") == "Line 4: the times have to go up."
+  expect problem_with("0,-20,Ana\n0.1,-20,Ana\n0.2,-20,Ana\n0.3,,Ana")
+    == "Line 4: give a time from 0 up and one level, as the other lines do."
+}
