@@ -165,3 +165,37 @@ test "a hyphen or a number in a name or a heading isn't a level" {
   name = each("Guest-2", "Zoë-2", "Zoe\u{308}-2", "Anne-Marie", "Ana - host", "Guest 2", "R2-D2")
   expect Paste { text: "level_1 mic-1\n-20 {name}" }.parse().recording.speakers == [name]
 }
+
+type Slip = lost_level | extra_level | level_over_zero | stray_time | jump
+type LineCount = Int where 6 <= it <= 40
+type Tenths = Int where 10 <= it <= 5000
+
+test "whichever timed line has a slip in it, that's the line that's named" (
+  count: LineCount,
+  place: u8,
+  slip: Slip,
+  shift: Tenths,
+  is_earlier: Bool,
+) {
+  // A bad first time can't be told from a bad second one.
+  bad = 1 + Int(place) % (count - 1)
+  lines = List.filled_by(count, index => {
+    is_shifted = (slip == :stray_time and index == bad) or (slip == :jump and index >= bad)
+    tenths = 5000 + index + if not is_shifted { 0 } else if is_earlier { -shift } else { shift }
+    levels = match slip {
+      :lost_level if index == bad => ""
+      :extra_level if index == bad => "-20,-21"
+      :level_over_zero if index == bad => "3"
+      else => "-20"
+    }
+
+    "{tenths / 10}.{tenths % 10},{levels},Ana"
+  })
+
+  _ = Paste { text: lines.join("\n") }.parse() catch problem {
+    expect problem.message.starts_with("Line {bad + 1}:")
+    return
+  }
+
+  panic("the slip wasn't noticed")
+}
