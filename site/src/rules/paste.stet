@@ -71,21 +71,45 @@ fn Paste.understand(self, take rows: List<Row>) -> Parsed {
 fn step_from_times(rows: [Row]) -> Step? {
   claim if succeeds { (result is not none) == looks_timed(rows) }
 
-  if rows.size < 2 or rows.any(row => row.numbers.size != 2 or row.numbers[0] < 0.0) { return none }
+  if rows.size < 2 { return none }
+  if rows.first_where(row => row.numbers.size != 2 or row.numbers[0] < 0.0) is some(odd) {
+    if not are_mostly_timed(rows) { return none }
+    fail problem_on(odd.line, "give a time from 0 up and one level, as the other lines do.")
+  }
+
   (first, last) = (rows[0].numbers[0], rows[rows.size - 1].numbers[0])
-  if last <= first { return none }
-  seconds = (last - first) / F64(rows.size - 1)
+  gaps = List.filled_by(rows.size - 1, at => rows[at + 1].numbers[0] - rows[at].numbers[0])
+  if last <= first {
+    if not are_mostly_timed(rows) { return none }
+    at = gaps.find_where(gap => gap <= 0.0) else panic("the last time is no later than the first")
+    fail problem_on(rows[at + 1].line, "the times have to go up.")
+  }
 
   // Times are often rounded, so they only have to be roughly even.
-  for index in 1..rows.size {
-    gap = rows[index].numbers[0] - rows[index - 1].numbers[0]
-    if (gap - seconds).abs() > 0.5 * seconds {
-      fail problem_on(rows[index].line, "the times aren't evenly spaced.")
-    }
+  seconds = (last - first) / F64(gaps.size)
+  errors = gaps.map(gap => (gap - seconds).abs())
+  if errors.any(error => error > 0.5 * seconds) {
+    fail problem_on(rows[first_of_worst(errors) + 1].line, "the times aren't evenly spaced.")
   }
 
   Step.of((1000.0 * seconds).round().to_int_clamped(0, 1001))
     else fail Problem { message: "Times have to be in seconds, and from 0.001 to 1 apart." }
+}
+
+// If these weren't taken as times, they'd be refused as levels over 0 dB, though they're right.
+fn are_mostly_timed(rows: [Row]) -> Bool {
+  count =
+    rows.count(row => row.numbers.size == 2 and row.numbers[0] > 0.0 and row.numbers[1] <= 0.0)
+  count >= 2 and 2 * count >= rows.size
+}
+
+// A long jump moves the average away from every gap, so only the worst is to blame. A stray time
+// makes two that are about as bad, and it ends the first.
+fn first_of_worst(errors: [F64]) -> Int {
+  var worst = 0.0
+  for error in errors { worst = max(worst, error) }
+
+  errors.find_where(error => error >= 0.75 * worst) else panic("one of them is the worst")
 }
 
 // Removes the column of times, and returns it counted from the first.
