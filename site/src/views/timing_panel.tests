@@ -21,3 +21,13 @@ test "a handle that's let go is saved, as one step for Undo" {
   tab.reload()
   expect tab.texts(css(".lag h2")) == ["Reacts in 50 ms", "Lets go in 500 ms"]
 }
+
+test "a touch that's interrupted leaves the handle where it was" {
+  tab = open_tab("/")
+  box = tab.bounding_box("Reacts in")
+  tab.finger_down("Reacts in", 0.4 * box.width, box.height / 2.0)
+  tab.finger_move("Reacts in", 0.8 * box.width, box.height / 2.0)
+  expect tab.texts(css(".attack h2")) == ["Reacts in 150 ms"]
+  tab.cancel_touch()
+  expect tab.texts(css(".attack h2")) == ["Reacts in 10 ms"] and tab.value("Reacts in") == "5"
+}
