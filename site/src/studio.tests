@@ -1,4 +1,4 @@
-import test_tabs { css, open_blank_tab, open_tab }
+import test_tabs { BrowserTab, css, open_blank_tab, open_tab }
 import ./views/curve_panel { drawn_curve, first_curve, move_to, take_hold }
 import ./views/paste_dialog { open_with, short_talk }
 
@@ -87,4 +87,50 @@ test "another tab's change ends a drag, which would otherwise overwrite it" {
   second.press("enter")
   first.pointer_up()
   expect first.value("Ceiling") == "-3" and second.value("Ceiling") == "-3"
+}
+
+// Each is dragged between two points of its `frame`, which are given as shares of its size.
+table Handle | frame: Str                   | from: (F64, F64) | to: (F64, F64) {
+  point      | "#curve-graph"               | (0.54, 0.324)    | (0.54, 0.26)
+  ceiling    | ".limit.ceiling"             | (0.5, 0.5)       | (0.5, 2.5)
+  noise      | ".limit.noise"               | (0.5, 0.5)       | (0.5, 2.5)
+  attack     | ".attack input[type=range]"  | (0.4, 0.5)       | (0.8, 0.5)
+  release    | ".release input[type=range]" | (0.7, 0.5)       | (0.2, 0.5)
+}
+
+type Ending = lifted | interrupted | escaped
+
+fn setup_shown(tab: BrowserTab) -> List<Text> {
+  [drawn_curve(tab)].list()
+    + tab.texts(css(".lag h2, .limit"))
+    + [tab.value("Reacts in"), tab.value("Lets go in")]
+}
+
+test "any drag is saved if it's finished, and leaves no trace if it's abandoned" {
+  set_time_limit(120s)
+  (handle, ending) = (each(Handle.all), each(Ending.all))
+  tab = open_tab("/")
+  (frame, at_first) = (css(handle.frame), setup_shown(tab))
+
+  // Points in an SVG are in its own units.
+  box = tab.bounding_box(frame)
+  (width, height) = if handle == :point { (370.0, 364.0) } else { (box.width, box.height) }
+  tab.finger_down(frame, handle.from.0 * width, handle.from.1 * height)
+  tab.finger_move(frame, handle.to.0 * width, handle.to.1 * height)
+  expect setup_shown(tab) != at_first
+  match ending {
+    :lifted => tab.finger_up()
+    :interrupted => tab.cancel_touch()
+    :escaped => {
+      tab.press("escape")
+      tab.finger_move(frame, (handle.to.0 + 0.1) * width, handle.to.1 * height)
+      tab.finger_up()
+    }
+  }
+
+  at_last = setup_shown(tab)
+  expect (at_last != at_first) == (ending == :lifted)
+  expect tab.is_enabled("Undo") == (ending == :lifted)
+  tab.reload()
+  expect setup_shown(tab) == at_last
 }
