@@ -51,8 +51,27 @@ pub view TimingPanel() {
 }
 
 view LagHandle(lag: Lag, time: Milliseconds) {
+  var is_held = false
   live last_stop = lag.stops().size - 1
   live stop = lag.stops().find_where(stop => stop >= time) else @last_stop
+
+  fn take_hold(event: PointerEvent) {
+    if event.button != 0 { return }
+    @is_held = true
+    studio.preview(_ => {})
+  }
+
+  // The browser goes on sliding after a drag has been abandoned.
+  fn slide_to(chosen: Int) {
+    if not @is_held or studio.is_drafting { preview(lag, chosen) }
+  }
+
+  // The browser sends no change if a touch is interrupted, or ends where it began.
+  fn let_go(is_kept: Bool) {
+    if not @is_held { return }
+    @is_held = false
+    if is_kept { studio.keep_draft() } else { studio.drop_draft() }
+  }
 
   <div class="lag {lag.name}">
     <h2>"{lag.label} " <span>"{time} ms"</span></h2>
@@ -68,8 +87,11 @@ view LagHandle(lag: Lag, time: Milliseconds) {
         aria-label={lag.label}
         aria-valuetext="{time} milliseconds"
         value={@stop}
-        on.input={preview(lag, value)}
+        on.input={slide_to(value)}
         on.change={studio.keep_draft()}
+        on.pointerdown={take_hold(event)}
+        on.pointerup={let_go(true)}
+        on.pointercancel={let_go(false)}
       />
     </div>
     <p class="hint">{lag.effect}</p>

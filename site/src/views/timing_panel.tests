@@ -31,3 +31,21 @@ test "a touch that's interrupted leaves the handle where it was" {
   tab.cancel_touch()
   expect tab.texts(css(".attack h2")) == ["Reacts in 10 ms"] and tab.value("Reacts in") == "5"
 }
+
+test "a mouse can let go far from the handle, which then takes the keys" {
+  tab = open_tab("/")
+  box = tab.bounding_box("Reacts in")
+  tab.point_at("Reacts in", 0.4 * box.width, box.height / 2.0)
+  tab.pointer_down()
+  tab.point_at("Reacts in", 0.8 * box.width, -3.0 * box.height)
+  is_abandoned = each(false, true)
+  if is_abandoned {
+    tab.press("escape")
+    tab.point_at("Reacts in", 0.9 * box.width, -3.0 * box.height)
+  }
+
+  tab.pointer_up()
+  tab.press_in("Reacts in", "right")
+  tab.reload()
+  expect tab.texts(css(".attack h2")) == ["Reacts in {if is_abandoned { 15 } else { 200 }} ms"]
+}
