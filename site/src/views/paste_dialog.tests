@@ -78,3 +78,16 @@ test "a text file can be dropped, but audio can't" {
   tab.drop_files("Readings", ["talk.csv"])
   expect tab.texts(css(".verdict p")) == ["8 readings, lasting 0:00.80"]
 }
+
+test "a stray Escape doesn't throw away readings that were marked by hand" {
+  tab = open_tab("/")
+  tab.click("Paste readings")
+  tab.type("Readings", "-20 Ana\n-60 pause")
+  tab.press("escape")
+  expect tab.is_visible("Discard these readings?")
+  tab.click("Keep editing")
+  expect tab.value("Readings") == "-20 Ana\n-60 pause"
+  tab.press("escape")
+  tab.click("Discard")
+  expect tab.count(css("dialog")) == 0 and tab.has_text(css(".legend"), "Theo")
+}
