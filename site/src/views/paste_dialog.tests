@@ -91,3 +91,22 @@ test "a stray Escape doesn't throw away readings that were marked by hand" {
   tab.click("Discard")
   expect tab.count(css("dialog")) == 0 and tab.has_text(css(".legend"), "Theo")
 }
+
+type Entry = untouched | typed | pasted | dropped
+
+test "only Cancel leaves new readings behind without asking" {
+  (entry, by_reload) = (each(Entry.all), each(false, true))
+  tab = open_with(short_talk)
+  tab.add_file("more.txt", "text/plain", "-30 Cy".bytes)
+  tab.click("Paste readings")
+  match entry {
+    :untouched => {}
+    :typed => tab.type("Readings", "-30 Cy, with a slip: -3")
+    :pasted => tab.paste("Readings", "-30 Cy\n")
+    :dropped => tab.drop_files("Readings", ["more.txt"])
+  }
+
+  if by_reload { tab.reload() } else { tab.press("escape") }
+  was_asked = tab.browser_messages() == ["Leave site?"] or tab.is_visible("Discard these readings?")
+  expect was_asked == (entry != :untouched)
+}
