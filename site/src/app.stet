@@ -1,5 +1,6 @@
 // The page, which lays out its panels. The state is in the files beside this one, and the rules are
 // in rules/.
+import widgets/dialog { ConfirmDialog }
 import widgets/toasts { ToastList }
 import widgets/tooltips { Tooltips }
 import ./keys
@@ -36,6 +37,7 @@ view Page() {
       </div>
       <FlagTable/>
     </main>
+    <ConfirmDialog/>
     <Tooltips/>
     <ToastList/>
   </div>

@@ -1,5 +1,6 @@
 // The dialog in which the host pastes her own readings, and sees how they'll be understood.
 import icons { Icon }
+import router
 import uploads
 import widgets/dialog
 import ../rules/level { from_decibels, silence, to_decibels }
@@ -10,6 +11,7 @@ import ../source
 import ./looks { class_of }
 
 const example = "-21.5 Maya\n-19.0 Maya\n-63.2 pause\n-36.4 Theo"
+const discard_question = "Discard these readings?"
 
 // The most readings that can be used take far less room than this.
 const max_file_bytes = 4_000_000
@@ -29,6 +31,30 @@ pub view PasteDialog(on.close) {
 
   live paste = Paste { text: @text, step: @step else source.pasted.step, pause_below: @pause_below }
   live attempt = attempt_at(@paste)
+  live has_new_text = not @text.is_blank() and @text != source.pasted.text
+
+  task guard_new_text {
+    run while @has_new_text
+
+    await router.ask_before_leaving(discard_question)
+  }
+
+  // Escape is easily pressed by mistake, and marking the speakers may have taken a long time.
+  action escape() {
+    skip if running
+
+    if @has_new_text {
+      is_sure = await dialog.confirm(
+        discard_question,
+        accept: "Discard",
+        decline: "Keep editing",
+        is_destructive: true,
+      )
+      if not is_sure { return }
+    }
+
+    await on.close()
+  }
 
   // A threshold that suited the last readings may not suit these.
   fn start_afresh() {
@@ -55,7 +81,7 @@ pub view PasteDialog(on.close) {
     on.close()
   }
 
-  <dialog.AlertDialog class="dark" aria-labelledby="paste-title" on.close={on.close()}>
+  <dialog.AlertDialog class="dark" aria-labelledby="paste-title" on.close={escape()}>
     <form on.submit={submit()}>
       <h2 id="paste-title">"Paste level readings"</h2>
       <p class="hint">

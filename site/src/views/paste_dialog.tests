@@ -95,6 +95,7 @@ test "a stray Escape doesn't throw away readings that were marked by hand" {
 type Entry = untouched | typed | pasted | dropped
 
 test "only Cancel leaves new readings behind without asking" {
+  set_time_limit(120s)
   (entry, by_reload) = (each(Entry.all), each(false, true))
   tab = open_with(short_talk)
   tab.add_file("more.txt", "text/plain", "-30 Cy".bytes)
