@@ -75,3 +75,16 @@ test "a flag near either end is shown with as many readings as any other" {
   tab.click("Show 0:09.95")
   expect in_view(tab) == (159, 41)
 }
+
+test "the keys give a reading's figures too, and its place on the curve" {
+  tab = open_with(short_talk)
+  tab.type("Reacts in", "0")
+  tab.focus("Reading to inspect")
+  for _ in 0..3 { tab.press("right") }
+  expect tab.texts(css(".readout")) == ["0:00.30 Ana −4.0 → −13.0 dB"]
+  expect tab.attribute("Reading to inspect", "aria-valuetext") == "0:00.30 Ana −4.0 → −13.0 dB"
+  expect (tab.attribute(css(".heard"), "cx"), tab.attribute(css(".heard"), "cy"))
+    == (some("344"), some("62"))
+  tab.press("tab")
+  expect tab.count(css(".readout, .heard")) == 0
+}
