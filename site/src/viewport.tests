@@ -88,3 +88,43 @@ test "the keys give a reading's figures too, and its place on the curve" {
   tab.press("tab")
   expect tab.count(css(".readout, .heard")) == 0
 }
+
+test "at any zoom, the keys reach each reading in view and show just what pointing at it does" {
+  set_time_limit(120s)
+  tab = open_with(
+    List.filled_by(60, at => "-{at} {["Ana", "Ben", "pause"][at / 7 % 3]}").join("\n")
+  )
+  (start, size) = each((0, 60), (25, 20))
+  tab.type("End of the view", "{start + size}")
+  tab.type("Start of the view", "{start}")
+  width = tab.bounding_box(css("#levels")).width
+  var pointed = List<(List<Text>, Text?)>()
+  for at in 0..size {
+    tab.point_at(css("#levels"), width * (F64(at) + 0.5) / F64(size), 80.0)
+    pointed.push(inspected(tab))
+  }
+
+  tab.hover("Straighten")
+  tab.focus("Reading to inspect")
+  for figures in pointed {
+    expect inspected(tab) == figures
+    tab.press("right")
+  }
+
+  // It stops at the edges of the view, and Shift takes it a twentieth of the way across.
+  last = size - 1
+  for (key, at) in [
+    ("left", last - 1),
+    ("home", 0),
+    ("left", 0),
+    ("shift+right", size / 20),
+    ("end", last),
+  ] {
+    tab.press(key)
+    expect inspected(tab) == pointed[at]
+  }
+}
+
+fn inspected(tab: BrowserTab) -> (List<Text>, Text?) {
+  (tab.texts(css(".readout")), tab.attribute(css(".heard"), "cx"))
+}
