@@ -48,8 +48,8 @@ view Explanation() {
     <h2 id="explanation-title">"How it works"</h2>
     <p class="hint">
       "A compressor follows the level a moment late, and turns the volume to match the curve. "
-      "Point at the plot to see where on the curve it is. Your own compressor may follow the "
-      "level differently, so take these settings as a place to start."
+      "Point at the plot, or step along it with the arrow keys, to see where on the curve it is. "
+      "Your own compressor may follow the level differently, so take these settings as a place to start."
     </p>
   </section>
 }

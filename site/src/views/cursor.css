@@ -1,4 +1,5 @@
 .cursor { position: absolute; inset-block: 0; border-left: 1px solid var(--foreground); pointer-events: none; }
+.cursor-keys { position: absolute; inset: 0; border-radius: 4px; pointer-events: none; }
 
 .readout {
   position: absolute;

@@ -8,7 +8,7 @@ import ../rules/measure { Limit }
 import ../rules/plot { Span, percent_down, y_of }
 import ../studio
 import ../viewport
-import ./cursor { Cursor }
+import ./cursor { Cursor, CursorKeys }
 import ./looks { FaultIcon, class_of }
 import ./limit_line { LimitLine }
 import ./transport { Transport }
@@ -133,6 +133,7 @@ view Levels(span: Span) {
     </svg>
     for limit in Limit.all { <LimitLine limit={limit}/> }
     if player.cursor is some(at) { <Cursor at={at} span={span}/> }
+    <CursorKeys span={span}/>
   </div>
 }
 
