@@ -83,3 +83,22 @@ test "settings that would leave nobody audible aren't offered" {
   tab.press("enter")
   expect tab.count(css(".offer")) == 0 and tab.has_text(css("#advice"), "keep everyone audible")
 }
+
+fn advice_with(readings: Str, ceiling: Str, noise: Str) -> Text {
+  tab = open_with(readings)
+  tab.type("Ceiling", ceiling)
+  tab.type("Noise limit", noise)
+  tab.press("enter")
+  tab.texts(css("#advice"))[0]
+}
+
+test "the advice doesn't ask for a limit to be raised past its highest" {
+  expect advice_with("-20 -20 Ana\n-65 -65 -12 -65 pause\n-32 -32 Ben", "-6", "-30")
+    == "Each stays within both limits. Your noise limit holds the voices down, and can't go any higher."
+  expect advice_with("-100 Ana\n-120 Ben", "0", "-30").ends_with("stay within both limits.")
+}
+
+test "where both limits hold the voices down, the advice names both" {
+  expect advice_with("-60 pause\n-30 Ana", "-24", "-64")
+    == "Each stays within both limits. Raise your ceiling and your noise limit and the voices can be louder."
+}
