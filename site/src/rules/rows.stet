@@ -38,7 +38,8 @@ spec fn are_rows_of(rows: [Row], lines: [List<Text>]) -> Bool {
 }
 
 spec fn has_readings(cells: [Text]) -> Bool {
-  (any cell in cells { looks_like_number(cell) or has_level_in(cell) }) and not cells[0].starts_with("#")
+  (any cell in cells { looks_like_number(cell) or has_level_in(cell) })
+    and not cells[0].starts_with("#")
 }
 
 // The row has all the numbers that the line begins with, and no level is lost in its name.
@@ -129,7 +130,10 @@ fn looks_like_number(cell: Str) -> Bool { cell.bytes.first() is some('0'..='9' |
 fn has_level_in(cell: Str) -> Bool {
   var is_in_word = false
   for (at, character) in unicode.char_indices(cell) {
-    if character == '-' and not is_in_word and begins_with_amount(cell.bytes[at + 1..]) { return true }
+    if character == '-' and not is_in_word and begins_with_amount(cell.bytes[at + 1..]) {
+      return true
+    }
+
     is_in_word = unicode.is_word_char(character)
   }
 
@@ -137,5 +141,7 @@ fn has_level_in(cell: Str) -> Bool {
 }
 
 fn begins_with_amount(text: [u8]) -> Bool {
-  text.first() is some('0'..='9' | '.') or text.starts_with("∞") or text[..min(3, text.size)].equals_no_case_ascii("inf")
+  text.first() is some('0'..='9' | '.')
+    or text.starts_with("∞")
+    or text[..min(3, text.size)].equals_no_case_ascii("inf")
 }
