@@ -1,5 +1,6 @@
 // The suggested settings, which are worked out afresh whenever the recording or a limit changes.
 import icons { Icon }
+import ../rules/advice { advice_for }
 import ../rules/graph
 import ../rules/level { from_decibels, in_db, to_decibels }
 import ../rules/measure { Limit }
@@ -17,11 +18,11 @@ pub view Suggestions() {
     <div class="offers">
       for offer in studio.suggestions { <Offer offer={offer}/> }
     </div>
-    <p id="advice" class="hint">{advice(studio.suggestions)}</p>
+    <p id="advice" class="hint">{advice_text(studio.suggestions)}</p>
   </section>
 }
 
-fn advice(offers: [Suggestion]) -> Text {
+fn advice_text(offers: [Suggestion]) -> Text {
   if studio.before.voices is none {
     return "Nothing here is marked as speech, so there's nothing to even out."
   }
@@ -30,10 +31,16 @@ fn advice(offers: [Suggestion]) -> Text {
     return "No settings were found that narrow the gap, keep everyone audible and stay within both limits. Try raising one of them."
   }
 
-  held = offers.filter(offer => offer.held_back_by is not none)
-  limit = held.last()?.held_back_by
+  way_out = offers.filter_map(offer => advice_for(offer, studio.limits)).last()
     else return "Each keeps every peak within your ceiling, and every pause within your noise limit."
-  "Each stays within both limits. Raise your {limit.label.lower_ascii()} and the voices can be louder."
+  "Each stays within both limits. " + match way_out {
+    :raise(named) => {
+      names = named.map(limit => "your {limit.label.lower_ascii()}").join(" and ")
+      "Raise {names} and the voices can be louder."
+    }
+    :at_highest(limit) =>
+      "Your {limit.label.lower_ascii()} holds the voices down, and can't go any higher."
+  }
 }
 
 view LimitField(limit: Limit) {
