@@ -1,4 +1,5 @@
 // What the host can do about a suggestion that leaves the voices too quiet.
+import ./level { notch }
 import ./measure { Limit, Limits, Summary }
 import ./suggest { Suggestion }
 
@@ -28,7 +29,17 @@ pub fn advice_for(offer: Suggestion, limits: Limits) -> Advice? {
     is_in_the_way(offer, limits, limit) and limits.level_of(limit) + 50 > limit.highest
   }
 
-  :raise([try offer.held_back_by])
+  blamed = try offer.held_back_by
+  var in_the_way = List<Limit>()
+  for limit in Limit.all {
+    peak = if limit == :ceiling { offer.summary.peak } else { offer.summary.pauses?.peak }
+    is_reached = peak is some(level) and level > limits.level_of(limit) - notch
+    if limit != blamed and not is_reached { continue }
+    if not limits.can_raise(limit) { return :at_highest(limit) }
+    in_the_way.push(limit)
+  }
+
+  :raise(in_the_way)
 }
 
 spec fn has_room(summary: Summary, limits: Limits, limit: Limit) -> Bool {

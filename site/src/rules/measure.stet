@@ -1,6 +1,6 @@
 // The figures that sum up a list of levels, which has one for each reading of a recording.
 import json { Json }
-import ./level { db, to_nearest_notch, to_nearest_tenth }
+import ./level { db, notch, to_nearest_notch, to_nearest_tenth }
 import ./recording { Mark, Recording }
 
 pub table Limit | label: Str    | lowest: Int | highest: Int {
@@ -19,6 +19,8 @@ Limits is Json
 pub fn Limits.level_of(self, limit: Limit) -> Int {
   if limit == :ceiling { @ceiling } else { @noise }
 }
+
+pub fn Limits.can_raise(self, limit: Limit) -> Bool { @level_of(limit) + notch <= limit.highest }
 
 // Sets a limit to the nearest level that it can have.
 pub fn Limits.set(edit self, limit: Limit, level: Int) {

@@ -28,7 +28,9 @@ fn advice_text(offers: [Suggestion]) -> Text {
   }
 
   if offers.is_empty() {
-    return "No settings were found that narrow the gap, keep everyone audible and stay within both limits. Try raising one of them."
+    can_raise = Limit.all.any(limit => studio.limits.can_raise(limit))
+    return "No settings were found that narrow the gap, keep everyone audible and stay within both limits."
+      + if can_raise { " Try raising one of them." } else { "" }
   }
 
   way_out = offers.filter_map(offer => advice_for(offer, studio.limits)).last()

@@ -95,10 +95,18 @@ fn advice_with(readings: Str, ceiling: Str, noise: Str) -> Text {
 test "the advice doesn't ask for a limit to be raised past its highest" {
   expect advice_with("-20 -20 Ana\n-65 -65 -12 -65 pause\n-32 -32 Ben", "-6", "-30")
     == "Each stays within both limits. Your noise limit holds the voices down, and can't go any higher."
+}
+
+test "with no settings found and both limits at their highest, it doesn't ask for more" {
   expect advice_with("-100 Ana\n-120 Ben", "0", "-30").ends_with("stay within both limits.")
 }
 
 test "where both limits hold the voices down, the advice names both" {
-  expect advice_with("-60 pause\n-30 Ana", "-24", "-64")
+  expect advice_with("-60 pause\n-30 Ana", "-24", "-63.5")
     == "Each stays within both limits. Raise your ceiling and your noise limit and the voices can be louder."
+}
+
+test "a limit with half a decibel to spare isn't named" {
+  expect advice_with("-60 pause\n-30 Ana", "-24", "-64")
+    == "Each stays within both limits. Raise your noise limit and the voices can be louder."
 }
