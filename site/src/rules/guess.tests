@@ -46,3 +46,14 @@ test "it takes a pause of 250 ms and a difference of 6 dB to make a second voice
     expect guess_at(recording_of(runs, step: 50)).speakers.size == voices
   }
 }
+
+test "digital silence before the talk doesn't turn the hiss into a speaker" {
+  recording = recording_of([
+    (pause, -120, 20),
+    (ana, -18, 40),
+    (pause, -62, 40),
+    (ben, -34, 40),
+    (pause, -62, 40),
+  ])
+  expect guess_at(recording).readings == recording.readings
+}
