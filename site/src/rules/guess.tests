@@ -57,3 +57,31 @@ test "digital silence before the talk doesn't turn the hiss into a speaker" {
   ])
   expect guess_at(recording).readings == recording.readings
 }
+
+type Host = Int where -24 <= it <= -10
+type Guest = Int where -42 <= it <= -24
+type Hiss = Int where -100 <= it <= -50
+type Length = Int where 10 <= it <= 60
+type Silence = Int where 0 <= it <= 3000
+
+test "however much is digital silence, the hiss is a pause and the voices aren't" (
+  host: Host,
+  guest: Guest,
+  hiss: Hiss,
+  length: Length,
+  lead_in: Silence,
+  is_gated: Bool,
+) {
+  // A gate leaves no hiss, so the quietest sound is a voice.
+  room = if is_gated { -120 } else { hiss }
+  recording = recording_of([
+    (pause, -120, lead_in),
+    (ana, host, 40),
+    (pause, room, length),
+    (ben, guest, length),
+    (pause, room, 20),
+  ])
+
+  expect guess_at(recording).readings.map(it => it.mark == pause)
+    == recording.readings.map(it => it.mark == pause)
+}
