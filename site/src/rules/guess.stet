@@ -2,13 +2,27 @@
 import ./level { Level, db, silence, to_nearest_notch }
 import ./recording { Mark, Reading, Recording, Step }
 
+// Hiss is at least this far below the voices.
+const clear_margin = 15 * db
+
+// Where there's digital silence too, the quietest sound is hiss only if it's no louder than this.
+// Otherwise it's a soft voice, in a recording whose pauses have been gated.
+const loudest_hiss = -50 * db
+
 // A level that's a little over the room's hiss. If nothing stands out from the quietest readings,
 // it's taken that there are no pauses.
 pub fn pause_threshold(levels: [Level]) -> Level {
   sorted = levels.sorted()
-  hiss = sorted.get(sorted.size / 20) else return silence
-  voice = sorted[sorted.size * 9 / 10]
-  if voice - hiss < 15 * db { silence } else { to_nearest_notch(hiss + 6 * db).clamp(silence, 0) }
+  sounds = sorted.filter(level => level > silence)
+  quietest = sounds.get(sounds.size / 20) else return silence
+  voice = sounds[sounds.size * 9 / 10]
+  is_hiss = quietest <= min(loudest_hiss, voice - clear_margin)
+  hiss = if is_hiss { quietest } else { sorted[sorted.size / 20] }
+  if voice - hiss < clear_margin {
+    silence
+  } else {
+    to_nearest_notch(hiss + 6 * db).clamp(silence, 0)
+  }
 }
 
 // A pause at least this long may be a change of speaker.
