@@ -11,13 +11,29 @@ It's written in Stet, whose pages are experimental. It has only been tried in Ch
     stet prove          # proves the claims
     stet release        # writes the site to site/dist
 
+## Open questions for the owner
+
+1. **May a suggestion widen a gap that's under 1 dB?** It can today, as far as 1 dB, though the spec
+   says that it narrows the gap. Forbidding that would leave some level speakers with no suggestion
+   at all, even to soften their shouts.
+2. **How quiet may a suggestion be?** One cough that's marked as a pause has to come out under the
+   noise limit, and takes the voices down with it, as far as −60 dB. The card gives their level. The
+   alternatives are a higher floor, or to let a brief noise through and flag it.
+3. **Should digital silence count in a speaker's average?** It counts as −120 dB, so a speaker at
+   −20 dB who is gated for a fifth of their readings averages −40, and is taken for the quiet one.
+4. **Should "unchanged" cover every digit?** A straight curve returns the readings as they were
+   read, so a pasted −144 comes back as −120, and −23.456 as −23.46.
+5. **Should Undo bring back earlier readings?** The page keeps one set, and Undo covers only the
+   curve, the timing and the limits.
+
 ## Using it
 
 1. Pick a made-up conversation, or choose **Paste readings**.
 2. Drag the curve's points, or the line itself to add one. The arrow keys move a point, Delete
-   removes it, Escape abandons a drag, and Ctrl+Z undoes.
+   removes it, Escape abandons any drag of a handle or a limit, and Ctrl+Z undoes.
 3. Set how quickly the compressor reacts and lets go, and drag your ceiling and your noise limit.
-4. Click a flag to zoom in on it. **Listen** hums the levels that are in view, before or after.
+4. Click a flag to zoom in on it. Point at the plot for a reading's figures, or Tab to it and use
+   the arrow keys, with Shift for longer steps. **Listen** hums what's in view, before or after.
 5. Try a suggestion. Then copy the settings, or download the levels.
 
 Readings are in dBFS, with who's speaking or `pause` after them. A line may have several levels, or
@@ -27,9 +43,16 @@ a time in seconds and one level.
     -63.2 pause
     -36.4 Theo
 
+`pauses`, `silence`, `noise` and `hiss` mean a pause too, and anything else is a speaker's name. Any
+dash is a minus. A comma between two whole numbers is a decimal point if the second has no sign and
+no other comma adjoins them, so `-20,0` is one level. The page takes up to 36,000 readings and 12
+speakers. Levels are rounded to 0.01 dB as they're read, and anything below −120 dB counts as −120.
+It asks before Escape or a reload discards new text.
+
 With bare levels, the page guesses the pauses and splits the speech into a louder and a quieter
-voice. It takes up to 36,000 readings and 12 speakers. Levels are rounded to 0.01 dB as they're read,
-and anything below −120 dB counts as −120.
+voice. It takes the quietest twentieth for hiss, so with fewer pauses than that it may take a soft
+speaker for one, and the threshold has to be set by hand. It looks past digital silence for hiss at
+−50 dB or below.
 
 A reading's time is the one that was pasted, less the first reading's, kept to a microsecond. The
 page cuts it to a hundredth of a second, and the download rounds it to a thousandth. The recording
@@ -60,16 +83,17 @@ played, but not the sound that comes out.
 ### Pasting
 
 - **Proved:** if a paste is accepted, every level in it becomes one reading, in order, with its own
-  line's speaker and time, and there are no other readings. No line with a number is skipped, unless
-  it's a comment. Nobody is listed twice. With bare levels, the pauses are exactly the readings
-  below the threshold.
+  line's speaker and time, and there are no other readings. Apart from comments, no line is
+  skipped if a number is spotted in it, and no name holds a level that's spotted. Nobody is listed
+  twice. With bare levels, the pauses are exactly the readings below the threshold.
 - **Proved:** a recording has one time for each reading or none at all, and everyone who speaks is
   on its list of speakers. Each reading has a later time than the one before, and looking a time up
   finds the reading that it falls in.
 - **Checked on every paste:** that its times go up from 0. No recording can be made without that.
-- **Only tested:** splitting the text into lines and cells, and reading a cell as a number, which is
-  where the proof begins. So is that a good paste is accepted, the step that's worked out from its
-  times, and guessing the threshold and the two voices.
+- **Only tested:** splitting the text into lines and cells, and spotting and reading a number in a
+  cell, which is where the proof begins. So is that a good paste is accepted, that a refusal names
+  the right line, the step that's worked out from the times, and guessing the threshold and the two
+  voices.
 
 ### The compressor
 
@@ -94,18 +118,24 @@ played, but not the sound that comes out.
 
 ### Suggestions
 
-For each strength, a search makes up to nine tries, with different timings and cuts to the hiss.
+For each strength, a search makes up to nine tries, with different timings and cuts to the hiss. A
+try gives up if six ever lower curves are all over a limit, so near the lowest noise limit it can
+miss one that would fit.
 
 - **Checked on every call:** a suggestion keeps every reading within the ceiling, and every pause
-  within the noise limit. It makes the gap narrower than the recording's own, or leaves it at 1 dB
-  or less. It turns no speaker's average down to below −60 dB. The proof is that the check tests
-  exactly these rules, and that a try which fails it is never offered.
+  within the noise limit. It makes the gap narrower than the recording's own, or else the gap ends
+  at 1 dB or less, which may be wider than it was. It turns no speaker's average down to below
+  −60 dB. The proof is that the check tests exactly these rules, and that a try which fails it is
+  never offered.
 - **Proved:** if a suggestion is said to be held back by a limit, it comes within half a decibel of
   that limit, so it may be quieter than the recording. Otherwise its curve has a point at the
   quietest speaker's level, with at least the gain that would bring the speakers' average to −20 dB.
   For this, levels below −76 dB count as −76, and the point is never over −4 dB.
 - **Proved:** a suggestion's figures are those of its settings, and a strength is left out only if
   none of its tries passes the check.
+- **Proved:** the limits that the advice says to raise can each go half a decibel higher, and any
+  other has that much room already. The advice is about the firmest suggestion that's held back. It
+  isn't proved that the search then picks a louder one.
 - **Only tested:** that any try passes, and that the quiet speaker still rises once the lag is
   counted, with no words swallowed. The tests use the made-up conversations, and generated
   interviews of two speakers who are 6 to 20 dB apart. There can be fewer than three suggestions,
