@@ -23,6 +23,15 @@ pub fn open_with(readings: Str) -> BrowserTab {
   tab
 }
 
+// Leaves the dialog open, with the readings 100 ms apart.
+pub fn open_dialog_with(readings: Str) -> BrowserTab {
+  tab = open_tab("/")
+  tab.click("Paste readings")
+  tab.paste("Readings", readings)
+  tab.type("Milliseconds between readings", "100")
+  tab
+}
+
 test "pasted readings are described, used, and still there after a look at another conversation" {
   tab = open_tab("/")
   tab.click("Paste readings")

@@ -3,7 +3,7 @@ import ./paste_dialog { open_with }
 
 with test_tabs
 
-fn number_in(figure: Str) -> F64 {
+pub fn number_in(figure: Str) -> F64 {
   figure.replace("−", "-").replace(" dB", "").to_float() else panic("{figure} isn't a number")
 }
 

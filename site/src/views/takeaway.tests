@@ -4,7 +4,7 @@ import ./paste_dialog { open_with }
 
 with test_tabs
 
-fn downloaded_rows(tab: BrowserTab) -> List<Text> {
+pub fn downloaded_rows(tab: BrowserTab) -> List<Text> {
   csv.rows(tab.downloads()[0].text(), ',').map(cells => cells.join(","))
 }
 

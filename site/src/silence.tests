@@ -1,0 +1,79 @@
+// What the page makes of the silence that a call or a noise gate leaves inside a speaker's turn.
+import test_tabs { BrowserTab, css }
+import ./views/curve_panel { drawn_curve }
+import ./views/paste_dialog { open_dialog_with }
+import ./views/suggestions { number_in }
+import ./views/takeaway { downloaded_rows }
+
+with test_tabs
+
+fn averages(tab: BrowserTab) -> List<Text> { tab.texts(css("#speakers tbody tr")) }
+
+fn levels_after(tab: BrowserTab) -> List<Text> {
+  tab.click("Download levels")
+  downloaded_rows(tab)[1..].map(row => row.cut_last(',').1 else panic("a row has four cells"))
+}
+
+// Takes the first curve's inner points away, and puts its ends at these levels.
+fn draw_line(tab: BrowserTab, left: Str, right: Str) {
+  for _ in 0..3 { tab.press_in("Point 2", "delete") }
+  for (point, output) in [("Point 2", right), ("Point 1", left)] {
+    tab.focus(point)
+    tab.type("Out", output)
+    tab.press("enter")
+  }
+}
+
+test "a moment of silence doesn't make the loudest speaker the quiet one" {
+  tab = open_dialog_with("-20 -20 -20 -inf -20 Ana\n-62 -62 -62 -62 pause\n-32 -32 -32 -32 -32 Ben")
+  expect tab.texts(css(".verdict li"))
+    == ["Ana at −20.0 dB", "Ben at −32.0 dB", "Pauses at −62.0 dB"]
+  tab.click("Use readings")
+  expect tab.texts(css("#speakers tbody td:nth-child(2)")) == ["−20.0", "−32.0", "−62.0"]
+  expect tab.texts(css("#gap dd"))[1] == "was 12.0 dB"
+
+  gaps = tab.texts(css(".offer b")).map(gap => number_in(gap))
+  expect not gaps.is_empty() and gaps.all(gap => gap < 12.0)
+
+  tab.click("Download levels")
+  readings = downloaded_rows(tab)[1..].list()
+  expect readings.size == 14 and readings[3].starts_with("0.300,Ana,-120.00,")
+}
+
+test "a reading is silent below -80 dB, and not at it" {
+  (second, average) = each(("-80", "−50.0"), ("-80.01", "−20.0"), ("-96", "−20.0"))
+  tab = open_dialog_with("-20 {second} Ana")
+  expect tab.texts(css(".verdict li")) == ["Ana at {average} dB"]
+  tab.click("Use readings")
+  expect tab.texts(css("#speakers tbody td:nth-child(2)")) == [average]
+}
+
+test "a silent reading is still left out once the curve has lifted it over -80 dB" {
+  tab = open_dialog_with("-20 -85 Ana")
+  tab.click("Use readings")
+  draw_line(tab, "-70", "0")
+  tab.click("Add point")
+  for (field, level) in [("In", "-10"), ("Out", "0")] {
+    tab.type(field, level)
+    tab.press("enter")
+  }
+
+  expect drawn_curve(tab) == "-80:-70 -10:0 0:0"
+  expect levels_after(tab) == ["-10.00", "-75.00"]
+  expect averages(tab) == ["Ana −20.0 −10.0 +10.0"]
+}
+
+test "silence in a pause still counts in its average, and is flagged if it's lifted too far" {
+  tab = open_dialog_with("-20 -20 Ana\n-inf -inf pause")
+  tab.click("Use readings")
+  draw_line(tab, "-20", "0")
+  tab.type("Reacts in", "0")
+  tab.type("Lets go in", "0")
+  tab.type("Noise limit", "-78")
+  tab.press("enter")
+  expect drawn_curve(tab) == "-80:-20 0:0"
+  expect tab.texts(css(".lag h2")) == ["Reacts in 1 ms", "Lets go in 20 ms"]
+  expect averages(tab)[1] == "Pauses −120.0 −60.0 +60.0"
+  expect tab.texts(css("#flags tbody tr:has(.hiss)"))
+    == ["0:00.20 Swelling hiss A pause goes 18.0 dB over your noise limit"]
+}
