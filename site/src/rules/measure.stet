@@ -1,7 +1,7 @@
 // The figures that sum up a list of levels, which has one for each reading of a recording.
 import json { Json }
 import ./level { db, notch, to_nearest_notch, to_nearest_tenth }
-import ./recording { Mark, Recording }
+import ./recording { Mark, Reading, Recording }
 
 pub table Limit | label: Str    | lowest: Int | highest: Int {
   ceiling       | "Ceiling"     | -24 * db    | 0
@@ -41,20 +41,25 @@ pub data Loudness { average: Int, peak: Int }
 // The spec functions below say what the averages and the gap are, for the claims. They call none of
 // the code that works them out, so that a slip there can't change both.
 pub spec fn is_heard(recording: Recording, mark: Mark) -> Bool {
-  recording.readings.any(reading => reading.mark == mark)
+  recording.readings.any(reading => counts_for(reading, mark))
 }
 
-// The mean of the levels that have this mark, to the nearest tenth of a decibel. A half rounds up.
+// Every reading in a pause counts, but a speaker's has to come in at -80 dB or more.
+spec fn counts_for(reading: Reading, mark: Mark) -> Bool {
+  reading.mark == mark and (mark == :pause or reading.level >= -8000)
+}
+
+// The mean of the levels that count for this mark, to the nearest tenth of a decibel. A half rounds up.
 pub spec fn mean_level(recording: Recording, levels: [Int], mark: Mark) -> Int {
   require levels.size == recording.readings.size
 
-  count = recording.readings.count(reading => reading.mark == mark)
+  count = recording.readings.count(reading => counts_for(reading, mark))
   total = range_list(0, levels.size)
-    .sum(at => if recording.readings[at].mark == mark { levels[at] } else { 0 })
+    .sum(at => if counts_for(recording.readings[at], mark) { levels[at] } else { 0 })
   if count == 0 { 0 } else { (total + 5 * count).floor_div(10 * count) * 10 }
 }
 
-// The mean level of each speaker who says anything.
+// The mean level of each speaker who can be heard.
 pub spec fn speaker_means(recording: Recording, levels: [Int]) -> [Int] {
   require levels.size == recording.readings.size
 
@@ -85,14 +90,14 @@ pub spec fn spread(levels: [Int]) -> Int { highest(levels) - lowest(levels) }
 pub fn loudness_of(recording: Recording, levels: [Int], mark: Mark) -> Loudness? {
   require levels.size == recording.readings.size
   claim every at, reading in recording.readings {
-    reading.mark != mark or (result is some(loudness) and levels[at] <= loudness.peak)
+    not counts_for(reading, mark) or (result is some(loudness) and levels[at] <= loudness.peak)
   }
 
   claim (result is not none) == is_heard(recording, mark)
   claim if result is some(loudness) {
     loudness.average == mean_level(recording, levels, mark)
       and any at, reading in recording.readings {
-        reading.mark == mark and levels[at] == loudness.peak
+        counts_for(reading, mark) and levels[at] == loudness.peak
       }
   }
 
@@ -122,6 +127,27 @@ pub fn loudness_of(recording: Recording, levels: [Int], mark: Mark) -> Loudness?
 proof fn rounds_once(total: Int, count: Int) {
   require count > 0
   claim (total.floor_div(count) + 5).floor_div(10) == (total + 5 * count).floor_div(10 * count)
+}
+
+// Whatever levels a speaker's silent readings come in or go out at, their average is the same.
+pub proof fn silence_moves_no_average(
+  one: Recording,
+  levels: [Int],
+  other: Recording,
+  other_levels: [Int],
+  speaker: Size,
+) {
+  require levels.size == one.readings.size == other.readings.size == other_levels.size
+  require every at, reading in one.readings {
+    reading.mark == other.readings[at].mark and if reading.level < -8000 {
+      other.readings[at].level < -8000
+    } else {
+      other.readings[at].level == reading.level and other_levels[at] == levels[at]
+    }
+  }
+
+  claim loudness_of(one, levels, :speech(speaker))?.average
+    == loudness_of(other, other_levels, :speech(speaker))?.average
 }
 
 // The average level of each speaker who says anything.

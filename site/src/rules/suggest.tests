@@ -121,11 +121,14 @@ fn Interview.recording(self) -> Recording {
   recording_of(runs, step: @step)
 }
 
-// The mean of a speaker's levels in decibels, worked out apart from the page's own averages.
+// The mean of a speaker's levels in decibels, worked out apart from the page's own averages. It
+// leaves out their silent readings.
 fn mean_of(mark: Mark, recording: Recording, levels: [Int]) -> F64 {
   var total = 0, count = 0
   for at, reading in recording.readings {
-    if reading.mark == mark { (total, count) = (total + levels[at], count + 1) }
+    if reading.mark == mark and reading.level >= -80 * db {
+      (total, count) = (total + levels[at], count + 1)
+    }
   }
 
   F64(total) / F64(count * db)
@@ -158,6 +161,43 @@ test "with room under the limits, any interview's guest is brought up to the hos
     expect offer.swallowed == 0
     expect (guest - (-19.0 - half_gap)).abs() < 4.0 and (host - (-19.0 + half_gap)).abs() < 2.0
     expect guest > guest_before or guest_before > -28.0
+  }
+}
+
+type Silent = Int where -120 * db <= it < -80 * db
+type Period = Int where 3 <= it <= 20
+
+// A gate shuts on every `period`th reading of one speaker, and the meter then shows `level`.
+data Gate { is_on_host: Bool, period: Period, level: Silent }
+
+fn Gate.applied_to(self, recording: Recording) -> Recording {
+  var readings = recording.readings, count = 0
+  for edit reading in readings {
+    if reading.mark != (if @is_on_host { ana } else { ben }) { continue }
+    count += 1
+    if count % @period == 0 { reading.level = @level }
+  }
+
+  Recording(recording.step, recording.speakers, readings)
+}
+
+test "whoever is gated, a suggestion narrows the gap that's heard, and its card gives that gap" (
+  interview: Interview,
+  gate: Gate,
+) {
+  recording = gate.applied_to(interview.recording())
+  input = recording.levels()
+  gap_before = mean_of(ana, recording, input) - mean_of(ben, recording, input)
+  offers = suggest(recording, Limits { ceiling: 0, noise: -30 * db })
+  expect not offers.is_empty()
+  for offer in offers {
+    output = process(recording, offer.settings)
+    gap = (mean_of(ana, recording, output) - mean_of(ben, recording, output)).abs()
+    shown = offer.summary.gap else panic("they can both be heard")
+
+    // Each of the two averages is rounded to a tenth.
+    expect gap.is_near(F64(shown) / F64(db), 0.101)
+    expect gap < gap_before or shown <= db
   }
 }
 
