@@ -1,6 +1,6 @@
 // The figures that sum up a list of levels, which has one for each reading of a recording.
 import json { Json }
-import ./level { db, notch, to_nearest_notch, to_nearest_tenth }
+import ./level { db, floor, notch, to_nearest_notch, to_nearest_tenth }
 import ./recording { Mark, Reading, Recording }
 
 pub table Limit | label: Str    | lowest: Int | highest: Int {
@@ -49,7 +49,8 @@ spec fn counts_for(reading: Reading, mark: Mark) -> Bool {
   reading.mark == mark and (mark == :pause or reading.level >= -8000)
 }
 
-// The mean of the levels that count for this mark, to the nearest tenth of a decibel. A half rounds up.
+// The mean of the levels that count for this mark, to the nearest tenth of a decibel. A half rounds
+// up.
 pub spec fn mean_level(recording: Recording, levels: [Int], mark: Mark) -> Int {
   require levels.size == recording.readings.size
 
@@ -86,7 +87,11 @@ pub spec fn highest(levels: [Int]) -> Int {
 
 pub spec fn spread(levels: [Int]) -> Int { highest(levels) - lowest(levels) }
 
-// Returns none if no reading has this mark.
+// A call or a gate leaves silence inside a turn, which says nothing about how loud the voice is.
+fn is_silent(reading: Reading) -> Bool { reading.mark != :pause and reading.level < floor }
+
+// Leaves out a speaker's silent readings, and returns none if that leaves none with this mark. It
+// goes by how they came in, so the same ones are left out whichever `levels` it's given.
 pub fn loudness_of(recording: Recording, levels: [Int], mark: Mark) -> Loudness? {
   require levels.size == recording.readings.size
   claim every at, reading in recording.readings {
@@ -103,16 +108,18 @@ pub fn loudness_of(recording: Recording, levels: [Int], mark: Mark) -> Loudness?
 
   var total = 0, count = 0, peak = Int.min_value()
   for at, reading in recording.readings {
-    invariant count == recording.readings[..at].count(it => it.mark == mark)
-    invariant total
-      == range_list(0, at).sum(i => if recording.readings[i].mark == mark { levels[i] } else { 0 })
+    invariant count == recording.readings[..at].count(it => counts_for(it, mark))
+    invariant total == range_list(0, at)
+      .sum(i => if counts_for(recording.readings[i], mark) { levels[i] } else { 0 })
     invariant if count == 0 {
       peak == Int.min_value()
     } else {
-      any i in 0..at { recording.readings[i].mark == mark and levels[i] == peak }
+      any i in 0..at {
+        counts_for(recording.readings[i], mark) and levels[i] == peak
+      }
     }
 
-    if reading.mark != mark { continue }
+    if reading.mark != mark or is_silent(reading) { continue }
     total += levels[at]
     count += 1
     peak = max(peak, levels[at])
@@ -139,18 +146,19 @@ pub proof fn silence_moves_no_average(
 ) {
   require levels.size == one.readings.size == other.readings.size == other_levels.size
   require every at, reading in one.readings {
-    reading.mark == other.readings[at].mark and if reading.level < -8000 {
-      other.readings[at].level < -8000
-    } else {
-      other.readings[at].level == reading.level and other_levels[at] == levels[at]
-    }
+    reading.mark == other.readings[at].mark
+      and if reading.level < -8000 {
+        other.readings[at].level < -8000
+      } else {
+        other.readings[at].level == reading.level and other_levels[at] == levels[at]
+      }
   }
 
   claim loudness_of(one, levels, :speech(speaker))?.average
     == loudness_of(other, other_levels, :speech(speaker))?.average
 }
 
-// The average level of each speaker who says anything.
+// The average level of each speaker who can be heard.
 pub fn voice_levels(recording: Recording, levels: [Int]) -> List<Int> {
   require levels.size == recording.readings.size
   claim result == speaker_means(recording, levels)

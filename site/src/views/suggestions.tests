@@ -53,7 +53,7 @@ test "a limit that's typed just before a card is clicked still counts" {
 }
 
 test "when no settings are found, it says so and offers none" {
-  tab = open_with("-100 Ana\n-120 Ben")
+  tab = open_with("-78 Ana\n-80 Ben")
   expect tab.count(css(".offer")) == 0 and tab.has_text(css("#advice"), "No settings were found")
 }
 
@@ -98,7 +98,7 @@ test "the advice doesn't ask for a limit to be raised past its highest" {
 }
 
 test "with no settings found and both limits at their highest, it doesn't ask for more" {
-  expect advice_with("-100 Ana\n-120 Ben", "0", "-30").ends_with("stay within both limits.")
+  expect advice_with("-78 Ana\n-80 Ben", "0", "-30").ends_with("stay within both limits.")
 }
 
 test "where both limits hold the voices down, the advice names both" {
