@@ -77,3 +77,48 @@ test "silence in a pause still counts in its average, and is flagged if it's lif
   expect tab.texts(css("#flags tbody tr:has(.hiss)"))
     == ["0:00.20 Swelling hiss A pause goes 18.0 dB over your noise limit"]
 }
+
+const with_silent_guest = "-20 -20 Ana\n-62 -62 pause\n-32 -32 Ben\n-inf -inf Cy"
+
+test "a speaker with only silent readings is listed as silent, and has no part in the gap" {
+  tab = open_dialog_with(with_silent_guest)
+  expect tab.texts(css(".verdict li"))
+    == ["Ana at −20.0 dB", "Ben at −32.0 dB", "Cy is silent", "Pauses at −62.0 dB"]
+  tab.click("Use readings")
+  expect averages(tab)[2] == "Cy silent silent"
+  expect tab.texts(css("#gap dd"))[1] == "was 12.0 dB"
+  expect tab.count(css(".offer")) == 3 and tab.count(css(".after.voice-3")) == 1
+}
+
+test "the averages sort by level, with a silent speaker among them" {
+  tab = open_dialog_with(with_silent_guest)
+  tab.click("Use readings")
+  tab.click(css("#speakers th button", text: "Before"))
+  expect tab.texts(css("#speakers tbody .tagged")) == ["Pauses", "Ben", "Ana", "Cy"]
+}
+
+test "if every speaker is silent, there's no gap and no suggestion, and the page says why" {
+  tab = open_dialog_with(each("-inf -inf Cy", "-100 Ana\n-15 pause\n-120 Ben"))
+  tab.click("Use readings")
+  expect tab.texts(css("#gap .figure")) == ["None"] and tab.count(css(".offer")) == 0
+  expect tab.texts(css("#advice"))
+    == ["Every speaker is silent, so nobody can be heard and there's nothing to even out."]
+}
+
+test "a guessed voice with no readings at all isn't listed as silent" {
+  tab = open_dialog_with("-60 -62")
+  tab.type("Count as a pause below (dB)", "-10")
+  tab.press("tab")
+  expect tab.texts(css(".verdict li")) == ["Pauses at −61.0 dB"]
+  tab.click("Use readings")
+  expect tab.texts(css("#speakers tbody .tagged")) == ["Pauses"]
+  expect tab.has_text(css("#advice"), "Nothing here is marked as speech")
+}
+
+test "a silent reading that's lifted over the ceiling is flagged" {
+  tab = open_dialog_with("-81 Cy")
+  tab.click("Use readings")
+  draw_line(tab, "0", "0")
+  expect tab.texts(css("#peak dd")) == ["−1.0 dB", "5.0 dB over your ceiling"]
+  expect tab.count(css(".pin.peak")) == 1 and averages(tab) == ["Cy silent silent"]
+}

@@ -121,6 +121,10 @@ pub fn Recording.marks(self) -> List<Mark> {
   List.filled_by(@speakers.size, speaker => Mark.speech(speaker)) + [Mark.pause]
 }
 
+pub fn Recording.has_mark(self, mark: Mark) -> Bool {
+  @readings.any(reading => reading.mark == mark)
+}
+
 pub fn Recording.name_of(self, mark: Mark) -> Text {
   match mark {
     :pause => "Pauses"

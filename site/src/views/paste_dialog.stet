@@ -145,10 +145,13 @@ view Contents(recording: Recording) {
   <p>"{@count.with_noun("reading", "readings")}, lasting {recording.time_of(@count)}"</p>
   <ul>
     for i, mark in recording.marks() key i {
-      loudness = loudness_of(recording, recording.levels(), mark) else continue
+      if not recording.has_mark(mark) { continue }
       <li>
         <i class="swatch {class_of(mark)}"></i>
-        "{recording.name_of(mark)} at {level.in_db(loudness.average)}"
+        match loudness_of(recording, recording.levels(), mark) {
+          some(loudness) => "{recording.name_of(mark)} at {level.in_db(loudness.average)}"
+          none => "{recording.name_of(mark)} is silent"
+        }
       </li>
     }
   </ul>

@@ -6,26 +6,26 @@ import ../rules/measure { loudness_of }
 import ../studio
 import ./looks { class_of }
 
-// `position` is the row's place among the recording's marks.
-data Row { position: Int, name: Text, before: Int, after: Int, change: Int }
+// `position` is the row's place among the recording's marks. A silent speaker has no figures.
+data Row { position: Int, name: Text, before: Int?, after: Int?, change: Int? }
 
 Row is fields.Fields
 
 fn rows() -> List<Row> {
   var found = List<Row>()
   for position, mark in studio.recording.marks() {
-    before = loudness_of(studio.recording, studio.input, mark) else continue
-    after = loudness_of(studio.recording, studio.output, mark) else continue
-    found.push(Row {
-      position,
-      name: studio.recording.name_of(mark),
-      before: before.average,
-      after: after.average,
-      change: after.average - before.average,
-    })
+    if not studio.recording.has_mark(mark) { continue }
+    before = loudness_of(studio.recording, studio.input, mark)?.average
+    after = loudness_of(studio.recording, studio.output, mark)?.average
+    change: Int? = if before is some(from) and after is some(to) { to - from } else { none }
+    found.push(Row { position, name: studio.recording.name_of(mark), before, after, change })
   }
 
   found
+}
+
+fn average_text(average: Int?) -> Text {
+  if average is some(level) { figure(level) } else { "silent" }
 }
 
 pub view SpeakerTable() {
@@ -46,9 +46,9 @@ pub view SpeakerTable() {
             mark = studio.recording.marks().get(row.position) else return
             <span class="tagged"><i class="swatch {class_of(mark)}"></i>{row.name}</span>
           }
-          "before" => "{figure(row.before)}"
-          "after" => "{figure(row.after)}"
-          else => "{signed_figure(row.change)}"
+          "before" => "{average_text(row.before)}"
+          "after" => "{average_text(row.after)}"
+          else => if row.change is some(change) { "{signed_figure(change)}" }
         }
       }
     </data_table.Table>

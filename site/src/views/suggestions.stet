@@ -23,8 +23,12 @@ pub view Suggestions() {
 }
 
 fn advice_text(offers: [Suggestion]) -> Text {
-  if studio.before.voices is none {
+  if studio.word_count == 0 {
     return "Nothing here is marked as speech, so there's nothing to even out."
+  }
+
+  if studio.before.voices is none {
+    return "Every speaker is silent, so nobody can be heard and there's nothing to even out."
   }
 
   if offers.is_empty() {
