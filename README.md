@@ -11,20 +11,23 @@ It's written in Stet, whose pages are experimental. It has only been tried in Ch
     stet prove          # proves the claims
     stet release        # writes the site to site/dist
 
-## Open questions for the owner
+## Rules that the owner has settled
 
-1. **May a suggestion widen a gap that's under 1 dB?** It can today, as far as 1 dB, though the spec
-   says that it narrows the gap. Forbidding that would leave some level speakers with no suggestion
-   at all, even to soften their shouts.
-2. **How quiet may a suggestion be?** One cough that's marked as a pause has to come out under the
-   noise limit, and takes the voices down with it, as far as −60 dB. The card gives their level. The
-   alternatives are a higher floor, or to let a brief noise through and flag it.
-3. **Should digital silence count in a speaker's average?** It counts as −120 dB, so a speaker at
-   −20 dB who is gated for a fifth of their readings averages −40, and is taken for the quiet one.
-4. **Should "unchanged" cover every digit?** A straight curve returns the readings as they were
-   read, so a pasted −144 comes back as −120, and −23.456 as −23.46.
-5. **Should Undo bring back earlier readings?** The page keeps one set, and Undo covers only the
-   curve, the timing and the limits.
+1. **Silence isn't part of a voice.** A speaker's reading that comes in below −80 dB is silent, and
+   one at exactly −80 isn't. Silent readings count in none of that speaker's averages, before or
+   after, and so not in the gap or in what a suggestion aims at. They stay in the plot and the
+   download, the compressor hears them, and the limits and flags cover them. A speaker with no other
+   readings is listed as "silent", and if every speaker is, nothing is suggested. The pauses' average
+   and the guessing for bare levels still count such levels.
+2. **A cough in a pause has to come out under the noise limit,** even if that takes the suggested
+   voices down as far as −60 dB. So when the advice blames the noise limit, it gives the time and
+   incoming level of the loudest reading in any pause, the earliest if several tie. It does the same
+   when nothing is suggested for speakers who can be heard, and that reading comes in over the limit.
+3. **A suggestion may widen a gap as far as 1 dB,** since nobody hears that.
+4. **"Unchanged" means as the readings were read:** to 0.01 dB, and no lower than −120. So a straight
+   curve returns a pasted −144 as −120, and −23.456 as −23.46.
+5. **The page keeps one set of your readings,** and Undo doesn't bring back an earlier one. It covers
+   the curve, the timing and the limits.
 
 ## Using it
 
@@ -67,7 +70,7 @@ shows fewer, and the closest zoom shows every one. The Flags table always lists 
 
 - The **compressor** follows the level in decibels with a lag, and applies the curve's gain for the
   level that it hears. It works on readings and not on sound, and yours may follow them differently.
-- The **gap** is between the average levels of the loudest and the quietest speaker.
+- The **gap** is between the average levels of the loudest and the quietest speaker who can be heard.
 - A **word** is an unbroken run of one speaker's readings. Its beginning is **swallowed** if its
   first 60 ms get at least 4 dB less gain than the curve gives its loudest moment.
 - **Swelling hiss** is a pause in which any reading comes out over the noise limit. A level that's
@@ -109,8 +112,10 @@ played, but not the sound that comes out.
 - **Proved:** every reading over the ceiling, every pause over the noise limit and every swallowed
   beginning is flagged. Each flag is true, covers one whole word or pause, and has the right amount.
   They're in order of time, and none comes twice. A straight curve swallows no beginning.
-- **Proved:** each average is the mean of its speaker's levels to the nearest tenth, the gap is the
-  highest average less the lowest, and a peak is the highest level.
+- **Proved:** each speaker's average is the mean of their readings that aren't silent, to the nearest
+  tenth, so a silent reading's own level never enters it, before or after. The pauses' average is the
+  mean of them all. The gap is the highest speaker's average less the lowest. The highest peak and
+  the loudest hiss are the highest levels of any reading and of any pause, however they came in.
 - **Proved:** at any zoom and width, every kind of flag that's in view is given an icon, and no two
   icons of one kind are given overlapping places.
 - **Only tested:** that icons are drawn in those places, that their rows are apart, and that the
@@ -123,10 +128,10 @@ try gives up if six ever lower curves are all over a limit, so near the lowest n
 miss one that would fit.
 
 - **Checked on every call:** a suggestion keeps every reading within the ceiling, and every pause
-  within the noise limit. It makes the gap narrower than the recording's own, or else the gap ends
-  at 1 dB or less, which may be wider than it was. It turns no speaker's average down to below
-  −60 dB. The proof is that the check tests exactly these rules, and that a try which fails it is
-  never offered.
+  within the noise limit, silent readings included. It makes the gap narrower than the recording's
+  own, or else the gap ends at 1 dB or less, which may be wider than it was. It turns no speaker's
+  average down to below −60 dB. The proof is that the check tests exactly these rules, and that a try
+  which fails it is never offered.
 - **Proved:** if a suggestion is said to be held back by a limit, it comes within half a decibel of
   that limit, so it may be quieter than the recording. Otherwise its curve has a point at the
   quietest speaker's level, with at least the gain that would bring the speakers' average to −20 dB.
