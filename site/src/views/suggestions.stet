@@ -1,6 +1,6 @@
 // The suggested settings, which are worked out afresh whenever the recording or a limit changes.
 import icons { Icon }
-import ../rules/advice { advice_for }
+import ../rules/advice { firmest_advice }
 import ../rules/graph
 import ../rules/level { from_decibels, in_db, to_decibels }
 import ../rules/measure { Limit }
@@ -37,7 +37,7 @@ fn advice_text(offers: [Suggestion]) -> Text {
       + if can_raise { " Try raising one of them." } else { "" }
   }
 
-  way_out = offers.filter_map(offer => advice_for(offer, studio.limits)).last()
+  way_out = firmest_advice(offers, studio.limits)
     else return "Each keeps every peak within your ceiling, and every pause within your noise limit."
   "Each stays within both limits. " + match way_out {
     :raise(named) => {
