@@ -26,3 +26,7 @@ polyline { fill: none; stroke: var(--curve); stroke-width: 12; stroke-linejoin: 
 .facts { display: grid; color: var(--muted-foreground); font-size: 0.8rem; line-height: 1.35; }
 strong { display: flex; align-items: center; gap: 0.3rem; color: var(--foreground); font-size: 0.95rem; }
 b { color: var(--curve); }
+
+/* This keeps room for the longer advice, or the plot above would be resized during a limit's drag. */
+#advice { min-height: 2lh; }
+#advice button { font-size: inherit; line-height: inherit; vertical-align: baseline; }

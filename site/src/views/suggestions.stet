@@ -1,13 +1,17 @@
 // The suggested settings, which are worked out afresh whenever the recording or a limit changes.
 import icons { Icon }
-import ../rules/advice { firmest_advice }
+import ../rules/advice { firmest_advice, noise_to_check }
 import ../rules/graph
 import ../rules/level { from_decibels, in_db, to_decibels }
 import ../rules/measure { Limit }
+import ../rules/recording { Stretch }
 import ../rules/suggest { Suggestion }
 import ../studio
+import ../viewport
 
 pub view Suggestions() {
+  live noise = noise_to_check(studio.recording, studio.suggestions, studio.limits)
+
   <section class="panel" aria-labelledby="suggestions-title">
     <header>
       <h2 id="suggestions-title">"Suggested settings"</h2>
@@ -18,7 +22,10 @@ pub view Suggestions() {
     <div class="offers">
       for offer in studio.suggestions { <Offer offer={offer}/> }
     </div>
-    <p id="advice" class="hint">{advice_text(studio.suggestions)}</p>
+    <p id="advice" class="hint">
+      {advice_text(studio.suggestions)}
+      if @noise is some(at) { <LoudestNoise at={at}/> }
+    </p>
   </section>
 }
 
@@ -47,6 +54,21 @@ fn advice_text(offers: [Suggestion]) -> Text {
     :at_highest(limit) =>
       "Your {limit.label.lower_ascii()} holds the voices down, and can't go any higher."
   }
+}
+
+view LoudestNoise(at: Size) {
+  fn show() {
+    viewport.show_around(Stretch { start: at, end: at + 1, mark: :pause })
+    Window.scroll_into_view("timeline")
+  }
+
+  reading = studio.recording.readings.get(at) else return
+  time = studio.recording.time_of(at)
+
+  " The loudest reading in a pause is at "
+  <button class="link" aria-label="Show the noise at {time}" on.click={show()}>{time}</button>
+  ", and comes in at {in_db(reading.level)}. "
+  "If that's a cough or a bump, you can cut it out or mark it as speech."
 }
 
 view LimitField(limit: Limit) {

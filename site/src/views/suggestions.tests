@@ -1,5 +1,7 @@
 import test_tabs { BrowserTab, css, open_tab }
-import ./paste_dialog { open_with }
+import ../viewport { in_view }
+import ./curve_panel { drawn_curve, first_curve }
+import ./paste_dialog { open_dialog_with, open_with }
 
 with test_tabs
 
@@ -92,9 +94,15 @@ fn advice_with(readings: Str, ceiling: Str, noise: Str) -> Text {
   tab.texts(css("#advice"))[0]
 }
 
+fn noise_note(time: Str, level: Str) -> Text {
+  " The loudest reading in a pause is at {time}, and comes in at {level} dB."
+    + " If that's a cough or a bump, you can cut it out or mark it as speech."
+}
+
 test "the advice doesn't ask for a limit to be raised past its highest" {
   expect advice_with("-20 -20 Ana\n-65 -65 -12 -65 pause\n-32 -32 Ben", "-6", "-30")
     == "Each stays within both limits. Your noise limit holds the voices down, and can't go any higher."
+      + noise_note("0:00.20", "−12.0")
 }
 
 test "with no settings found and both limits at their highest, it doesn't ask for more" {
@@ -104,9 +112,97 @@ test "with no settings found and both limits at their highest, it doesn't ask fo
 test "where both limits hold the voices down, the advice names both" {
   expect advice_with("-60 pause\n-30 Ana", "-24", "-63.5")
     == "Each stays within both limits. Raise your ceiling and your noise limit and the voices can be louder."
+      + noise_note("0:00.00", "−60.0")
 }
 
 test "a limit with half a decibel to spare isn't named" {
   expect advice_with("-60 pause\n-30 Ana", "-24", "-64")
     == "Each stays within both limits. Raise your noise limit and the voices can be louder."
+      + noise_note("0:00.00", "−60.0")
+}
+
+fn talk_with(cough: Str) -> Text {
+  "-20 -20 -20 -20 -20 Ana\n-62 -62 {cough} -62 pause\n-32 -32 -32 -32 -32 Ben"
+}
+
+fn open_talk(readings: Str) -> BrowserTab {
+  tab = open_dialog_with(readings)
+  tab.click("Use readings")
+  tab
+}
+
+const raise_noise_limit =
+  "Each stays within both limits. Raise your noise limit and the voices can be louder."
+
+test "the advice gives a cough's time and level, whether or not any settings are found" {
+  tab = open_talk(talk_with("-15"))
+  expect tab.texts(css(".offer")) == [
+    "Gentle Gap 6.0 dB Voices at −55.5 dB",
+    "Balanced Gap 3.2 dB Voices at −52.9 dB",
+    "Firm Gap 1.4 dB Voices at −51.3 dB",
+  ]
+  expect tab.texts(css("#advice")) == [raise_noise_limit + noise_note("0:00.70", "−15.0")]
+  tab.type("Noise limit", "-78")
+  tab.press("enter")
+  expect tab.count(css(".offer")) == 0
+  expect tab.texts(css("#advice"))[0]
+    .ends_with("Try raising one of them." + noise_note("0:00.70", "−15.0"))
+}
+
+test "the advice gives no time unless the noise limit is in the way" {
+  expect open_talk(talk_with("-62")).texts(css("#advice"))
+    == ["Each keeps every peak within your ceiling, and every pause within your noise limit."]
+}
+
+test "the advice gives no time when it's only about the ceiling" {
+  expect advice_with(talk_with("-45"), "-24", "-30")
+    == "Each stays within both limits. Raise your ceiling and the voices can be louder."
+}
+
+test "of two equal coughs, the advice gives the earlier" {
+  expect open_talk(talk_with("-30") + "\n-62 -30 -62 pause").texts(css("#advice"))
+    == [raise_noise_limit + noise_note("0:00.70", "−30.0")]
+}
+
+test "one cough in ten minutes is shown by a click or a key, and no setting changes" {
+  set_time_limit(120s)
+  exchange = "-20 Ana\n".repeat(10)
+    + "-62 pause\n".repeat(5)
+    + "-32 Ben\n".repeat(10)
+    + "-62 pause\n".repeat(5)
+  var lines = exchange.repeat(200).lines()
+  lines[3012] = "-15 pause"
+  tab = open_talk(lines.join("\n"))
+  expect tab.texts(css("#advice")) == [raise_noise_limit + noise_note("5:01.20", "−15.0")]
+
+  time = "Show the noise at 5:01.20"
+  for key in ["", "enter", "space"] {
+    expect in_view(tab) == (0, 6000)
+    if key.is_empty() { tab.click(time) } else { tab.press_in(time, key) }
+    expect in_view(tab) == (3002, 21)
+    tab.click("Show all")
+  }
+
+  expect drawn_curve(tab) == first_curve and tab.is_disabled("Undo")
+}
+
+test "in a long pause, it's the cough that's shown, at the time that was pasted" {
+  readings = List.filled_by(400, at => {
+    said = if at < 5 { "-20 Ana" } else if at == 300 { "-15 pause" } else { "-62 pause" }
+    "{7.0 + F64(at) / 16.0} {said}"
+  })
+
+  tab = open_with(readings.join("\n"))
+  tab.click("Show the noise at 0:18.75")
+  expect in_view(tab) == (284, 33)
+}
+
+test "the plot keeps its size as the time comes and goes, so a limit's drag isn't thrown off" {
+  tab = open_tab("/")
+  tab.resize(each(1100, 1500, 1700), 1000)
+  height = tab.bounding_box(css("#levels")).height
+  expect tab.count(css("#advice button")) == 1
+  tab.type("Noise limit", "-30")
+  tab.press("enter")
+  expect tab.count(css("#advice button")) == 0 and tab.bounding_box(css("#levels")).height == height
 }
