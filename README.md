@@ -37,7 +37,8 @@ It's written in Stet, whose pages are experimental. It has only been tried in Ch
 3. Set how quickly the compressor reacts and lets go, and drag your ceiling and your noise limit.
 4. Click a flag to zoom in on it. Point at the plot for a reading's figures, or Tab to it and use
    the arrow keys, with Shift for longer steps. **Listen** hums what's in view, before or after.
-5. Try a suggestion. Then copy the settings, or download the levels.
+5. Try a suggestion. If the advice under them gives a time, choose it to zoom in on that noise.
+6. Copy the settings, or download the levels.
 
 Readings are in dBFS, with who's speaking or `pause` after them. A line may have several levels, or
 a time in seconds and one level.
@@ -141,10 +142,14 @@ miss one that would fit.
 - **Proved:** the limits that the advice says to raise can each go half a decibel higher, and any
   other has that much room already. The advice is about the firmest suggestion that's held back. It
   isn't proved that the search then picks a louder one.
+- **Proved:** the reading that the advice points out is the loudest in any pause, and the earliest of
+  those that tie. In a recording with pauses, one is pointed out in just the two cases of rule 2 above.
+  That the noise limit is never blamed in a recording without any is only tested.
 - **Only tested:** that any try passes, and that the quiet speaker still rises once the lag is
   counted, with no words swallowed. The tests use the made-up conversations, and generated
-  interviews of two speakers who are 6 to 20 dB apart. There can be fewer than three suggestions,
-  and if there are none the page says so.
+  interviews of two speakers who are 6 to 20 dB apart. With a gate on one of the two, they check
+  only that there's a suggestion, and its gap. There can be fewer than three suggestions, and if
+  there are none the page says so.
 
 ## The code
 
