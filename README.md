@@ -67,6 +67,42 @@ time axis, the zoom and **Listen** follow the times.
 Each kind of flag has its own row of icons over the plot. Where a row has no room for them all it
 shows fewer, and the closest zoom shows every one. The Flags table always lists them all.
 
+## Your own sound
+
+**Opening.** Choose **Open sound**, or drop a file anywhere on the page. It has to be a WAV: 16-bit or
+24-bit, mono or stereo, 8 to 48 kHz, and up to an hour. One that ends early is read as far as its last
+whole sample on every channel, and the hour is of what's there. Anything else is refused.
+
+- Readings are 20, 50 or 100 ms long, the shortest that makes at most 36,000. Each sample belongs to
+  the reading that its time falls in. The last may be short, though the plot and the length that's
+  shown count it as whole.
+- A reading's **level** is the root mean square of its samples over both channels, to the nearest
+  0.01 dB. Its **peak** is its largest sample of either sign, rounded up to 0.01 dB. Full scale is 0 dB.
+- Pauses and voices are guessed as for bare levels, and you can change the threshold before you accept
+  them. They then replace your one set of readings, and no setting changes.
+
+**Peaks.** The highest peak, the ceiling's flags, the suggestions and the advice hold each reading's
+peak, plus its gain, against the ceiling, and the plot draws those peaks. All else goes by levels. A
+level may have been rounded down, so a suggestion keeps a sound's pauses 0.01 dB under the noise limit.
+
+**Hearing and downloading.** Each sample gets its reading's gain, the same on both channels. Between
+two readings the gain glides over 5 ms, inside whichever has more, so no sample gets more than its own
+reading's. A leveled sample is rounded toward zero, which can't take it over a limit. One that would
+pass full scale is held there, and after a download the page says how many were.
+
+- **Listen** loops over what's in view. Before is the original, and After is what you'd download. It
+  follows the curve and the timing without starting over.
+- **Download sound** saves ep12.wav as ep12-leveled.wav, with the settings as they were when you asked.
+  It has the same rate, bit depth, channels and number of samples, but none of the file's notes or tags.
+- Opening and downloading show their progress and can be canceled. A refusal or a cancel changes nothing.
+- What you hear or download always comes from the file whose readings are showing. So a download is
+  canceled if other readings take their place, even from another tab. If the file is changed or moved
+  on disk, the page asks for it again.
+
+**Coming back.** A reload keeps the readings, marks, peaks and file name, but not the sound. The page
+then hums, and asks you to open the file again. If it measures the same, it starts with the threshold
+that you had. Nothing leaves your browser. Pasted readings and made-up conversations have no sound.
+
 ## What the words mean
 
 - The **compressor** follows the level in decibels with a lag, and applies the curve's gain for the
