@@ -1,7 +1,7 @@
 // What the host can do about a suggestion that leaves the voices too quiet.
 import ./level { notch }
 import ./measure { Limit, Limits, Summary, voice_levels }
-import ./promises { exceeds, means_before }
+import ./promises { means_before }
 import ./recording { Recording }
 import ./suggest { Suggestion }
 
@@ -34,8 +34,8 @@ pub fn advice_for(offer: Suggestion, limits: Limits) -> Advice? {
   blamed = try offer.held_back_by
   var in_the_way = List<Limit>()
   for limit in Limit.all {
-    peak = if limit == :ceiling { offer.summary.peak } else { offer.summary.pauses?.peak }
-    is_reached = peak is some(level) and level > limits.level_of(limit) - notch
+    is_reached =
+      offer.summary.reach(limit) is some(level) and level > limits.level_of(limit) - notch
     if limit != blamed and not is_reached { continue }
     if not limits.can_raise(limit) { return :at_highest(limit) }
     in_the_way.push(limit)
@@ -47,7 +47,9 @@ pub fn advice_for(offer: Suggestion, limits: Limits) -> Advice? {
 spec fn has_room(summary: Summary, limits: Limits, limit: Limit) -> Bool {
   match limit {
     :ceiling => if summary.peak is some(peak) { peak + 50 <= limits.ceiling }
-    :noise => if summary.pauses is some(pauses) { pauses.peak + 50 <= limits.noise }
+    :noise => if summary.pauses is some(pauses) {
+      pauses.peak + summary.rounding + 50 <= limits.noise
+    }
   }
 }
 
@@ -73,8 +75,9 @@ pub fn noise_to_check(recording: Recording, offers: [Suggestion], limits: Limits
   // noise limit. Otherwise there's one if the advice names that limit.
   claim (result is not none)
     == if offers.is_empty() {
-      means_before(recording).size > 0
-        and exceeds(recording, recording.levels(), :noise, limits.noise)
+      means_before(recording).size > 0 and any reading in recording.readings {
+        reading.mark == :pause and reading.level > limits.noise
+      }
     } else {
       recording.has_mark(:pause) and match firmest_advice(offers, limits) {
         some(:raise(named)) => any limit in named { limit == :noise }

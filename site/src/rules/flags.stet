@@ -85,19 +85,19 @@ fn flags_in(
   }
 
   claim every at in stretch.start..stretch.end {
-    (output[at] <= limits.ceiling or is_flagged(result, :peak, at))
+    (output[at] + recording.readings[at].crest <= limits.ceiling or is_flagged(result, :peak, at))
       and (stretch.mark != :pause or output[at] <= limits.noise or is_flagged(result, :hiss, at))
   }
 
   var flags = List<Flag>()
-  peak = loudest(output, stretch)
+  (level, peak) = (loudest(output, stretch), highest_peak(recording, output, stretch))
   if stretch.mark != :pause {
     loss = loss_at_beginning(recording, curve, output, stretch)
     if loss >= swallowed_loss {
       flags.push(Flag { fault: :swallowed, stretch, amount: loss })
     }
-  } else if peak > limits.noise {
-    flags.push(Flag { fault: :hiss, stretch, amount: peak - limits.noise })
+  } else if level > limits.noise {
+    flags.push(Flag { fault: :hiss, stretch, amount: level - limits.noise })
   }
 
   if peak > limits.ceiling {
@@ -120,13 +120,20 @@ spec fn is_true(
 
   Flag { stretch, amount, .. } = flag
   if not recording.is_whole(stretch) { return false }
-  peak = highest(output[stretch.start..stretch.end])
+  level = highest(output[stretch.start..stretch.end])
   match flag.fault {
-    :peak => amount > 0 and amount == peak - limits.ceiling
-    :hiss => stretch.mark == :pause and amount > 0 and amount == peak - limits.noise
+    :peak => amount > 0 and is_highest_peak(limits.ceiling + amount, recording, output, stretch)
+    :hiss => stretch.mark == :pause and amount > 0 and amount == level - limits.noise
     :swallowed => is_swallowed(stretch, recording, curve, output)
       and amount == gain_lost(stretch, recording, curve, output)
   }
+}
+
+spec fn is_highest_peak(peak: Int, recording: Recording, output: [Int], stretch: Stretch) -> Bool {
+  require stretch.end <= output.size == recording.readings.size
+
+  (every at in stretch.start..stretch.end { output[at] + recording.readings[at].crest <= peak })
+    and any at in stretch.start..stretch.end { output[at] + recording.readings[at].crest == peak }
 }
 
 spec fn is_swallowed(word: Stretch, recording: Recording, curve: Curve, output: [Int]) -> Bool {
@@ -172,7 +179,7 @@ spec fn is_reported(
   at: Int,
 ) -> Bool {
   is_noisy = recording.readings[at].mark == :pause and output[at] > limits.noise
-  (output[at] <= limits.ceiling or is_flagged(flags, :peak, at))
+  (output[at] + recording.readings[at].crest <= limits.ceiling or is_flagged(flags, :peak, at))
     and (not is_noisy or is_flagged(flags, :hiss, at))
 }
 
@@ -188,6 +195,18 @@ fn loudest(levels: [Int], stretch: Stretch) -> Int {
   claim any at in stretch.start..stretch.end { levels[at] == result }
 
   levels[stretch.start..stretch.end].max() else panic("a stretch is never empty")
+}
+
+fn highest_peak(recording: Recording, output: [Int], stretch: Stretch) -> Int {
+  require stretch.end <= output.size == recording.readings.size
+  claim is_highest_peak(result, recording, output, stretch)
+
+  var peak = output[stretch.start] + recording.readings[stretch.start].crest
+  for at in stretch.start..stretch.end {
+    peak = max(peak, output[at] + recording.readings[at].crest)
+  }
+
+  peak
 }
 
 // Where the first 60 ms of a word end. They always have at least one reading.

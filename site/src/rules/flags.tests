@@ -1,6 +1,6 @@
 import ./compressor { Timing }
 import ./curve { curve_of }
-import ./recording { ana, ben, pause, recording_of }
+import ./recording { ana, ben, pause, recording_of, with_crest }
 
 const limits = Limits { ceiling: -6 * db, noise: -50 * db }
 
@@ -62,4 +62,10 @@ test "a beginning is measured against the curve's gain at the word's loudest mom
   found = find_flags(recording, curve, [-4000, -3900, -100, -7000, -3000, -3000], limits)
   expect found.map(flag => (flag.fault, flag.stretch.start, flag.stretch.end, flag.amount))
     == [(:swallowed, 0, 3, 450), (:peak, 0, 3, 500)]
+}
+
+test "the ceiling goes by peaks, and the noise limit by levels" {
+  recording = with_crest(recording_of([(ana, -16, 2), (pause, -50, 2), (ben, -14, 2)]), 10)
+  found = find_flags(recording, Curve.straight(), recording.levels(), limits)
+  expect found.map(flag => (flag.fault, flag.stretch.start, flag.amount)) == [(:peak, 4, 2 * db)]
 }

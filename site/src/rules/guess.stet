@@ -35,7 +35,10 @@ const distinct_gap = 6 * db
 pub fn mark_by_loudness(levels: [Level], step: Step, pause_below: Level) -> Recording {
   claim result.step == step and result.speakers.size <= 2
   claim result.readings.size == levels.size
-  claim every at, level in levels { result.readings[at].level == level }
+  claim every at, level in levels {
+    result.readings[at].level == level and result.readings[at].crest == 0
+  }
+
   claim every at, level in levels {
     (result.readings[at].mark == :pause) == (level < pause_below)
   }

@@ -11,7 +11,7 @@ pub table Limit | label: Str    | lowest: Int | highest: Int {
 pub type Ceiling = Int where Limit.ceiling.lowest <= it <= Limit.ceiling.highest
 pub type NoiseLimit = Int where Limit.noise.lowest <= it <= Limit.noise.highest
 
-// No reading should come out over the ceiling, and no pause over the noise limit.
+// No peak should come out over the ceiling, and no pause over the noise limit.
 pub data Limits { ceiling: Ceiling, noise: NoiseLimit }
 
 Limits is Json
@@ -30,7 +30,8 @@ pub fn Limits.set(edit self, limit: Limit, level: Int) {
 
 pub spec fn is_within(recording: Recording, levels: [Int], limits: Limits) -> Bool {
   levels.size == recording.readings.size and every at, level in levels {
-    level <= limits.ceiling and (recording.readings[at].mark != :pause or level <= limits.noise)
+    level + recording.readings[at].crest <= limits.ceiling
+      and (recording.readings[at].mark != :pause or level + recording.rounding() <= limits.noise)
   }
 }
 
@@ -196,8 +197,13 @@ pub fn gap_between(voices: [Int]) -> Int? {
   (try voices.max()) - (try voices.min())
 }
 
-// Each is none where the recording has nothing to measure it by.
-pub data Summary { gap: Int?, voices: Int?, peak: Int?, pauses: Loudness? }
+// Each is none where the recording has nothing to measure it by. `rounding` is the recording's.
+pub data Summary { gap: Int?, voices: Int?, peak: Int?, pauses: Loudness?, rounding: Int = 0 }
+
+// The highest that the sound may come against a limit.
+pub fn Summary.reach(self, limit: Limit) -> Int? {
+  if limit == :ceiling { @peak } else { (try @pauses).peak + @rounding }
+}
 
 pub fn summarize(recording: Recording, levels: [Int]) -> Summary {
   require levels.size == recording.readings.size
@@ -205,14 +211,16 @@ pub fn summarize(recording: Recording, levels: [Int]) -> Summary {
   claim (result.gap is none) == (means.size < 2) and (result.gap else 0) == spread(means)
   claim (result.voices is none) == means.is_empty()
   claim if result.voices is some(mean) { 0 <= means.sum() - mean * means.size < means.size }
-  claim result.peak == levels.max()
+  claim result.peak == recording.peaks(levels).max()
+  claim result.rounding == recording.rounding()
   claim result.pauses == loudness_of(recording, levels, :pause)
 
   voices = voice_levels(recording, levels)
   Summary {
     gap: gap_between(voices),
     voices: if voices.is_empty() { none } else { voices.sum().floor_div(voices.size) },
-    peak: levels.max(),
+    peak: recording.peaks(levels).max(),
     pauses: loudness_of(recording, levels, :pause),
+    rounding: recording.rounding(),
   }
 }

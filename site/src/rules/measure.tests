@@ -1,4 +1,4 @@
-import ./recording { ana, ben, pause, recording_of }
+import ./recording { ana, ben, pause, recording_of, with_crest }
 
 fn summary_of(runs: [(Mark, Int, Int)]) -> Summary {
   recording = recording_of(runs)
@@ -38,4 +38,10 @@ test "a limit is set to the nearest half decibel in its range, and leaves the ot
   expect (limits.level_of(:ceiling), limits.level_of(:noise)) == (-1250, -5000)
   limits.set(:noise, -9000)
   expect limits == Limits { ceiling: -1250, noise: -7800 }
+}
+
+test "of a sound's figures, only the highest peak goes by its peaks" {
+  recording = recording_of([(ana, -20, 3), (pause, -60, 1), (ben, -35, 2)])
+  expect summarize(with_crest(recording, 10), recording.levels())
+    == Summary { ..summarize(recording, recording.levels()), peak: -10 * db, rounding: 1 }
 }

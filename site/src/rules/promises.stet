@@ -46,10 +46,14 @@ pub spec fn is_loud_enough(
   }
 }
 
-// One of the readings that this limit is about comes out over `level`.
+// A peak comes out over `level`, or for the noise limit, the sound in a pause may.
 pub spec fn exceeds(recording: Recording, output: [Int], limit: Limit, level: Int) -> Bool {
   output.size == recording.readings.size and any at, reading in recording.readings {
-    (limit == :ceiling or reading.mark == :pause) and output[at] > level
+    if limit == :ceiling {
+      output[at] + reading.crest > level
+    } else {
+      reading.mark == :pause and output[at] + recording.rounding() > level
+    }
   }
 }
 

@@ -1,5 +1,5 @@
 // A recording, as a level for each moment, with each one marked as a pause or as someone's speech.
-import ./level { Level }
+import ./level { Level, silence }
 
 // A speaker is known by their position in the recording's list of speakers.
 pub type Mark = pause | speech(Size)
@@ -8,7 +8,10 @@ pub fn Mark.is_among(self, speaker_count: Int) -> Bool {
   if self is :speech(speaker) { speaker < speaker_count } else { true }
 }
 
-pub data Reading { level: Level, mark: Mark }
+// How far a reading's largest sample stands above its level. Without the sound, that's taken as 0.
+pub type Crest = Int where 0 <= it <= -silence
+
+pub data Reading { level: Level, mark: Mark, crest: Crest = 0 }
 
 // The milliseconds from one reading to the next.
 pub type Step = Int where 1 <= it <= 1000, "Enter a whole number from 1 to 1000."
@@ -27,6 +30,8 @@ pub type Recording {
   pub readonly readings: List<Reading>,
   // What's said, by the reading at which each word begins. Only a made-up conversation has any.
   pub words: Map<Int, Text> = Map(),
+  // Whether the readings were measured from a sound file.
+  pub is_measured: Bool = false,
 }
   // If there are times, there's one for each reading, and they go up from 0.
   claim @times.is_empty() or (@times.size == @readings.size and @times[0] == 0)
@@ -114,6 +119,22 @@ pub fn Recording.levels(self) -> List<Int> {
   claim every at, reading in @readings { result[at] == reading.level }
 
   @readings.map(reading => reading.level)
+}
+
+// Where each reading's peak is, when the readings are at these levels.
+pub fn Recording.peaks(self, levels: [Int]) -> List<Int> {
+  require levels.size == @readings.size
+  claim result.size == levels.size
+  claim every at, reading in @readings { result[at] == levels[at] + reading.crest }
+
+  List.filled_by(levels.size, at => levels[at] + @readings[at].crest)
+}
+
+// How far the sound itself may be over a reading's level, which is only the nearest hundredth.
+pub fn Recording.rounding(self) -> Int {
+  claim result == if @is_measured { 1 } else { 0 }
+
+  if @is_measured { 1 } else { 0 }
 }
 
 // Each speaker's mark, and then that of the pauses.

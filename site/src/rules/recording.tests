@@ -34,3 +34,9 @@ test "a recording goes on at its average spacing, past both ends" {
   expect [-1, 0, 7999, 8000, 29_999, 30_000].map(time => recording.position_at(time))
     == [-1, 0, 0, 1, 2, 3]
 }
+
+// Every peak stands this many decibels over its level, as if the readings came from a sound file.
+pub fn with_crest(recording: Recording, decibels: Int) -> Recording {
+  readings = recording.readings.map(reading => Reading { ..reading, crest: decibels * db })
+  Recording { ..recording, readings, is_measured: true }
+}

@@ -106,8 +106,9 @@ fn is_acceptable(recording: Recording, limits: Limits, offer: Suggestion) -> Boo
 
   output = process(recording, offer.settings)
   for at, level in output {
-    if level > limits.ceiling { return false }
-    if level > limits.noise and recording.readings[at].mark == :pause { return false }
+    reading = recording.readings[at]
+    if level + reading.crest > limits.ceiling { return false }
+    if level + recording.rounding() > limits.noise and reading.mark == :pause { return false }
   }
 
   before = voice_levels(recording, recording.levels())
@@ -317,8 +318,8 @@ fn fit(recording: Recording, limits: Limits, shape: Shape, timing: Timing) -> Su
 }
 
 fn worst_excess(summary: Summary, limits: Limits) -> (Limit, Int) {
-  over_ceiling = (summary.peak else limits.ceiling) - limits.ceiling
-  over_noise = (summary.pauses?.peak else limits.noise) - limits.noise
+  over_ceiling = (summary.reach(:ceiling) else limits.ceiling) - limits.ceiling
+  over_noise = (summary.reach(:noise) else limits.noise) - limits.noise
   if over_ceiling > over_noise { (:ceiling, over_ceiling) } else { (:noise, over_noise) }
 }
 

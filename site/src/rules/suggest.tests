@@ -1,5 +1,5 @@
 import ./conversation { Scene, perform }
-import ./recording { Mark, ana, ben, pause, recording_of }
+import ./recording { Mark, ana, ben, pause, recording_of, with_crest }
 
 const usual = Limits { ceiling: -6 * db, noise: -50 * db }
 
@@ -230,4 +230,20 @@ test "of the tries that swallow the fewest words, one of the loudest is offered"
       }
     }
   }
+}
+
+test "a sound's peaks can hold a suggestion back, where its levels wouldn't" {
+  recording = recording_of([(ana, -20, 40), (pause, -70, 40), (ben, -32, 40)])
+  limits = Limits { ceiling: -6 * db, noise: -30 * db }
+  expect suggest(recording, limits)[0].held_back_by is none
+  offer = suggest(with_crest(recording, 14), limits)[0]
+  expect offer.held_back_by == :ceiling
+  expect -2050 < (process(recording, offer.settings).max() else 0) <= -2000
+}
+
+test "a suggestion leaves a sound's pauses room for the rounding of their levels" {
+  recording = recording_of([(pause, -60, 40), (ana, -30, 40)])
+  expect suggest(recording, Limits { ceiling: 0, noise: -60 * db })[0].summary.pauses?.peak == -6000
+  offer = suggest(with_crest(recording, 0), Limits { ceiling: 0, noise: -60 * db })[0]
+  expect -6050 <= (offer.summary.pauses?.peak else 0) < -6000
 }
