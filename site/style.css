@@ -36,7 +36,8 @@
 .tagged { display: inline-flex; align-items: center; gap: 0.4rem; vertical-align: top; }
 .tagged > svg { flex: none; color: var(--tone); }
 
-.studio { max-width: 100rem; margin: 0 auto; padding: 0.9rem 1.25rem 2rem; }
+/* It fills the window, so that a file can be dropped anywhere. */
+.studio { min-height: 100dvh; padding: 0.9rem max(1.25rem, 50% - 48.75rem) 2rem; outline-offset: -4px; }
 
 .masthead {
   display: flex;
@@ -50,7 +51,7 @@
 .masthead h1 { display: flex; align-items: center; gap: 0.5rem; font-size: 1.35rem; }
 .masthead h1 svg { color: var(--curve); }
 .masthead p { margin: 0; font-size: 0.87rem; }
-.masthead select { width: auto; }
+.masthead select { width: auto; max-width: 14rem; text-overflow: ellipsis; }
 
 .panel {
   display: flex;
@@ -102,6 +103,7 @@ label.inline input { width: 4.8rem; min-height: 0; height: 1.9rem; padding: 0 0.
 @media (max-width: 36rem) {
   .studio { padding-inline: 0.5rem; }
   .panel { padding-inline: 0.7rem; }
-  .masthead .tools { flex-wrap: nowrap; width: 100%; }
-  .masthead select { flex: 1; width: 0; min-width: 0; }
+  .masthead .tools { width: 100%; }
+  .masthead select { flex: 1 60%; width: 0; min-width: 0; max-width: none; }
+  .masthead .tools > button:not(.icon) { flex: 1; }
 }

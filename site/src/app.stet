@@ -1,5 +1,6 @@
 // The page, which lays out its panels. The state is in the files beside this one, and the rules are
 // in rules/.
+import uploads
 import widgets/dialog { ConfirmDialog }
 import widgets/toasts { ToastList }
 import widgets/tooltips { Tooltips }
@@ -9,6 +10,7 @@ import ./views/curve_panel { CurvePanel }
 import ./views/flag_table { FlagTable }
 import ./views/masthead { Masthead }
 import ./views/scoreboard { Scoreboard }
+import ./views/sound_dialog
 import ./views/speaker_table { SpeakerTable }
 import ./views/suggestions { Suggestions }
 import ./views/takeaway { Takeaway }
@@ -18,7 +20,11 @@ import ./views/timing_panel { TimingPanel }
 with Loudspeaker = WebAudio {}
 
 view Page() {
-  <div class="studio dark" on.keydown={keys.press(event)}>
+  <uploads.DropZone
+    class="studio dark"
+    on.files={sound_dialog.open(value)}
+    on.keydown={keys.press(event)}
+  >
     <Masthead/>
     <main class="desk">
       <div class="column">
@@ -40,7 +46,7 @@ view Page() {
     <ConfirmDialog/>
     <Tooltips/>
     <ToastList/>
-  </div>
+  </uploads.DropZone>
 }
 
 view Explanation() {

@@ -1,18 +1,33 @@
 // The recording that's on the page, which is a made-up conversation or the host's own readings.
+import format { Flat }
 import json { Json }
 import storage
 import ./rules/conversation { Scene }
+import ./rules/episode { Marked }
+import ./rules/level { Level }
 import ./rules/paste { Paste }
+import ./sound_file { Sound }
 
 type Choice = made_up(Scene) | own
 
 Choice is Json
 
-live choice = storage.slot("choice", Choice.made_up(:interview))
-live saved_paste = storage.slot("readings", Paste {})
+// She has one set of readings. If they came from a sound file, the paste is blank.
+data Own { paste: Flat<Paste>, marked: Marked? = none }
 
-pub live pasted = @saved_paste.value
-live own_recording = @pasted.parse().recording catch _ { none }
+Own is Json
+
+live choice = storage.slot("choice", Choice.made_up(:interview))
+live own = storage.slot("readings", Own { paste: Flat(Paste {}) })
+
+pub live pasted = @own.value.paste.value
+pub live marked = @own.value.marked
+
+live own_recording = match @marked {
+  some(marked) => marked.recording()
+  none => @pasted.parse().recording catch _ { none }
+}
+
 pub live has_own_readings = @own_recording is not none
 
 // This is none while her own readings are showing.
@@ -31,6 +46,11 @@ pub fn choose(scene: Scene?) {
 }
 
 pub fn use_readings(paste: Paste) {
-  @saved_paste.set(paste)
+  @own.set(Own { paste: Flat(paste) })
+  @choice.set(:own)
+}
+
+pub fn use_sound(sound: Sound, pause_below: Level) {
+  @own.set(Own { paste: Flat(Paste {}), marked: Marked { episode: sound.episode, pause_below } })
   @choice.set(:own)
 }

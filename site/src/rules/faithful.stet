@@ -57,8 +57,9 @@ pub spec fn are_times_of(times: [Int], rows: [Row]) -> Bool {
 
 // A pasted level is its own peak.
 pub spec fn are_levels_of(readings: [Reading], written: [Written]) -> Bool {
-  readings.size == written.size
-    and every at, it in written { is_level_of(readings[at].level, it.decibels) and readings[at].crest == 0 }
+  readings.size == written.size and every at, it in written {
+    is_level_of(readings[at].level, it.decibels) and readings[at].crest == 0
+  }
 }
 
 // It's the nearest hundredth of a decibel, with a little room for a float's rounding.

@@ -1,9 +1,11 @@
 // The page's title, and the choice of what to level.
 import icons { Icon }
+import uploads
 import ../rules/conversation { Scene }
 import ../source
 import ../studio
 import ./paste_dialog { PasteDialog }
+import ./sound_dialog { SoundDialog }
 
 pub view Masthead() {
   var is_pasting = false
@@ -36,12 +38,22 @@ pub view Masthead() {
       </button>
       <select aria-label="Conversation" value={source.scene} on.change={source.choose(value)}>
         for scene in Scene.all { <option value={scene.name}>{scene.title}</option> }
-        if source.has_own_readings { <option value="">"Your readings"</option> }
+        if source.has_own_readings {
+          <option value="">{source.marked?.episode.name else "Your readings"}</option>
+        }
       </select>
+      <uploads.FileButton
+        accept=".wav,audio/wav"
+        multiple={false}
+        on.files={sound_dialog.open(value)}
+      >
+        <Icon name={icons.file_headphone}/>"Open sound"
+      </uploads.FileButton>
       <button on.click={@is_pasting = true}>
         <Icon name={icons.clipboard_paste}/>"Paste readings"
       </button>
     </div>
   </header>
   if @is_pasting { <PasteDialog on.close={@is_pasting = false}/> }
+  <SoundDialog/>
 }

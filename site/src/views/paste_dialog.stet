@@ -3,7 +3,7 @@ import icons { Icon }
 import router
 import uploads
 import widgets/dialog
-import ../rules/level { from_decibels, silence, to_decibels }
+import ../rules/level { Level, from_decibels, silence, to_decibels }
 import ../rules/measure { loudness_of }
 import ../rules/paste { Parsed, Paste }
 import ../rules/recording { Recording, Step }
@@ -11,6 +11,7 @@ import ../source
 import ./looks { class_of }
 
 const example = "-21.5 Maya\n-19.0 Maya\n-63.2 pause\n-36.4 Theo"
+const sound_hint = "For a WAV file, close this and choose “Open sound”."
 const discard_question = "Discard these readings?"
 
 // The most readings that can be used take far less room than this.
@@ -66,12 +67,12 @@ pub view PasteDialog(on.close) {
     restart if running
 
     if Files.size(file) > max_file_bytes {
-      @file_problem = "That file is too large to be a list of levels."
+      @file_problem = "That file is too large to be a list of levels. {sound_hint}"
     } else if await Files.read_text(file) is some(contents) {
       @text = contents
       start_afresh()
     } else {
-      @file_problem = "That isn't a text file. This page reads lists of levels, and not audio."
+      @file_problem = "That isn't a text file. {sound_hint}"
     }
   }
 
@@ -113,15 +114,7 @@ pub view PasteDialog(on.close) {
           </label>
         }
         if parsed.guessed_below is some(below) {
-          <label class="inline">
-            "Count as a pause below (dB)"
-            <input
-              type="number"
-              step="any"
-              value={to_decibels(below)}
-              on.change={@pause_below = from_decibels(value).clamp(silence, 0)}
-            />
-          </label>
+          <ThresholdField below={below} on.choose={@pause_below = value}/>
         }
       }
       <footer>
@@ -139,7 +132,19 @@ pub view PasteDialog(on.close) {
   </dialog.AlertDialog>
 }
 
-view Contents(recording: Recording) {
+pub view ThresholdField(below: Level, on.choose: Level) {
+  <label class="inline">
+    "Count as a pause below (dB)"
+    <input
+      type="number"
+      step="any"
+      value={to_decibels(below)}
+      on.change={on.choose(from_decibels(value).clamp(silence, 0))}
+    />
+  </label>
+}
+
+pub view Contents(recording: Recording) {
   live count = recording.readings.size
 
   <p>"{@count.with_noun("reading", "readings")}, lasting {recording.time_of(@count)}"</p>

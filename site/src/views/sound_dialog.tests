@@ -1,0 +1,135 @@
+import test_tabs { BrowserTab, becomes_true, css, open_blank_tab, open_tab, role, wait }
+import ../rules/meter { buzz, talk, talk_with_click }
+import ../rules/wav { Wav }
+import ./curve_panel { drawn_curve }
+import ./paste_dialog { open_with, short_talk }
+
+with test_tabs
+
+pub fn drop_file(tab: BrowserTab, name: Str, bytes: [u8]) {
+  tab.add_file(name, "audio/wav", bytes)
+  tab.drop_files(css("h1"), [name])
+}
+
+// Leaves the dialog open, and returns what it says.
+pub fn verdict_on(tab: BrowserTab, name: Str, bytes: [u8]) -> List<Text> {
+  drop_file(tab, name, bytes)
+  expect becomes_true(10s, () => tab.count(css(".verdict p")) == 1)
+  tab.texts(css(".verdict p, .verdict li"))
+}
+
+pub fn use_file(tab: BrowserTab, name: Str, bytes: [u8]) {
+  _ = verdict_on(tab, name, bytes)
+  tab.click("Use readings")
+}
+
+// The curve's points are in decibels. It reacts in 1 ms.
+pub fn open_with_curve(corners: [(Int, Int)]) -> BrowserTab {
+  points = corners.map(((input, output)) => "\{\"input\":{input * 100},\"output\":{output * 100}}")
+  setup = `{"settings":{"curve":{"points":[POINTS]},"timing":{"attack":1,"release":500}},`
+    + `"limits":{"ceiling":-600,"noise":-5000}}`
+  tab = open_blank_tab()
+  tab.store(:local, "setup", setup.replace("POINTS", points.join(",")))
+  tab.visit("/")
+  tab
+}
+
+pub const up_six = [(-80, -74), (-6, 0), (0, 0)]
+
+// It has several pieces, so it takes a while to open or download.
+pub fn long_buzz() -> List<u8> { Wav { samples: buzz(3277, 8000 * 40), rate: 8000 }.bytes() }
+
+fn saved(tab: BrowserTab) -> List<Text?> {
+  ["readings", "choice", "setup"].map(key => tab.stored(:local, key))
+}
+
+test "a chosen file is measured and described, and then replaces the readings but no setting" {
+  tab = open_with(short_talk)
+  curve = drawn_curve(tab)
+  tab.add_file("talk.wav", "audio/wav", talk().bytes())
+  tab.type(css(".masthead input[type=file]"), "talk.wav")
+  wait(1s)
+  expect tab.texts(css(".verdict p, .verdict li")) == [
+    "150 readings, lasting 0:03.00",
+    "Louder voice at −20.0 dB",
+    "Quieter voice at −32.0 dB",
+    "Pauses at −62.0 dB",
+  ]
+  tab.click("Use readings")
+  expect tab.texts(css("#gap dd"))[1] == "was 12.0 dB" and drawn_curve(tab) == curve
+  expect tab.texts(css("option:checked")) == ["talk.wav"] and tab.is_disabled("Undo")
+  tab.click("Paste readings")
+  expect tab.value("Readings") == ""
+}
+
+test "the threshold can be changed, and is remembered for the same file alone" {
+  tab = open_tab("/")
+  _ = verdict_on(tab, "talk.wav", talk().bytes())
+  expect tab.value("Count as a pause below (dB)") == "-56"
+  tab.type("Count as a pause below (dB)", "-25")
+  tab.press("tab")
+  expect tab.texts(css(".verdict li")) == ["Voice at −20.0 dB", "Pauses at −47.0 dB"]
+  tab.click("Use readings")
+  tab.reload()
+  expect tab.texts(css(".legend li")).has("Voice")
+  _ = verdict_on(tab, "talk.wav", talk().bytes())
+  expect tab.value("Count as a pause below (dB)") == "-25"
+  tab.click("Cancel")
+  _ = verdict_on(tab, "talk.wav", talk_with_click().bytes())
+  expect tab.value("Count as a pause below (dB)") == "-56"
+}
+
+test "a refusal says why and what's accepted, and changes nothing" {
+  tab = open_with(short_talk)
+  at_first = saved(tab)
+  for (bytes, reason) in [
+    (concat(["ID3", List.filled(99, u8(255))]), "It isn't a WAV file."),
+    (Wav { samples: [1], bits: 8 }.bytes(), "It's 8-bit."),
+    (Wav { samples: [1], bits: 32, code: 3 }.bytes(), "Its samples are floating-point."),
+    (Wav { samples: [1, 2, 3], channels: 3 }.bytes(), "It has 3 channels."),
+    (Wav { samples: [] }.bytes(), "It has no samples."),
+  ] {
+    expect verdict_on(tab, "odd.wav", bytes) == ["{reason} {accepted}"]
+    expect tab.is_disabled("Use readings")
+    tab.click("Cancel")
+  }
+
+  expect saved(tab) == at_first and tab.has_text(css(".legend"), "Ben")
+}
+
+test "opening shows its progress, and canceling it at any point changes nothing" {
+  tab = open_with(short_talk)
+  at_first = saved(tab)
+  drop_file(tab, "long.wav", long_buzz())
+  expect becomes_true(1s, () => tab.attribute(css("progress"), "value") != "0")
+  wait(each(0s, 5s))
+  if each(false, true) { tab.press("escape") } else { tab.click("Cancel") }
+  wait(5s)
+  expect tab.count(role(:dialog)) == 0 and saved(tab) == at_first
+}
+
+test "a file that's dropped while another is being measured takes its place" {
+  tab = open_tab("/")
+  drop_file(tab, "long.wav", long_buzz())
+  tab.add_file("talk.wav", "audio/wav", talk().bytes())
+  tab.drop_files(css("dialog h2"), ["talk.wav"])
+  wait(5s)
+  expect tab.texts(css("dialog h2, .verdict p"))
+    == ["Open talk.wav", "150 readings, lasting 0:03.00"]
+}
+
+test "a text file that's dropped in the paste dialog isn't taken for a sound" {
+  tab = open_tab("/")
+  tab.add_file("talk.csv", "text/csv", short_talk.bytes)
+  tab.click("Paste readings")
+  tab.drop_files("Readings", ["talk.csv"])
+  expect tab.texts(css("dialog h2")) == ["Paste level readings"]
+}
+
+test "readings that the last version of the page saved still open" {
+  tab = open_blank_tab()
+  tab.store(:local, "choice", `"own"`)
+  tab.store(:local, "readings", `{"text":"-60 -20 -50","step":500,"pause_below":-4500}`)
+  tab.visit("/")
+  expect tab.texts(css("#speakers tbody td:nth-child(2)")) == ["−20.0", "−55.0"]
+}
