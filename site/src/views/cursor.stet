@@ -13,12 +13,13 @@ pub view Cursor(at: Int, span: Span) {
   </div>
 }
 
-// When a reading comes and whose it is, and then its level before and after.
+// When a reading comes and whose it is, and then its level before and after, with any peak.
 fn readout(at: Int) -> (Text, Text)? {
   reading = try studio.recording.readings.get(at)
+  peak = if studio.recording.is_measured { ", peak {figure(studio.peaks[at])}" } else { "" }
   (
     "{studio.recording.time_of(at)} {studio.recording.name_of(reading.mark)}",
-    "{figure(reading.level)} → {in_db(studio.output[at])}",
+    "{figure(reading.level)} → {in_db(studio.output[at])}{peak}",
   )
 }
 

@@ -30,6 +30,7 @@ path { vector-effect: non-scaling-stroke; }
 
 .grid { stroke: var(--grid); }
 .after { fill: var(--tone); opacity: 0.85; }
+.peaks { --tone: #e8eef738; fill: var(--tone); }
 .excess { fill: var(--tone); }
 .before { fill: none; stroke: var(--before); stroke-width: 1; }
 .applied { fill: var(--curve); fill-opacity: 0.25; stroke: var(--curve); stroke-opacity: 0.7; }

@@ -42,6 +42,7 @@ pub view Timeline() {
 view Legend() {
   <ul class="legend">
     <li><i class="dash"></i>"Before"</li>
+    if studio.recording.is_measured { <li><i class="swatch peaks"></i>"Peaks"</li> }
     for i, mark in studio.recording.marks() key i {
       <li><i class="swatch {class_of(mark)}"></i>{studio.recording.name_of(mark)}</li>
     }
@@ -118,6 +119,9 @@ view Levels(span: Span) {
       for decibels in grid_decibels {
         <path class="grid" d="M{span.start} {-decibels}H{span.end}"/>
       }
+      if studio.recording.is_measured {
+        <path class="peaks" d={plot.area_over(floor, studio.peaks, span)}/>
+      }
       for i, mark in studio.recording.marks() key i {
         <path
           class="after {class_of(mark)}"
@@ -128,7 +132,7 @@ view Levels(span: Span) {
         class="excess noise"
         d={plot.area(studio.recording, studio.output, :pause, span, base: studio.limits.noise)}
       />
-      <path class="excess ceiling" d={plot.area_over(studio.limits.ceiling, studio.output, span)}/>
+      <path class="excess ceiling" d={plot.area_over(studio.limits.ceiling, studio.peaks, span)}/>
       <path class="before" d={plot.outline(studio.input, span)}/>
     </svg>
     for limit in Limit.all { <LimitLine limit={limit}/> }

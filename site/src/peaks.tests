@@ -1,0 +1,53 @@
+// With a sound file, the ceiling goes by each reading's peak.
+import test_tabs { BrowserTab, css }
+import ./rules/meter { left_only, talk, talk_with_click }
+import ./views/sound_dialog { open_with_curve, up_six, use_file }
+import ./views/takeaway { downloaded_rows }
+
+with test_tabs
+
+fn open_click() -> BrowserTab {
+  tab = open_with_curve(up_six)
+  use_file(tab, "click.wav", talk_with_click().bytes())
+  tab
+}
+
+test "one loud sample is the highest peak, and is flagged, plotted and advised on" {
+  tab = open_click()
+  expect tab.texts(css("#peak dd")) == ["0.0 dB", "6.0 dB over your ceiling"]
+  expect tab.texts(css("#flags tbody tr:has(button)"))
+    == ["0:01.50 Over the ceiling A word from Quieter voice goes 6.0 dB over your ceiling"]
+  expect tab.attribute(css("path.peaks"), "d")
+    == "M0 13.99H50V56H75V26H100V0.02H101V26H125V56H150V80H0Z"
+  expect tab.attribute(css(".excess.ceiling"), "d") == "M0 6H100V0.02H101V6H150V6H0Z"
+  expect tab.has_text(css("#advice"), "Raise your ceiling")
+  tab.point_at(css("#levels > svg"), 100.5, 40.0)
+  expect tab.texts(css(".readout")) == ["0:02.00 Quieter voice −30.5 → −24.5 dB, peak 0.0"]
+  tab.click("Download levels")
+  expect downloaded_rows(tab)[101] == "2.000,Quieter voice,-30.50,-24.50"
+}
+
+test "a peak on one channel stands over the level of both" {
+  tab = open_with_curve(up_six)
+  use_file(tab, "left.wav", left_only().bytes())
+  expect tab.texts(css("#speakers tbody tr")) == ["Voice −23.0 −17.0 +6.0"]
+  expect tab.texts(css("#peak dd"))[0] == "−14.0 dB"
+}
+
+test "a reload keeps the file's name, the figures, the flags and the suggestions" {
+  tab = open_click()
+  shown = css("option:checked, .scores dd, #flags tbody tr, .offer, #advice")
+  at_first = tab.texts(shown)
+  tab.reload()
+  expect at_first[0] == "click.wav" and tab.texts(shown) == at_first
+}
+
+test "pasted readings take a file's place, and have no peaks of their own" {
+  tab = open_click()
+  use_file(tab, "talk.wav", talk().bytes())
+  tab.click("Paste readings")
+  tab.paste("Readings", "-20 Ana\n-32 Ben")
+  tab.click("Use readings")
+  expect tab.texts(css("#peak dd"))[0] == "−14.0 dB" and tab.count(css(".peaks")) == 0
+  expect tab.texts(css("option:checked")) == ["Your readings"]
+}
