@@ -58,3 +58,12 @@ pub fn process(recording: Recording, settings: Settings) -> List<Int> {
   heard = follow(recording, settings.timing)
   List.filled_by(heard.size, at => recording.readings[at].level + settings.curve.gain_at(heard[at]))
 }
+
+// How much each reading was turned up to come out at its level.
+pub fn gains_of(recording: Recording, output: [Int]) -> List<Int> {
+  require output.size == recording.readings.size
+  claim result.size == output.size
+  claim every at, reading in recording.readings { reading.level + result[at] == output[at] }
+
+  List.filled_by(output.size, at => output[at] - recording.readings[at].level)
+}

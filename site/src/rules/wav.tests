@@ -129,3 +129,15 @@ test "a sound is wrapped as a plain WAV file" {
   (before, after) = layout.wrapping()
   expect concat([before, bytes[layout.start..layout.byte_at(layout.frames)], after]) == bytes
 }
+
+// Reads the samples of a file with a plain header.
+pub fn read_wav(bytes: [u8]) -> Wav {
+  bits: Int = bytes.load_le16(34)
+  samples = bytes[44..44 + Int(bytes.load_le32(40))].chunks(bits / 8).map(part => {
+    var number = Int(i8.wrap(part[part.size - 1]))
+    for byte in reverse part[..part.size - 1] { number = number * 256 + byte }
+    number
+  })
+
+  Wav { samples, rate: bytes.load_le32(24), channels: bytes.load_le16(22), bits }
+}
