@@ -48,6 +48,8 @@
   margin-bottom: 0.9rem;
 }
 
+#reopen { margin: 0 0 0.8rem; overflow-wrap: anywhere; }
+
 .masthead h1 { display: flex; align-items: center; gap: 0.5rem; font-size: 1.35rem; }
 .masthead h1 svg { color: var(--curve); }
 .masthead p { margin: 0; font-size: 0.87rem; }

@@ -45,9 +45,11 @@ test "a reload keeps the file's name, the figures, the flags and the suggestions
 test "pasted readings take a file's place, and have no peaks of their own" {
   tab = open_click()
   use_file(tab, "talk.wav", talk().bytes())
+  expect tab.is_visible("Download sound")
   tab.click("Paste readings")
   tab.paste("Readings", "-20 Ana\n-32 Ben")
   tab.click("Use readings")
   expect tab.texts(css("#peak dd"))[0] == "−14.0 dB" and tab.count(css(".peaks")) == 0
   expect tab.texts(css("option:checked")) == ["Your readings"]
+  expect not tab.is_visible("Download sound") and tab.count(css("#reopen")) == 0
 }

@@ -1,7 +1,9 @@
 // Reads a sound file a piece at a time, in a worker, so that an hour of it doesn't hold up the
 // page.
+import browser
 import worker
 import ./rules/episode { Episode }
+import ./rules/leveling { level }
 import ./rules/meter { Grid, Measurement, Piece }
 import ./rules/wav { Layout, Refusal, Search }
 
@@ -12,6 +14,10 @@ pub type Sound { file: File, pub readonly grid: Grid, pub readonly episode: Epis
 pub data Unreadable {}
 
 pub data NoWorker {}
+
+pub data NoRoom {}
+
+pub const no_worker_message = "Part of this page didn't load. Reload it, and try again."
 
 const window_bytes = 65_536
 
@@ -27,6 +33,30 @@ pub fn measure(file: File, report: fn(F64)) -> Sound {
 
   Sound { file, grid, episode: Episode { name: Files.name(file), step: grid.step, measurements } }
 }
+
+// Returns the leveled file, and how many of its samples were held at full scale.
+pub fn Sound.leveled(self, gains: [Int], report: fn(F64)) -> (File, Int) {
+  grid = @grid
+  (header, ending) = grid.layout.wrapping()
+  var parts: List<Blob> = [blob_of(header)], held = 0
+  for piece in grid.pieces() {
+    bytes = await read_piece(@file, grid.layout, piece)
+    done = await worker.run(() => level(grid, gains, piece, bytes)) else fail NoWorker {}
+    parts.push(blob_of(done.bytes))
+    held += done.held
+    report(F64(piece.end) / F64(grid.layout.frames))
+  }
+
+  parts.push(blob_of(ending))
+  file = File(parts, @episode.leveled_name(), type: "audio/wav")
+
+  // A browser that has run out of room only says so when the file is read.
+  _ = await read_range(file, 0, header.size) catch _ { fail NoRoom {} }
+  (file, held)
+}
+
+// The browser keeps this outside the page's memory, and on disk if it has to.
+fn blob_of(bytes: [u8]) -> Blob { Blob([Uint8Array(bytes)]) }
 
 fn find_layout(file: File) -> Layout {
   size = Files.size(file)

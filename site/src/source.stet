@@ -2,6 +2,7 @@
 import format { Flat }
 import json { Json }
 import storage
+import widgets/toasts
 import ./rules/conversation { Scene }
 import ./rules/episode { Marked }
 import ./rules/level { Level }
@@ -41,6 +42,18 @@ pub live recording = match @scene {
   none => @own_recording else panic("with no readings there's always a scene")
 }
 
+// The last file that was accepted in this tab. It isn't saved.
+var opened: Sound? = none
+
+// The sound of the readings that are showing, which another tab may have replaced.
+pub live sound: Sound? = if @scene is none and @opened?.episode == @marked?.episode {
+  @opened
+} else {
+  none
+}
+
+pub live needs_its_file = @recording.is_measured and @sound is none
+
 pub fn choose(scene: Scene?) {
   @choice.set(if scene is some(chosen) { :made_up(chosen) } else { :own })
 }
@@ -51,6 +64,12 @@ pub fn use_readings(paste: Paste) {
 }
 
 pub fn use_sound(sound: Sound, pause_below: Level) {
+  @opened = sound
   @own.set(Own { paste: Flat(Paste {}), marked: Marked { episode: sound.episode, pause_below } })
   @choice.set(:own)
+}
+
+pub fn lose_sound() {
+  @opened = none
+  toasts.show("Your file can't be read any more. It may have been changed or moved.", kind: :error)
 }

@@ -28,6 +28,7 @@ pub live settings = @current.settings
 
 pub live input = @recording.levels()
 pub live output = compressor.process(@recording, @settings)
+pub live gains = compressor.gains_of(@recording, @output)
 pub live peaks = @recording.peaks(@output)
 pub live heard = compressor.follow(@recording, @timing)
 pub live before = summarize(@recording, @input)

@@ -41,3 +41,16 @@ pub fn Marked.recording(self) -> Recording {
   recording.is_measured = true
   recording
 }
+
+pub fn Episode.leveled_name(self) -> Text {
+  stem = if @name.lower_ascii().ends_with(".wav") { @name.cut_last('.').0 } else { @name[..] }
+  "{stem}-leveled.wav"
+}
+
+test "a download is named after its file" {
+  measurements: List<Measurement> = [Measurement { level: 0, peak: 0 }]
+  names = ["ep12.wav", "Ép. 1.2.WAV", "ep.12"].map(
+    name => Episode { name, step: 20, measurements }.leveled_name()
+  )
+  expect names == ["ep12-leveled.wav", "Ép. 1.2-leveled.wav", "ep.12-leveled.wav"]
+}

@@ -54,6 +54,11 @@ pub view Masthead() {
       </button>
     </div>
   </header>
+  if source.needs_its_file and source.marked is some(marked) {
+    <p id="reopen" class="alert">
+      "Open {marked.episode.name} again to hear or download it. Until then, Listen hums."
+    </p>
+  }
   if @is_pasting { <PasteDialog on.close={@is_pasting = false}/> }
   <SoundDialog/>
 }

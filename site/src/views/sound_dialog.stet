@@ -23,7 +23,7 @@ pub action open(files: List<File>) {
     @stage = :refused(match problem {
       Refusal(refusal) => "{refusal.reason} {accepted}"
       Unreadable(_) => "It couldn't be read. {accepted}"
-      NoWorker(_) => "Part of this page didn't load. Reload it, and try again."
+      NoWorker(_) => sound_file.no_worker_message
     })
 
     return

@@ -1,0 +1,145 @@
+// What comes of "Download sound".
+import random
+import test_tabs { BrowserTab, becomes_true, css, open_tab, wait }
+import ./rules/meter { left_only, talk, talk_with_click }
+import ./rules/wav { Wav, read_wav }
+import ./views/sound_dialog { long_buzz, open_with_curve, up_six, use_file, verdict_on }
+
+with test_tabs
+
+fn download(tab: BrowserTab) -> Wav {
+  count = tab.downloads().size
+  tab.click("Download sound")
+  expect becomes_true(10s, () => tab.downloads().size > count)
+  read_wav(tab.downloads()[count].body)
+}
+
+// The buzz has this height, give or take 1.
+pub fn is_buzz(samples: [Int], height: Int) -> Bool {
+  for at, sample in samples {
+    if (sample - if at % 2 == 0 { height } else { -height }).abs() > 1 { return false }
+  }
+
+  true
+}
+
+pub fn is_talk(samples: [Int], loud: Int, quiet: Int, hiss: Int) -> Bool {
+  samples.size == 144_000
+    and is_buzz(samples[..48_000], loud)
+    and is_buzz(samples[48_000..72_000], hiss)
+    and is_buzz(samples[72_000..120_000], quiet)
+    and is_buzz(samples[120_000..], hiss)
+}
+
+test "the download is the whole sound, leveled and named after its file" {
+  tab = open_with_curve(up_six)
+  use_file(tab, "talk.wav", talk().bytes())
+  wav = download(tab)
+  expect is_talk(wav.samples, 6538, 1642, 52) and wav == Wav { samples: wav.samples }
+  expect tab.downloads()[0].name == "talk-leveled.wav"
+}
+
+test "a straight curve gives back every sample of a 24-bit stereo file" {
+  var rng = random.new(2)
+  var samples = List.filled_by(88_202, _ => rng.below(1 << 24) - (1 << 23))
+  (samples[7], samples[88_201]) = (-8_388_608, 8_388_607)
+  plain = Wav { samples, rate: 44_100, channels: 2, bits: 24 }
+  tab = open_tab("/")
+  tab.click("Straighten")
+  tab.type("Reacts in", each("0", "14"))
+  bytes = Wav { ..plain, is_extensible: true, notes: "odd" }.bytes()
+  expect verdict_on(tab, "deep.wav", bytes)[0].starts_with("51 readings")
+  tab.click("Use readings")
+  expect download(tab) == plain and tab.texts(css("#outcome")) == ["Downloaded deep-leveled.wav."]
+}
+
+test "no suggestion's download has a sample over the ceiling" {
+  tab = open_with_curve(up_six)
+  use_file(tab, "click.wav", talk_with_click().bytes())
+  for offer in ["#gentle", "#balanced", "#firm"] {
+    tab.click(css(offer))
+    expect 15_000 < (download(tab).samples.map(it => it.abs()).max() else 0) <= 16_422
+  }
+}
+
+test "a sample that would pass full scale is held there, and the page says so" {
+  tab = open_with_curve([(-80, -68), (-12, 0), (0, 0)])
+  use_file(tab, "click.wav", talk_with_click().bytes())
+  samples = download(tab).samples
+  expect is_buzz(samples[..48_000], 13_046) and samples[96_000] == 32_767
+  expect tab.is_visible("Downloaded click-leveled.wav. 1 sample was held at full scale.")
+}
+
+test "both channels get the same gain" {
+  tab = open_with_curve(up_six)
+  use_file(tab, "left.wav", left_only().bytes())
+  frames = download(tab).samples.chunks(2).map(it => (it[0], it[1]))
+  expect frames.size == 48_000 and is_buzz(frames.map(it => it.0), 6538)
+  expect frames.all(it => it.1 == 0)
+}
+
+test "a file that ends early is downloaded as far as it goes" {
+  tab = open_tab("/")
+  bytes = talk().bytes()
+  expect verdict_on(tab, "cut.wav", bytes[..bytes.size - 48_001])[0].starts_with("125 readings")
+  tab.click("Use readings")
+  expect download(tab).samples.size == 119_999
+}
+
+fn begin_long_download() -> BrowserTab {
+  tab = open_with_curve(up_six)
+  use_file(tab, "long.wav", long_buzz())
+  tab.click("Download sound")
+  expect becomes_true(1s, () => tab.attribute(css("progress"), "value") != "0")
+  tab
+}
+
+test "a download keeps the settings that it began with" {
+  tab = begin_long_download()
+  tab.click("Straighten")
+  expect tab.downloads().is_empty()
+  wait(5s)
+  samples = read_wav(tab.downloads()[0].body).samples
+  expect samples.size == 320_000 and is_buzz(samples, 6538)
+}
+
+test "a canceled download saves nothing, and can be asked for again" {
+  tab = begin_long_download()
+  tab.click("Cancel")
+  wait(5s)
+  expect tab.downloads().is_empty() and tab.count(css("progress")) == 0
+  expect download(tab).samples.size == 320_000
+}
+
+test "a download is canceled if other readings take its sound's place" {
+  tab = begin_long_download()
+  if each(false, true) {
+    tab.type("Conversation", "A shy guest")
+  } else {
+    tab.store(:local, "readings", `{"text":"-20 Ana"}`)
+  }
+
+  wait(1s)
+  expect tab.downloads().is_empty() and tab.has_text(css(".toast"), "The download was canceled")
+}
+
+test "a file that's refused or not accepted leaves the earlier sound to download" {
+  tab = open_with_curve(up_six)
+  use_file(tab, "talk.wav", talk().bytes())
+  for bytes in [long_buzz(), Wav { samples: [] }.bytes()] {
+    _ = verdict_on(tab, "talk.wav", bytes)
+    tab.click("Cancel")
+  }
+
+  expect is_talk(download(tab).samples, 6538, 1642, 52)
+}
+
+test "after a reload, or another tab's file of the same name, the page asks for the file" {
+  tab = open_with_curve(up_six)
+  use_file(tab, "talk.wav", talk().bytes())
+  if each(false, true) { tab.reload() } else { use_file(open_tab("/"), "talk.wav", long_buzz()) }
+  expect tab.is_disabled("Download sound")
+  expect tab.has_text(css("#reopen"), "Open talk.wav again to hear or download it.")
+  use_file(tab, "talk.wav", talk().bytes())
+  expect tab.count(css("#reopen")) == 0 and download(tab).samples.size == 144_000
+}
