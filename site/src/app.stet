@@ -4,6 +4,7 @@ import uploads
 import widgets/dialog { ConfirmDialog }
 import widgets/toasts { ToastList }
 import widgets/tooltips { Tooltips }
+import ./deck { Deck, WebAudioDeck }
 import ./keys
 import ./synth { Loudspeaker, WebAudio }
 import ./views/curve_panel { CurvePanel }
@@ -17,7 +18,7 @@ import ./views/takeaway { Takeaway }
 import ./views/timeline { Timeline }
 import ./views/timing_panel { TimingPanel }
 
-with Loudspeaker = WebAudio {}
+with Loudspeaker = WebAudio {}, Deck = WebAudioDeck {}
 
 view Page() {
   <uploads.DropZone

@@ -1,7 +1,12 @@
 // Plays the part of the recording that's in view, over and over, while the curve is being bent.
+import ./deck { Deck }
+import ./rules/cue { Cue }
 import ./rules/level { silence }
+import ./rules/meter { Piece }
 import ./rules/murmur { Tone, tone_at }
 import ./rules/recording { millisecond }
+import ./sound_file { Sound, Unreadable }
+import ./source
 import ./studio
 import ./synth { Loudspeaker }
 import ./viewport
@@ -37,8 +42,8 @@ pub fn toggle() {
 }
 
 // This goes by a timer, since a hidden tab gets no frames and would be left humming one note.
-task play {
-  run while @is_playing
+task hum {
+  run while @is_playing and source.sound is none
 
   var last = Clock.monotonic()
   loop {
@@ -51,5 +56,47 @@ task play {
     elapsed = (Clock.monotonic() - last).ms()
     last += Duration.from_ms(elapsed)
     @time += elapsed * millisecond
+  }
+}
+
+task play {
+  run while @is_playing
+  restart on source.sound
+
+  sound = source.sound else return
+  Loudspeaker.play(Tone { voice: 0.0, hiss: 0.0 })
+  await keep_deck_fed(sound) catch Unreadable(_) { source.lose_sound() }
+}
+
+unique type Turn {} cleanup Deck.stop()
+
+// With no gain, leveling gives back the original.
+live gains = if @side == :before { List.filled(studio.gains.size, 0) } else { studio.gains }
+
+// The deck is given this much at a time, and more after a second, so a busy page leaves no gap.
+const cue_seconds = 3
+
+fn keep_deck_fed(sound: Sound) {
+  (grid, rate) = (sound.grid, sound.grid.layout.format.rate)
+  Deck.start(grid.layout.format)
+  _turn = Turn {}
+  var cued: Cue? = none, cued_gains = List<Int>()
+  loop {
+    (now, span, gains_now) = (Deck.now(), viewport.span, @gains)
+    part = Piece { start: grid.first_frame(span.start), end: grid.first_frame(span.end) }
+    going_on = cued?.moved_to(now).within(part)
+    from = going_on?.from else part.start
+    @time = studio.recording.time_at(grid.reading_at(from))
+    is_good = cued is some(cue) and cue.part == part and now < cue.at + rate
+    if not is_good or gains_now != cued_gains {
+      samples = await sound.looped(gains_now, part, from, cue_seconds * rate)
+
+      // A fresh start is put off a little, so that none of it is late.
+      next = going_on else Cue { part, from, at: Deck.now() + rate / 20 }
+      Deck.play(next.at, samples)
+      (cued, cued_gains) = (next, gains_now)
+    }
+
+    await sleep(15ms)
   }
 }

@@ -1,10 +1,11 @@
-// Reads a sound file a piece at a time, in a worker, so that an hour of it doesn't hold up the
-// page.
+// Reads a sound file a piece at a time. Whatever goes through all of it is done in a worker, so
+// that an hour of sound doesn't hold up the page.
 import browser
 import worker
 import ./rules/episode { Episode }
 import ./rules/leveling { level }
 import ./rules/meter { Grid, Measurement, Piece }
+import ./rules/samples { decode }
 import ./rules/wav { Layout, Refusal, Search }
 
 // A file, with the readings that were measured from it.
@@ -53,6 +54,25 @@ pub fn Sound.leveled(self, gains: [Int], report: fn(F64)) -> (File, Int) {
   // A browser that has run out of room only says so when the file is read.
   _ = await read_range(file, 0, header.size) catch _ { fail NoRoom {} }
   (file, held)
+}
+
+// The leveled samples of `length` frames, which begin at `from` and go round and round `part`.
+pub fn Sound.looped(self, gains: [Int], part: Piece, from: Size, length: Size) -> List<i32> {
+  first = Piece { start: from, end: min(part.end, from + length) }
+  var samples = await @samples_in(first, gains)
+  if first.size() == length { return samples }
+  again = await @samples_in(Piece { ..part, end: min(part.end, part.start + length) }, gains)
+  count = length * @grid.layout.format.channels
+  while samples.size < count {
+    samples.extend(again[..min(again.size, count - samples.size)])
+  }
+
+  samples
+}
+
+fn Sound.samples_in(self, piece: Piece, gains: [Int]) -> List<i32> {
+  bytes = await read_piece(@file, @grid.layout, piece)
+  decode(level(@grid, gains, piece, bytes).bytes, @grid.layout.format.depth)
 }
 
 // The browser keeps this outside the page's memory, and on disk if it has to.

@@ -48,9 +48,7 @@ pub fn Episode.leveled_name(self) -> Text {
 }
 
 test "a download is named after its file" {
-  measurements: List<Measurement> = [Measurement { level: 0, peak: 0 }]
-  names = ["ep12.wav", "Ép. 1.2.WAV", "ep.12"].map(
-    name => Episode { name, step: 20, measurements }.leveled_name()
-  )
-  expect names == ["ep12-leveled.wav", "Ép. 1.2-leveled.wav", "ep.12-leveled.wav"]
+  (name, stem) = each(("ep12.wav", "ep12"), ("Ép. 1.2.WAV", "Ép. 1.2"), ("ep.12", "ep.12"))
+  episode = Episode { name, step: 20, measurements: [Measurement { level: 0, peak: 0 }] }
+  expect episode.leveled_name() == "{stem}-leveled.wav"
 }

@@ -1,12 +1,19 @@
 // The buttons for listening.
 import icons { Icon }
 import ../player { Side }
+import ../source
 
 pub view Transport() {
   <div class="tools">
     <button
       class="primary small"
-      data-tip="Hums the levels that are in view"
+      data-tip={
+        if source.sound is none {
+          "Hums the levels that are in view"
+        } else {
+          "Plays the sound that's in view"
+        }
+      }
       on.click={player.toggle()}
     >
       if player.is_playing {
