@@ -143,3 +143,11 @@ test "after a reload, or another tab's file of the same name, the page asks for 
   use_file(tab, "talk.wav", talk().bytes())
   expect tab.count(css("#reopen")) == 0 and download(tab).samples.size == 144_000
 }
+
+// The product is too large for one of JavaScript's plain numbers.
+test "the largest sample can be given a large gain" {
+  tab = open_with_curve([(-80, 0), (0, 0)])
+  samples = List.filled_by(960, at => if at == 500 { -8_388_608 } else { 0 })
+  use_file(tab, "tick.wav", Wav { samples, bits: 24 }.bytes())
+  expect download(tab).samples == samples and tab.has_text(css("#outcome"), "1 sample was held")
+}

@@ -1,0 +1,189 @@
+#!/usr/bin/env python3
+"""Drives the built page in Chromium, in real time and with real files, as no page test can.
+
+It records what the browser plays, and takes an hour of 24-bit stereo through the page. That needs
+4 GB of disk. From the project's top, run `stet build && slow/real_sound.py`.
+"""
+import filecmp, functools, http.server, json, os, random, struct, subprocess, tempfile, threading, time
+
+# This notes the page's longest pause, and copies the left channel of what a file's deck plays.
+PROBE = """
+window.longestPause = 0; window.heard = []; window.contexts = [];
+new PerformanceObserver(list => {
+  for (const task of list.getEntries()) longestPause = Math.max(longestPause, task.duration);
+}).observe({ entryTypes: ["longtask"] });
+const connect = AudioNode.prototype.connect;
+AudioBufferSourceNode.prototype.connect = function (to) {
+  const context = this.context;
+  if (to !== context.destination) return connect.call(this, to);
+  if (!context.tap) {
+    contexts.push(context);
+    context.tap = context.createScriptProcessor(16384, 2, 2);
+    context.tap.onaudioprocess = event => heard.push(...event.inputBuffer.getChannelData(0));
+    connect.call(context.tap, to);
+  }
+  return connect.call(this, context.tap);
+};
+"""
+
+
+class Page:
+    def __init__(self, folder, address):
+        (their_input, commands), (replies, their_output) = os.pipe(), os.pipe()
+        self.chromium = subprocess.Popen(
+            ["bash", "-c", f'exec "$@" 3<&{their_input} 4>&{their_output}', "-",
+             os.environ.get("CHROME_PATH", "chromium"), "--headless", "--no-sandbox",
+             "--remote-debugging-pipe", "--autoplay-policy=no-user-gesture-required",
+             "--window-size=1280,1000", f"--user-data-dir={folder}/profile"],
+            pass_fds=[their_input, their_output], stderr=subprocess.DEVNULL)
+        self.commands, self.replies, self.unread = commands, replies, b""
+        self.session, self.count = {}, 0
+        self.call("Browser.setDownloadBehavior", behavior="allow", downloadPath=folder)
+        tab = self.call("Target.createTarget", url="about:blank")
+        self.session = self.call("Target.attachToTarget", flatten=True, **tab)
+        self.call("Page.enable")
+        self.call("Page.addScriptToEvaluateOnNewDocument", source=PROBE)
+        self.call("Page.navigate", url=address)
+        self.wait_for("Open sound")
+
+    def call(self, method, **params):
+        self.count += 1
+        command = {"id": self.count, "method": method, "params": params, **self.session}
+        os.write(self.commands, json.dumps(command).encode() + b"\0")
+        while True:
+            while b"\0" not in self.unread:
+                self.unread += os.read(self.replies, 1 << 20)
+            text, self.unread = self.unread.split(b"\0", 1)
+            if (reply := json.loads(text)).get("id") == self.count:
+                return reply["result"]
+
+    def run(self, code):
+        reply = self.call("Runtime.evaluate", expression=code, returnByValue=True)
+        assert "exceptionDetails" not in reply, reply
+        return reply["result"].get("value")
+
+    def wait_for(self, text):
+        wait_until(lambda: text in (self.run("document.body?.innerText") or ""), text)
+
+    def click(self, label):
+        self.run(f"[...document.querySelectorAll('button')]"
+                 f".find(it => it.innerText.trim().startsWith({label!r})).click()")
+
+    def choose(self, path):
+        field = self.call("Runtime.evaluate", expression="document.querySelector('[type=file]')")
+        self.call("DOM.setFileInputFiles", files=[path], objectId=field["result"]["objectId"])
+
+    def use(self, path, verdict):
+        self.choose(path)
+        self.wait_for(verdict)
+        self.click("Use readings")
+
+    def listen(self, seconds, meanwhile=lambda: None):
+        """Returns the 24-bit samples that were played, from the first that isn't 0."""
+        self.run("heard = []")
+        for _ in range(2 * seconds):
+            time.sleep(0.5)
+            meanwhile()
+        return self.run("heard.slice(heard.findIndex(it => it)).map(it => Math.round(it * 2 ** 23))")
+
+    def timed(self, title, work, longest_pause):
+        began = time.time()
+        self.run("longestPause = 0")
+        work()
+        time.sleep(0.2)
+        pause = self.run("longestPause")
+        print(f"{title}: {time.time() - began:.1f} s, and the longest pause was {pause} ms")
+        assert pause < longest_pause
+
+
+def wait_until(condition, title):
+    deadline = time.time() + 300
+    while not condition():
+        assert time.time() < deadline, f"gave up waiting for {title}"
+        time.sleep(0.1)
+
+
+def stereo(samples):
+    return b"".join(sample.to_bytes(3, "little", signed=True) * 2 for sample in samples)
+
+
+def write_wav(path, rate, parts):
+    size = sum(map(len, parts))
+    with open(path, "wb") as file:
+        file.write(struct.pack("<4sI8sIHHIIHH4sI", b"RIFF", 36 + size, b"WAVEfmt ", 16, 1, 2, rate,
+                               rate * 6, 6, 24, b"data", size))
+        file.writelines(parts)
+    return path
+
+
+def check_playing(page, folder):
+    page.click("Straighten")
+    page.click("Listen")
+    for rate in [44_100, 11_025]:
+        ramp = list(range(1, 2 * rate + 1))
+        path = write_wav(f"{folder}/ramp-{rate}.wav", rate, [stereo(ramp)])
+        page.use(path, "100 readings")
+        heard = page.listen(5)
+        assert len(heard) > 3 * rate and heard == (ramp * 3)[:len(heard)], "it skipped"
+
+    # A change of gain, there and back, loses no time.
+    labels = iter(["Firm", "Straighten"] + ["After"] * 6)
+    heard = page.listen(4, lambda: page.click(next(labels)))
+    assert max(heard) > len(ramp) and (heard[-1] - heard[0] - len(heard) + 1) % len(ramp) == 0
+
+    write_wav(path, rate, [stereo(reversed(ramp))])
+    page.wait_for("Open ramp-11025.wav again")
+    page.click("Stop")
+    wait_until(lambda: page.run("contexts.every(it => it.state == 'closed')"), "silence")
+    print("Playing: every sample came in order, and a changed file was asked for again")
+
+
+def check_an_hour(page, folder):
+    rng = random.Random(1)
+    half_seconds = [stereo(rng.randint(-height, height) for _ in range(24_000))
+                    for height in [1_500_000, 900_000, 300_000, 200_000, 8000, 7000]]
+    parts = rng.choices(half_seconds, k=7200)
+    page.choose(write_wav(f"{folder}/over.wav", 48_000, parts + [stereo([1])]))
+    page.wait_for("It's over an hour long.")
+    page.click("Cancel")
+
+    hour, leveled = write_wav(f"{folder}/hour.wav", 48_000, parts), f"{folder}/hour-leveled.wav"
+
+    def download():
+        page.click("Download sound")
+        wait_until(lambda: os.path.exists(leveled), "the download")
+
+    page.timed("Opening", lambda: (page.choose(hour), page.wait_for("36,000 readings")), 300)
+    page.timed("Accepting", lambda: page.click("Use readings"), 3000)
+    page.click("Listen")
+    heard = page.listen(3)
+    assert len(heard) > 48_000 and b"".join(parts[:8]).startswith(stereo(heard))
+    page.timed("Playing", lambda: time.sleep(3), 300)
+    page.click("Stop")
+    page.timed("Downloading", download, 300)
+    assert filecmp.cmp(hour, leveled, shallow=False)
+    os.remove(leveled)
+    page.click("Firm")
+    page.timed("Downloading a suggestion", download, 300)
+    assert os.path.getsize(leveled) == os.path.getsize(hour)
+    print("The page holds", page.run("performance.memory.usedJSHeapSize >> 20"), "MB")
+    page.call("Page.reload")
+    page.wait_for("Open hour.wav again")
+
+
+class Site(http.server.SimpleHTTPRequestHandler):
+    def log_message(self, *_):
+        pass
+
+
+site = functools.partial(Site, directory=os.environ.get("SITE", "site/tmp/site"))
+server = http.server.ThreadingHTTPServer(("127.0.0.1", 0), site)
+threading.Thread(target=server.serve_forever, daemon=True).start()
+with tempfile.TemporaryDirectory(ignore_cleanup_errors=True) as folder:
+    page = Page(folder, f"http://127.0.0.1:{server.server_port}/")
+    try:
+        check_playing(page, folder)
+        check_an_hour(page, folder)
+    finally:
+        page.chromium.terminate()
+        page.chromium.wait()
