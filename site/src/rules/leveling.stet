@@ -1,7 +1,9 @@
 // Applies each reading's gain to its samples.
+import ./compressor { Settings, gains_of, process }
 import ./level { to_decibels }
 import ./meter { Grid, Piece }
-import ./samples { decode, encode, sample_in }
+import ./recording { Recording }
+import ./samples { decode, encode, same_samples_same_bytes, sample_in }
 import ./wav { Format }
 
 // A sample is multiplied by its factor and divided by this. Whole numbers keep the rules exact.
@@ -38,7 +40,30 @@ pub fn level(grid: Grid, gains: [Int], piece: Piece, bytes: [u8]) -> Leveled {
 
   depth = grid.layout.format.depth
   (samples, held) = scale(decode(bytes, depth), factors_in(grid, gains, piece), grid.layout.format)
-  Leveled { bytes: encode(samples, depth), held }
+  leveled = encode(samples, depth)
+  proof if gains.all(gain => gain == 0) {
+    same_samples_same_bytes(bytes, leveled, depth, samples.size)
+  }
+
+  Leveled { bytes: leveled, held }
+}
+
+// Whatever the timing, a straight curve gives back every sample, and holds none.
+pub proof fn straight_curve_changes_no_sample(
+  recording: Recording,
+  settings: Settings,
+  grid: Grid,
+  piece: Piece,
+  bytes: [u8],
+) {
+  require settings.curve.is_straight() and recording.readings.size == grid.count
+  require piece.end <= grid.layout.frames
+  require bytes.size == piece.size() * grid.layout.format.frame_bytes()
+  claim if process(recording, settings) returns output
+      and gains_of(recording, output) returns gains
+      and level(grid, gains, piece, bytes) returns done {
+    done.bytes == bytes and done.held == 0
+  }
 }
 
 const glide_milliseconds = 5
@@ -58,11 +83,16 @@ fn factors_in(grid: Grid, gains: [Int], piece: Piece) -> List<Factor> {
   steps = grid.layout.format.rate * glide_milliseconds / 1000 - 1
   var factors = List<Factor>()
   for reading in grid.reading_at(piece.start)..=grid.reading_at(piece.end - 1) {
+    invariant piece.start + factors.size == grid.first_frame(reading).clamp(piece.start, piece.end)
+
     own = factor_of(gains[reading])
     before = min(own, factor_of(gains[max(reading - 1, 0)]))
     after = min(own, factor_of(gains[min(reading + 1, gains.size - 1)]))
     (first, last) = (grid.first_frame(reading), grid.first_frame(reading + 1) - 1)
     for frame in max(first, piece.start)..min(last + 1, piece.end) {
+      invariant piece.start + factors.size == frame
+
+      prove grid.reading_at(frame) == reading
       factors.push(
         min(glide(before, own, frame - first, steps), glide(after, own, last - frame, steps))
       )

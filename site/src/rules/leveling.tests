@@ -1,9 +1,8 @@
-import ./compressor { Settings, Timing, gains_of, process }
+import ./compressor { Timing }
 import ./curve { Curve, curve_of }
 import ./episode { Episode, Marked }
 import ./measure { Limits }
 import ./meter { buzz, exact_readings, measure_file, measurement_of, noise, talk_with_click }
-import ./recording { Recording }
 import ./suggest { suggest }
 import ./wav { Rate, Wav, layout_in, read_wav }
 

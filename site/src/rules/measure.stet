@@ -28,10 +28,13 @@ pub fn Limits.set(edit self, limit: Limit, level: Int) {
   if limit == :ceiling { @ceiling = nearest } else { @noise = nearest }
 }
 
+// A measured level may have been rounded down, so one that's at the noise limit could be over it.
 pub spec fn is_within(recording: Recording, levels: [Int], limits: Limits) -> Bool {
   levels.size == recording.readings.size and every at, level in levels {
     level + recording.readings[at].crest <= limits.ceiling
-      and (recording.readings[at].mark != :pause or level + recording.rounding() <= limits.noise)
+      and if recording.readings[at].mark == :pause {
+        if recording.is_measured { level < limits.noise } else { level <= limits.noise }
+      }
   }
 }
 

@@ -132,8 +132,6 @@ pub fn Recording.peaks(self, levels: [Int]) -> List<Int> {
 
 // How far the sound itself may be over a reading's level, which is only the nearest hundredth.
 pub fn Recording.rounding(self) -> Int {
-  claim result == if @is_measured { 1 } else { 0 }
-
   if @is_measured { 1 } else { 0 }
 }
 

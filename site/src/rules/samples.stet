@@ -50,6 +50,17 @@ pub spec fn sample_in(bytes: [u8], at: Int, depth: Depth) -> Int {
   }
 }
 
+// A sample can be written in only one way.
+pub proof fn same_samples_same_bytes(one: [u8], other: [u8], depth: Depth, count: Size) {
+  require one.size == other.size == count * depth.bytes
+  require every at in 0..count { sample_in(one, at, depth) == sample_in(other, at, depth) }
+  claim one == other
+
+  prove every at in 0..one.size { one[at] == other[at] } by {
+    prove sample_in(one, at / depth.bytes, depth) == sample_in(other, at / depth.bytes, depth)
+  }
+}
+
 expect decode([1, 0, 255, 127, 0, 128, 255, 255], :sixteen) == [1, 32_767, -32_768, -1]
 expect decode([255, 255, 127, 0, 0, 128], :twenty_four) == [8_388_607, -8_388_608]
 expect encode([-2, 258], :sixteen) == [254, 255, 2, 1]

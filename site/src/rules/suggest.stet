@@ -304,6 +304,7 @@ fn fit(recording: Recording, limits: Limits, shape: Shape, timing: Timing) -> Su
     proof if held_back_by is not none { lowers_evenly(recording, shape, timing, last_lift, lift) }
     summary = summarize(recording, output)
     (limit, excess) = worst_excess(summary, limits)
+    proof excess_is_true(recording, output, limits)
     if excess <= 0 {
       swallowed = count_of(find_flags(recording, settings.curve, output, limits), :swallowed)
       return Suggestion { strength: shape.strength, settings, summary, swallowed, held_back_by }
@@ -321,6 +322,20 @@ fn worst_excess(summary: Summary, limits: Limits) -> (Limit, Int) {
   over_ceiling = (summary.reach(:ceiling) else limits.ceiling) - limits.ceiling
   over_noise = (summary.reach(:noise) else limits.noise) - limits.noise
   if over_ceiling > over_noise { (:ceiling, over_ceiling) } else { (:noise, over_noise) }
+}
+
+// There's an excess just when the output isn't within the limits, and some reading has all of it.
+proof fn excess_is_true(recording: Recording, output: [Int], limits: Limits) {
+  require output.size == recording.readings.size
+  require summarize(recording, output) returns _
+  require worst_excess(summarize(recording, output), limits) returns _
+
+  spec worst = worst_excess(summarize(recording, output), limits)
+  spec (limit, excess) = (worst.0, worst.1)
+  claim (excess <= 0) == is_within(recording, output, limits)
+  claim if excess > 0 {
+    exceeds(recording, output, limit, limits.level_of(limit) + excess - 1)
+  }
 }
 
 // Taking some notches off the lift takes no more than that off any reading.

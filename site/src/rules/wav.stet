@@ -42,6 +42,8 @@ pub type Search {
   // Where the sound begins, and how many of its bytes are there.
   sound: (Size, Size)? = none,
 }
+  claim @at <= @file_size
+  claim if @sound is some((start, size)) { start + size <= @file_size }
 
 pub fn Search.new(file_size: Size) -> Search { Search { file_size } }
 
