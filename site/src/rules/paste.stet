@@ -45,7 +45,6 @@ fn Paste.understand(self, take rows: List<Row>) -> Parsed {
   times: List<Int> = if has_times { take_times(edit rows) } else { [] }
 
   count = rows.sum(row => row.numbers.size)
-  prove if has_times { count == times.size }
   proof faithful.count_numbers(rows)
   if count > max_readings {
     fail Problem {

@@ -55,10 +55,6 @@ pub proof fn same_samples_same_bytes(one: [u8], other: [u8], depth: Depth, count
   require one.size == other.size == count * depth.bytes
   require every at in 0..count { sample_in(one, at, depth) == sample_in(other, at, depth) }
   claim one == other
-
-  prove every at in 0..one.size { one[at] == other[at] } by {
-    prove sample_in(one, at / depth.bytes, depth) == sample_in(other, at / depth.bytes, depth)
-  }
 }
 
 expect decode([1, 0, 255, 127, 0, 128, 255, 255], :sixteen) == [1, 32_767, -32_768, -1]

@@ -224,12 +224,6 @@ fn search(recording: Recording, limits: Limits, strength: Strength) -> Suggestio
 
     spec had_good = has_good_offer(found, recording, limits)
     for column, hiss_cut in hiss_cuts {
-      invariant every offer in found {
-        offer.strength == strength
-          and has_own_figures(offer, recording, limits)
-          and is_loud_enough(offer, recording, process(recording, offer.settings), limits)
-      }
-
       invariant if had_good { has_good_offer(found, recording, limits) }
       invariant every done in hiss_cuts[..column] {
         if is_good_try(recording, limits, strength, timing, done) {
@@ -241,8 +235,6 @@ fn search(recording: Recording, limits: Limits, strength: Strength) -> Suggestio
 
       prove is_good_try(recording, limits, strength, timing, hiss_cut)
         == keeps_promises(recording, process(recording, offer.settings), limits)
-      prove is_narrower(offer.summary.gap, gap_before)
-        == is_closer(recording, process(recording, offer.settings))
 
       // Where the speakers are nearly level already, cutting the hiss can pull them apart.
       if not is_narrower(offer.summary.gap, gap_before) { continue }
@@ -288,6 +280,7 @@ fn fit(recording: Recording, limits: Limits, shape: Shape, timing: Timing) -> Su
   var lift = shape.comfortable_lift(), held_back_by: Limit? = none
   spec var last_lift = lift
   for _ in 0..6 {
+    // The last curve was over the limit that's blamed, by nearly all that has been taken off since.
     invariant if held_back_by is some(limit) {
       shape.curve(last_lift) returns _
         and process(recording, Settings { curve: shape.curve(last_lift), timing }) returns _
