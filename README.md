@@ -2,7 +2,8 @@
 
 A page for finding compressor settings that even out the voices in a podcast. Bend the curve from
 incoming to outgoing loudness, and see quiet speakers rise, shouts soften and hiss creep up between
-words. It runs in the browser, with no server, and keeps your work there.
+words. Open your episode, hear it leveled and download it. It runs in the browser, with no server,
+and keeps your work there.
 
 It's written in Stet, whose pages are experimental. It has only been tried in Chromium.
 
@@ -10,6 +11,7 @@ It's written in Stet, whose pages are experimental. It has only been tried in Ch
     stet test           # runs the tests
     stet prove          # proves the claims
     stet release        # writes the site to site/dist
+    stet build && slow/real_sound.py    # tries real playing, and an hour of sound
 
 ## Rules that the owner has settled
 
@@ -31,14 +33,15 @@ It's written in Stet, whose pages are experimental. It has only been tried in Ch
 
 ## Using it
 
-1. Pick a made-up conversation, or choose **Paste readings**.
+1. Pick a made-up conversation, or choose **Open sound** or **Paste readings**.
 2. Drag the curve's points, or the line itself to add one. The arrow keys move a point, Delete
    removes it, Escape abandons any drag of a handle or a limit, and Ctrl+Z undoes.
 3. Set how quickly the compressor reacts and lets go, and drag your ceiling and your noise limit.
 4. Click a flag to zoom in on it. Point at the plot for a reading's figures, or Tab to it and use
-   the arrow keys, with Shift for longer steps. **Listen** hums what's in view, before or after.
+   the arrow keys, with Shift for longer steps. **Listen** plays what's in view, before or after,
+   or hums it if there's no sound.
 5. Try a suggestion. If the advice under them gives a time, choose it to zoom in on that noise.
-6. Copy the settings, or download the levels.
+6. Copy the settings, or download the levels or the sound.
 
 Readings are in dBFS, with who's speaking or `pause` after them. A line may have several levels, or
 a time in seconds and one level.
@@ -106,7 +109,7 @@ that you had. Nothing leaves your browser. Pasted readings and made-up conversat
 ## What the words mean
 
 - The **compressor** follows the level in decibels with a lag, and applies the curve's gain for the
-  level that it hears. It works on readings and not on sound, and yours may follow them differently.
+  level that it hears. It hears readings and not samples, and yours may follow them differently.
 - The **gap** is between the average levels of the loudest and the quietest speaker who can be heard.
 - A **word** is an unbroken run of one speaker's readings. Its beginning is **swallowed** if its
   first 60 ms get at least 4 dB less gain than the curve gives its loudest moment.
@@ -117,15 +120,16 @@ that you had. Nothing leaves your browser. Pasted readings and made-up conversat
 
 The claims are in site/src/rules. They hold for every recording and every setting, in each call that
 returns: it isn't proved that the code never panics. They end where a view takes over, so all that
-the page shows, saves and exports is only tested. The tests check which levels are sent to be
-played, but not the sound that comes out.
+the page shows, saves and exports is only tested. The page tests check which levels and samples are
+sent to be played, and slow/real_sound.py records what Chromium makes of the samples. Nothing checks
+how the hum sounds.
 
 ### Pasting
 
 - **Proved:** if a paste is accepted, every level in it becomes one reading, in order, with its own
   line's speaker and time, and there are no other readings. Apart from comments, no line is
   skipped if a number is spotted in it, and no name holds a level that's spotted. Nobody is listed
-  twice. With bare levels, the pauses are exactly the readings below the threshold.
+  twice, and a level is its own peak. With bare levels, the pauses are exactly the readings below the threshold.
 - **Proved:** a recording has one time for each reading or none at all, and everyone who speaks is
   on its list of speakers. Each reading has a later time than the one before, and looking a time up
   finds the reading that it falls in.
@@ -134,6 +138,28 @@ played, but not the sound that comes out.
   cell, which is where the proof begins. So is that a good paste is accepted, that a refusal names
   the right line, the step that's worked out from the times, and guessing the threshold and the two
   voices.
+
+### Sound files
+
+- **Proved:** the sound that's found lies inside the file, and is at most an hour long. Readings are
+  the shortest that make at most 36,000, and each sample is in the one that its time falls in. The
+  pieces in which a file is worked on cover it, with no gap or overlap.
+- **Proved:** the recording has the levels and peaks that were measured, and its pauses are exactly
+  the readings below the threshold.
+- **Proved:** a leveled piece has as many samples as it had, and with a straight curve it has the same
+  bytes, whatever the timing. No sample is made larger than its own reading's gain would make it.
+  Turning that gain from decibels into a factor is only tested.
+- **Proved:** each sample is multiplied by its frame's factor, the same on both channels, and the count
+  of those that are held at full scale is right.
+- **Only tested:** which files are accepted and why others aren't, measuring a level and a peak, the
+  shape of the glide, and joining the pieces under a header. Measuring and leveling are compared with
+  plain models, on generated sounds of every kind.
+- **Only tested:** that a suggestion's samples are within the ceiling and its pauses within the noise
+  limit. The check below covers its readings, and the tests measure the leveled sound afresh.
+- **Only tested:** that what's heard and downloaded is from the file whose readings are showing.
+
+An hour of 24-bit stereo took 12 s to open and 21 s to download, on four cores. The browser needs
+room for the whole leveled file, and the page says so if there isn't any.
 
 ### The compressor
 
@@ -146,13 +172,13 @@ played, but not the sound that comes out.
 
 ### Flags and figures
 
-- **Proved:** every reading over the ceiling, every pause over the noise limit and every swallowed
+- **Proved:** every peak over the ceiling, every pause over the noise limit and every swallowed
   beginning is flagged. Each flag is true, covers one whole word or pause, and has the right amount.
   They're in order of time, and none comes twice. A straight curve swallows no beginning.
 - **Proved:** each speaker's average is the mean of their readings that aren't silent, to the nearest
   tenth, so a silent reading's own level never enters it, before or after. The pauses' average is the
-  mean of them all. The gap is the highest speaker's average less the lowest. The highest peak and
-  the loudest hiss are the highest levels of any reading and of any pause, however they came in.
+  mean of them all. The gap is the highest speaker's average less the lowest. The highest peak is
+  that of any reading, and the loudest hiss is the highest level in any pause, however they came in.
 - **Proved:** at any zoom and width, every kind of flag that's in view is given an icon, and no two
   icons of one kind are given overlapping places.
 - **Only tested:** that icons are drawn in those places, that their rows are apart, and that the
@@ -164,7 +190,7 @@ For each strength, a search makes up to nine tries, with different timings and c
 try gives up if six ever lower curves are all over a limit, so near the lowest noise limit it can
 miss one that would fit.
 
-- **Checked on every call:** a suggestion keeps every reading within the ceiling, and every pause
+- **Checked on every call:** a suggestion keeps every peak within the ceiling, and every pause
   within the noise limit, silent readings included. It makes the gap narrower than the recording's
   own, or else the gap ends at 1 dB or less, which may be wider than it was. It turns no speaker's
   average down to below −60 dB. The proof is that the check tests exactly these rules, and that a try
@@ -195,4 +221,6 @@ apart from the code that they judge.
 
 The page uses Stet's look, data tables, dialog, uploads, range slider, toasts, tooltips, shortcuts,
 icons and undo. It leaves out extra/zoomable, which scales a picture in both directions, since the
-plot has to zoom in time alone and be redrawn in more detail.
+plot has to zoom in time alone and be redrawn in more detail. Of uploads it uses the button and the
+drop zone, but not the list, whose progress and Cancel are those of sending to a server. It leaves out
+`sound`, whose audio thread needs https, and plays timed buffers through a port that tests can read.

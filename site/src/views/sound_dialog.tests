@@ -133,3 +133,21 @@ test "readings that the last version of the page saved still open" {
   tab.visit("/")
   expect tab.texts(css("#speakers tbody td:nth-child(2)")) == ["−20.0", "−55.0"]
 }
+
+test "the same file can be chosen again, and a long name fits a phone" {
+  (tab, long_name) = (open_tab("/"), "episode_twelve_".repeat(6) + ".wav")
+  tab.resize(360, 800)
+  tab.add_file(long_name, "audio/wav", Wav { samples: buzz(823, 960) }.bytes())
+  for button in ["Cancel", "Use readings"] {
+    tab.type(css(".masthead input[type=file]"), long_name)
+    wait(1s)
+    expect not tab.overflows_horizontally(css("dialog"))
+    tab.click(button)
+  }
+
+  tab.click("Download sound")
+  wait(1s)
+  expect not tab.overflows_horizontally(css("html"))
+  tab.reload()
+  expect tab.has_text(css("#reopen"), long_name) and not tab.overflows_horizontally(css("html"))
+}
