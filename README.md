@@ -159,7 +159,8 @@ how the hum sounds.
 - **Only tested:** that what's heard and downloaded is from the file whose readings are showing.
 
 An hour of 24-bit stereo took 12 s to open and 21 s to download, on four cores. The browser needs
-room for the whole leveled file, and the page says so if there isn't any.
+room for the whole leveled file, and the page says so if there isn't any. That was only tried by hand:
+a private window had room for two such downloads in a row, and for more a minute later.
 
 ### The compressor
 

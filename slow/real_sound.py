@@ -12,18 +12,28 @@ window.longestPause = 0; window.heard = []; window.contexts = [];
 new PerformanceObserver(list => {
   for (const task of list.getEntries()) longestPause = Math.max(longestPause, task.duration);
 }).observe({ entryTypes: ["longtask"] });
-const connect = AudioNode.prototype.connect;
-AudioBufferSourceNode.prototype.connect = function (to) {
-  const context = this.context;
-  if (to !== context.destination) return connect.call(this, to);
-  if (!context.tap) {
-    contexts.push(context);
-    context.tap = context.createScriptProcessor(16384, 2, 2);
-    context.tap.onaudioprocess = event => heard.push(...event.inputBuffer.getChannelData(0));
-    connect.call(context.tap, to);
+window.AudioContext = class extends AudioContext {
+  constructor(options) {
+    super(options);
+    if (!options?.sampleRate) return;
+    contexts.push(this);
+    const speaker = this.destination, hub = new GainNode(this);
+    Object.defineProperty(this, "destination", { value: hub });
+    Promise.all([this.suspend(), this.audioWorklet.addModule("/tap.js")]).then(() => {
+      const tap = new AudioWorkletNode(this, "tap");
+      tap.port.onmessage = event => heard.push(...event.data);
+      hub.connect(tap).connect(speaker);
+      this.resume();
+    });
   }
-  return connect.call(this, context.tap);
 };
+"""
+
+# A ScriptProcessorNode would be simpler, but now and then it drops a block itself.
+TAP = b"""
+registerProcessor("tap", class extends AudioWorkletProcessor {
+  process([[left = new Float32Array(128)]]) { this.port.postMessage(left); return true; }
+});
 """
 
 
@@ -172,6 +182,14 @@ def check_an_hour(page, folder):
 
 
 class Site(http.server.SimpleHTTPRequestHandler):
+    def do_GET(self):
+        if self.path != "/tap.js":
+            return super().do_GET()
+        self.send_response(200)
+        self.send_header("Content-Type", "text/javascript")
+        self.end_headers()
+        self.wfile.write(TAP)
+
     def log_message(self, *_):
         pass
 

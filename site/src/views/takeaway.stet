@@ -21,6 +21,9 @@ fn download_levels() {
   Files.download(Files.from_bytes("leveled-readings.csv", "text/csv", sheet.bytes))
 }
 
+// A private window keeps downloads in memory, and the last one stays there for a while.
+const no_room_message = "This browser has no room for the leveled sound. Try again in a minute, or in a window that isn't private."
+
 var share_done = 0.0
 
 // What became of the last download of the sound that's showing.
@@ -36,7 +39,7 @@ action download_sound() {
     match problem {
       Unreadable(_) => source.lose_sound()
       NoWorker(_) => toasts.show(sound_file.no_worker_message, kind: :error)
-      NoRoom(_) => toasts.show("This browser has no room for the leveled sound.", kind: :error)
+      NoRoom(_) => @outcome = no_room_message
     }
 
     return
