@@ -17,11 +17,12 @@ window.AudioContext = class extends AudioContext {
     super(options);
     if (!options?.sampleRate) return;
     contexts.push(this);
+    const samples = window.heard = [];
     const speaker = this.destination, hub = new GainNode(this);
     Object.defineProperty(this, "destination", { value: hub });
     Promise.all([this.suspend(), this.audioWorklet.addModule("/tap.js")]).then(() => {
       const tap = new AudioWorkletNode(this, "tap");
-      tap.port.onmessage = event => heard.push(...event.data);
+      tap.port.onmessage = event => samples.push(...event.data);
       hub.connect(tap).connect(speaker);
       this.resume();
     });
@@ -89,8 +90,7 @@ class Page:
         self.click("Use readings")
 
     def listen(self, seconds, meanwhile=lambda: None):
-        """Returns the 24-bit samples that were played, from the first that isn't 0."""
-        self.run("heard = []")
+        """Returns the 24-bit samples that the latest deck has played, from the first that isn't 0."""
         for _ in range(2 * seconds):
             time.sleep(0.5)
             meanwhile()
@@ -135,6 +135,7 @@ def check_playing(page, folder):
         page.use(path, "100 readings")
         heard = page.listen(5)
         assert len(heard) > 3 * rate and heard == (ramp * 3)[:len(heard)], "it skipped"
+        assert page.run("contexts.filter(it => it.state != 'closed').length") == 1
 
     # A change of gain, there and back, loses no time.
     labels = iter(["Firm", "Straighten"] + ["After"] * 6)
