@@ -158,7 +158,7 @@ how the hum sounds.
   limit. The check below covers its readings, and the tests measure the leveled sound afresh.
 - **Only tested:** that what's heard and downloaded is from the file whose readings are showing.
 
-An hour of 24-bit stereo took 12 s to open and 21 s to download, on four cores. The browser needs
+An hour of 24-bit stereo took up to 12 s to open and 21 s to download. The browser needs
 room for the whole leveled file, and the page says so if there isn't any. That was only tried by hand:
 a private window had room for two such downloads in a row, and for more a minute later.
 
