@@ -13,6 +13,13 @@ It's written in Stet, whose pages are experimental. It has only been tried in Ch
     stet release        # writes the site to site/dist
     stet build && slow/real_sound.py    # tries real playing, and an hour of sound
 
+## A question for the owner
+
+**Should Catch peaks work on a straight curve?** SPEC.md says that a straight curve returns every
+reading unchanged, and the ticket for the switch didn't lift that rule. So with a straight curve
+nothing is caught: a peak over the ceiling stays there and is flagged, and the page says why. Any bend
+lets the switch work, even half a decibel at the curve's far left.
+
 ## Rules that the owner has settled
 
 1. **Silence isn't part of a voice.** A speaker's reading that comes in below −80 dB is silent, and
@@ -29,7 +36,7 @@ It's written in Stet, whose pages are experimental. It has only been tried in Ch
 4. **"Unchanged" means as the readings were read:** to 0.01 dB, and no lower than −120. So a straight
    curve returns a pasted −144 as −120, and −23.456 as −23.46.
 5. **The page keeps one set of your readings,** and Undo doesn't bring back an earlier one. It covers
-   the curve, the timing and the limits.
+   the curve, the timing, the limits and **Catch peaks**.
 
 ## Using it
 
@@ -37,6 +44,7 @@ It's written in Stet, whose pages are experimental. It has only been tried in Ch
 2. Drag the curve's points, or the line itself to add one. The arrow keys move a point, Delete
    removes it, Escape abandons any drag of a handle or a limit, and Ctrl+Z undoes.
 3. Set how quickly the compressor reacts and lets go, and drag your ceiling and your noise limit.
+   Turn on **Catch peaks** if the odd knock goes over the ceiling.
 4. Click a flag to zoom in on it. Point at the plot for a reading's figures, or Tab to it and use
    the arrow keys, with Shift for longer steps. **Listen** plays what's in view, before or after,
    or hums it if there's no sound.
@@ -70,6 +78,21 @@ time axis, the zoom and **Listen** follow the times.
 Each kind of flag has its own row of icons over the plot. Where a row has no room for them all it
 shows fewer, and the closest zoom shows every one. The Flags table always lists them all.
 
+## Catching peaks
+
+With **Catch peaks** on, a reading whose peak plus its gain would be over the ceiling gets just enough
+less gain to put that peak exactly at the ceiling. No other reading's gain changes, and the compressor
+hears what it did before. It works for sound files, and for pasted readings and made-up conversations,
+where a level is its own peak. A straight curve catches nothing, since it changes nothing.
+
+- The plot, the figures, the flags, Listen's After and both downloads show the result. Only swallowed
+  beginnings are still judged by the curve and the timing alone.
+- By the switch, the page says how many readings were caught, and the most that any lost, to 0.1 dB.
+  A smaller loss is given as 0.1 dB, as it is in a flag.
+- Suggestions and advice are the same with it on or off, and choosing a suggestion leaves it as it is.
+- It starts off, also with settings that were saved earlier, and a reload keeps it. While it's on,
+  **Copy settings** ends with a line such as `Catch peaks at -6.0 dB`.
+
 ## Your own sound
 
 **Opening.** Choose **Open sound**, or drop a file anywhere on the page. It has to be a WAV: 16-bit or
@@ -83,6 +106,8 @@ whole sample on every channel, and the hour is of what's there. Anything else is
   0.01 dB. Its **peak** is its largest sample of either sign, rounded up to 0.01 dB. Full scale is 0 dB.
 - Pauses and voices are guessed as for bare levels, and you can change the threshold before you accept
   them. They then replace your one set of readings, and no setting changes.
+- A cough in a file can't be marked as speech. So the advice says to cut it out, or to open the file
+  again with a lower threshold.
 
 **Peaks.** The highest peak, the ceiling's flags, the suggestions and the advice hold each reading's
 peak, plus its gain, against the ceiling, and the plot draws those peaks. All else goes by levels. A
@@ -94,7 +119,7 @@ reading's. A leveled sample is rounded toward zero, which can't take it over a l
 pass full scale is held there, and after a download the page says how many were.
 
 - **Listen** loops over what's in view. Before is the original, and After is what you'd download. It
-  follows the curve and the timing without starting over.
+  follows the curve, the timing and **Catch peaks** without starting over.
 - **Download sound** saves ep12.wav as ep12-leveled.wav, with the settings as they were when you asked.
   It has the same rate, bit depth, channels and number of samples, but none of the file's notes or tags.
 - Opening and downloading show their progress and can be canceled. A refusal or a cancel changes nothing.
