@@ -1,9 +1,11 @@
 // Applies each reading's gain to its samples.
-import ./compressor { Settings, gains_of, process }
+import ./catching { catch_peaks }
+import ./compressor { gains_of, process }
 import ./level { to_decibels }
 import ./meter { Grid, Piece }
 import ./recording { Recording }
 import ./samples { decode, encode, same_samples_same_bytes, sample_in }
+import ./setup { Setup }
 import ./wav { Format }
 
 // A sample is multiplied by its factor and divided by this. Whole numbers keep the rules exact.
@@ -48,18 +50,20 @@ pub fn level(grid: Grid, gains: [Int], piece: Piece, bytes: [u8]) -> Leveled {
   Leveled { bytes: leveled, held }
 }
 
-// Whatever the timing, a straight curve gives back every sample, and holds none.
+// Whatever the timing, the ceiling and the switch, a straight curve gives back every sample, and
+// holds none.
 pub proof fn straight_curve_changes_no_sample(
   recording: Recording,
-  settings: Settings,
+  setup: Setup,
   grid: Grid,
   piece: Piece,
   bytes: [u8],
 ) {
-  require settings.curve.is_straight() and recording.readings.size == grid.count
+  require setup.settings.curve.is_straight() and recording.readings.size == grid.count
   require piece.end <= grid.layout.frames
   require bytes.size == piece.size() * grid.layout.format.frame_bytes()
-  claim if process(recording, settings) returns output
+  claim if process(recording, setup.settings) returns compressed
+      and catch_peaks(recording, compressed, setup) returns output
       and gains_of(recording, output) returns gains
       and level(grid, gains, piece, bytes) returns done {
     done.bytes == bytes and done.held == 0

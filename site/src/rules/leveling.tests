@@ -1,5 +1,5 @@
-import ./compressor { Timing }
-import ./curve { Curve, curve_of }
+import ./compressor { Settings, Timing }
+import ./curve { Bend, Curve, curve_after, curve_of }
 import ./episode { Episode, Marked }
 import ./measure { Limits }
 import ./meter { buzz, exact_readings, measure_file, measurement_of, noise, talk_with_click }
@@ -142,5 +142,48 @@ test "no 16-bit sample passes a ceiling that its peak and its gain just reach" {
     gain = ceiling - measurement_of([i32(sample)], 32_768.0).peak
     (scaled, held) = scale([i32(sample)], [factor_of(gain)], format)
     expect F64(scaled[0]).abs() <= 32_768.0 * (10.0).pow(F64(ceiling) / 2000.0) and held == 0
+  }
+}
+
+test "no sample is over the ceiling once peaks are caught, whatever the curve and the timing" (
+  seed: u32,
+  rate: Rate,
+  is_stereo: Bool,
+  is_deep: Bool,
+  bends: List<Bend>,
+  timing: Timing,
+  limits: Limits,
+) {
+  wav = noise(seed, rate, is_stereo, is_deep, 200)
+  (recording, curve) = (recording_of(wav), curve_after(bends))
+  setup = Setup { settings: Settings { curve, timing }, limits, catches_peaks: true }
+  output = catch_peaks(recording, process(recording, setup.settings), setup)
+  (out, held) = leveled(wav, gains_of(recording, output))
+  expect held == 0
+  if curve.is_straight() {
+    expect out == wav
+  } else {
+    for (_, peak) in exact_readings(out) { expect peak <= to_decibels(limits.ceiling) }
+  }
+}
+
+// Of the samples that measure as one peak, the largest comes out highest.
+test "no 24-bit sample passes any ceiling that it's caught at" {
+  set_time_limit(120s)
+  format = Format { rate: 8000, channels: 1, depth: :twenty_four }
+  for hundredths in -10_400..=0 {
+    edge = (8_388_608.0 * (10.0).pow(F64(hundredths) / 2000.0)).floor().to_int_clamped()
+    for height in [edge, min(edge + 1, 8_388_608)] {
+      samples = [i32(-height), i32(min(height, 8_388_607))]
+      peak = measurement_of(samples, 8_388_608.0).peak
+      for ceiling in -2400..=0 by 50 {
+        // No curve has the gain to bring it up to this ceiling.
+        if ceiling - peak > 8000 { continue }
+        factor = factor_of(ceiling - peak)
+        (scaled, held) = scale(samples, [factor, factor], format)
+        most = 8_388_608.0 * (10.0).pow(F64(ceiling) / 2000.0)
+        expect held == 0 and scaled.all(it => F64(it).abs() <= most)
+      }
+    }
   }
 }

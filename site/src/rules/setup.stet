@@ -5,7 +5,8 @@ import ./curve { Curve, Point }
 import ./level { db }
 import ./measure { Limits }
 
-pub data Setup { settings: Settings, limits: Limits }
+// `catches_peaks` is kept apart from the settings, which are what a suggestion replaces.
+pub data Setup { settings: Settings, limits: Limits, catches_peaks: Bool = false }
 
 Setup is Json
 
