@@ -33,7 +33,7 @@ pub live peaks = @recording.peaks(@output)
 pub live heard = compressor.follow(@recording, @timing)
 pub live before = summarize(@recording, @input)
 pub live after = summarize(@recording, @output)
-pub live flags = find_flags(@recording, @curve, @output, @limits)
+pub live flags = find_flags(@recording, @curve, @output, @output, @limits)
 pub live word_count = @recording.stretches().count(stretch => stretch.mark != :pause)
 pub live suggestions = suggest(@recording, @limits)
 

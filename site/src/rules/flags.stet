@@ -17,8 +17,16 @@ pub data Flag { fault: Fault, stretch: Stretch, amount: Int }
 const beginning_milliseconds = 60
 const swallowed_loss = 4 * db
 
-pub fn find_flags(recording: Recording, curve: Curve, output: [Int], limits: Limits) -> List<Flag> {
-  require output.size == recording.readings.size
+// A beginning is judged by the levels that the compressor made, and the limits by those that come
+// out once any peaks are caught.
+pub fn find_flags(
+  recording: Recording,
+  curve: Curve,
+  compressed: [Int],
+  output: [Int],
+  limits: Limits,
+) -> List<Flag> {
+  require compressed.size == output.size == recording.readings.size
 
   // Nothing that breaks a limit goes without a flag, and there are no false alarms about the
   // limits.
@@ -28,9 +36,9 @@ pub fn find_flags(recording: Recording, curve: Curve, output: [Int], limits: Lim
   }
 
   // Each flag is true, down to its amount, and every swallowed beginning has one.
-  claim every flag in result { is_true(flag, recording, curve, output, limits) }
+  claim every flag in result { is_true(flag, recording, curve, compressed, output, limits) }
   claim every word: Stretch {
-    if recording.is_whole(word) and is_swallowed(word, recording, curve, output) {
+    if recording.is_whole(word) and is_swallowed(word, recording, curve, compressed) {
       any flag in result { flag.fault == :swallowed and flag.stretch == word }
     }
   }
@@ -48,7 +56,7 @@ pub fn find_flags(recording: Recording, curve: Curve, output: [Int], limits: Lim
     }
 
     invariant every word in stretches[..index] {
-      if is_swallowed(word, recording, curve, output) {
+      if is_swallowed(word, recording, curve, compressed) {
         any flag in flags { flag.fault == :swallowed and flag.stretch == word }
       }
     }
@@ -57,7 +65,7 @@ pub fn find_flags(recording: Recording, curve: Curve, output: [Int], limits: Lim
       any done in 0..index { flag.stretch == stretches[done] }
     }
 
-    flags.append(flags_in(stretch, recording, curve, output, limits))
+    flags.append(flags_in(stretch, recording, curve, compressed, output, limits))
   }
 
   flags
@@ -67,16 +75,17 @@ fn flags_in(
   stretch: Stretch,
   recording: Recording,
   curve: Curve,
+  compressed: [Int],
   output: [Int],
   limits: Limits,
 ) -> List<Flag> {
-  require stretch.end <= output.size == recording.readings.size
+  require stretch.end <= output.size == recording.readings.size and compressed.size == output.size
   proved require recording.is_whole(stretch)
   claim every flag in result {
-    flag.stretch == stretch and is_true(flag, recording, curve, output, limits)
+    flag.stretch == stretch and is_true(flag, recording, curve, compressed, output, limits)
   }
 
-  claim if is_swallowed(stretch, recording, curve, output) {
+  claim if is_swallowed(stretch, recording, curve, compressed) {
     any flag in result { flag.fault == :swallowed }
   }
 
@@ -92,7 +101,7 @@ fn flags_in(
   var flags = List<Flag>()
   (level, peak) = (loudest(output, stretch), highest_peak(recording, output, stretch))
   if stretch.mark != :pause {
-    loss = loss_at_beginning(recording, curve, output, stretch)
+    loss = loss_at_beginning(recording, curve, compressed, stretch)
     if loss >= swallowed_loss {
       flags.push(Flag { fault: :swallowed, stretch, amount: loss })
     }
@@ -113,10 +122,11 @@ spec fn is_true(
   flag: Flag,
   recording: Recording,
   curve: Curve,
+  compressed: [Int],
   output: [Int],
   limits: Limits,
 ) -> Bool {
-  require output.size == recording.readings.size
+  require compressed.size == output.size == recording.readings.size
 
   Flag { stretch, amount, .. } = flag
   if not recording.is_whole(stretch) { return false }
@@ -124,8 +134,8 @@ spec fn is_true(
   match flag.fault {
     :peak => amount > 0 and is_highest_peak(limits.ceiling + amount, recording, output, stretch)
     :hiss => stretch.mark == :pause and amount > 0 and amount == level - limits.noise
-    :swallowed => is_swallowed(stretch, recording, curve, output)
-      and amount == gain_lost(stretch, recording, curve, output)
+    :swallowed => is_swallowed(stretch, recording, curve, compressed)
+      and amount == gain_lost(stretch, recording, curve, compressed)
   }
 }
 
@@ -136,20 +146,20 @@ spec fn is_highest_peak(peak: Int, recording: Recording, output: [Int], stretch:
     and any at in stretch.start..stretch.end { output[at] + recording.readings[at].crest == peak }
 }
 
-spec fn is_swallowed(word: Stretch, recording: Recording, curve: Curve, output: [Int]) -> Bool {
-  require word.end <= output.size == recording.readings.size
+spec fn is_swallowed(word: Stretch, recording: Recording, curve: Curve, compressed: [Int]) -> Bool {
+  require word.end <= compressed.size == recording.readings.size
 
-  word.mark != :pause and gain_lost(word, recording, curve, output) >= 400
+  word.mark != :pause and gain_lost(word, recording, curve, compressed) >= 400
 }
 
 // The curve's gain at a word's loudest level, less the mean gain of the readings that fit in its
 // first 60 ms, or else of its first one.
-spec fn gain_lost(word: Stretch, recording: Recording, curve: Curve, output: [Int]) -> Int {
-  require word.end <= output.size == recording.readings.size
+spec fn gain_lost(word: Stretch, recording: Recording, curve: Curve, compressed: [Int]) -> Int {
+  require word.end <= compressed.size == recording.readings.size
 
   count = min(word.end - word.start, max(1, 60 / recording.step))
-  gains =
-    range_list(word.start, word.start + count).sum(at => output[at] - recording.readings[at].level)
+  gains = range_list(word.start, word.start + count)
+    .sum(at => compressed[at] - recording.readings[at].level)
   peak = highest(recording.readings[word.start..word.end].map(reading => Int(reading.level)))
   curve.gain_at(peak) - gains.floor_div(count)
 }
@@ -162,11 +172,12 @@ spec fn comes_before(a: Flag, b: Flag) -> Bool {
 pub proof fn straight_curve_swallows_nothing(
   recording: Recording,
   settings: Settings,
+  output: [Int],
   limits: Limits,
 ) {
-  require settings.curve.is_straight()
-  claim if process(recording, settings) returns output
-      and find_flags(recording, settings.curve, output, limits) returns flags {
+  require settings.curve.is_straight() and output.size == recording.readings.size
+  claim if process(recording, settings) returns compressed
+      and find_flags(recording, settings.curve, compressed, output, limits) returns flags {
     every flag in flags { flag.fault != :swallowed }
   }
 }
@@ -216,9 +227,9 @@ fn end_of_beginning(recording: Recording, word: Stretch) -> Int {
 
 // How much less gain a word's beginning gets than the curve gives to its loudest moment. That
 // happens when the compressor is still holding down a shout, or is slow to rise out of a pause.
-fn loss_at_beginning(recording: Recording, curve: Curve, output: [Int], word: Stretch) -> Int {
-  require word.end <= output.size == recording.readings.size
-  claim result == gain_lost(word, recording, curve, output)
+fn loss_at_beginning(recording: Recording, curve: Curve, compressed: [Int], word: Stretch) -> Int {
+  require word.end <= compressed.size == recording.readings.size
+  claim result == gain_lost(word, recording, curve, compressed)
 
   var peak: Level = silence
   for at in word.start..word.end {
@@ -233,9 +244,10 @@ fn loss_at_beginning(recording: Recording, curve: Curve, output: [Int], word: St
   end = end_of_beginning(recording, word)
   var gain = 0
   for at in word.start..end {
-    invariant gain == range_list(word.start, at).sum(i => output[i] - recording.readings[i].level)
+    invariant gain
+      == range_list(word.start, at).sum(i => compressed[i] - recording.readings[i].level)
 
-    gain += output[at] - recording.readings[at].level
+    gain += compressed[at] - recording.readings[at].level
   }
 
   curve.gain_at(peak) - gain.floor_div(end - word.start)

@@ -4,9 +4,14 @@ import ./recording { ana, ben, pause, recording_of, with_crest }
 
 const limits = Limits { ceiling: -6 * db, noise: -50 * db }
 
+// No peak is caught.
+fn flags_for(recording: Recording, curve: Curve, output: [Int]) -> List<Flag> {
+  find_flags(recording, curve, output, output, limits)
+}
+
 fn faults(recording: Recording, curve: Curve, timing: Timing) -> List<(Fault, Int)> {
   output = process(recording, Settings { curve, timing })
-  find_flags(recording, curve, output, limits).map(flag => (flag.fault, flag.stretch.start))
+  flags_for(recording, curve, output).map(flag => (flag.fault, flag.stretch.start))
 }
 
 test "a slow release swallows the word after a shout, and a quick one doesn't" {
@@ -37,7 +42,7 @@ test "hiss has time to swell in a long pause, but not in a short one" {
 
 test "a level may touch its limit, but not pass it" {
   recording = recording_of([(ana, -6, 2), (pause, -50, 2), (ben, -5, 2), (pause, -47, 2)])
-  found = find_flags(recording, Curve.straight(), recording.levels(), limits)
+  found = flags_for(recording, Curve.straight(), recording.levels())
   expect found.map(flag => (flag.fault, flag.stretch.start, flag.amount))
     == [(:peak, 4, db), (:hiss, 6, 3 * db)]
 }
@@ -46,8 +51,8 @@ test "a beginning is swallowed once its first 60 ms lose 4 dB" {
   recording = recording_of([(ana, -20, 8)])
   lost = [-2400, -2400, -2400, -2400, -2400, -2400, -2000, -2000]
   nearly = [-2400, -2400, -2400, -2400, -2400, -2300, -7000, -7000]
-  expect find_flags(recording, Curve.straight(), lost, limits).map(flag => flag.amount) == [4 * db]
-  expect find_flags(recording, Curve.straight(), nearly, limits).is_empty()
+  expect flags_for(recording, Curve.straight(), lost).map(flag => flag.amount) == [4 * db]
+  expect flags_for(recording, Curve.straight(), nearly).is_empty()
 }
 
 test "a straight curve swallows nothing" (recording: Recording, timing: Timing) {
@@ -59,13 +64,21 @@ test "a beginning is measured against the curve's gain at the word's loudest mom
 
   // The gain is 10 dB at -40 and 5 dB at -20, and Ana's first two readings get 0 and 1 dB.
   curve = curve_of([(-80, -70), (-40, -30), (0, 0)])
-  found = find_flags(recording, curve, [-4000, -3900, -100, -7000, -3000, -3000], limits)
+  found = flags_for(recording, curve, [-4000, -3900, -100, -7000, -3000, -3000])
   expect found.map(flag => (flag.fault, flag.stretch.start, flag.stretch.end, flag.amount))
     == [(:swallowed, 0, 3, 450), (:peak, 0, 3, 500)]
 }
 
 test "the ceiling goes by peaks, and the noise limit by levels" {
   recording = with_crest(recording_of([(ana, -16, 2), (pause, -50, 2), (ben, -14, 2)]), 10)
-  found = find_flags(recording, Curve.straight(), recording.levels(), limits)
+  found = flags_for(recording, Curve.straight(), recording.levels())
   expect found.map(flag => (flag.fault, flag.stretch.start, flag.amount)) == [(:peak, 4, 2 * db)]
+}
+
+test "a beginning is judged before peaks are caught, and the limits after" {
+  recording = recording_of([(ana, -2, 1), (pause, -2, 1), (ben, -20, 1)])
+  (compressed, output) = ([-200, -200, -2500], [-600, -600, -2500])
+  found = find_flags(recording, Curve.straight(), compressed, output, limits)
+  expect found.map(flag => (flag.fault, flag.stretch.start, flag.amount))
+    == [(:hiss, 1, 44 * db), (:swallowed, 2, 5 * db)]
 }

@@ -72,7 +72,7 @@ pub fn suggest(recording: Recording, limits: Limits) -> List<Suggestion> {
 
 spec fn has_own_figures(offer: Suggestion, recording: Recording, limits: Limits) -> Bool {
   output = process(recording, offer.settings)
-  flags = find_flags(recording, offer.settings.curve, output, limits)
+  flags = find_flags(recording, offer.settings.curve, output, output, limits)
   offer.summary == summarize(recording, output)
     and offer.swallowed == flags.count(flag => flag.fault == :swallowed)
 }
@@ -299,7 +299,8 @@ fn fit(recording: Recording, limits: Limits, shape: Shape, timing: Timing) -> Su
     (limit, excess) = worst_excess(summary, limits)
     proof excess_is_true(recording, output, limits)
     if excess <= 0 {
-      swallowed = count_of(find_flags(recording, settings.curve, output, limits), :swallowed)
+      swallowed =
+        count_of(find_flags(recording, settings.curve, output, output, limits), :swallowed)
       return Suggestion { strength: shape.strength, settings, summary, swallowed, held_back_by }
     }
 

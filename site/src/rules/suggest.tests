@@ -51,7 +51,8 @@ test "a suggestion's figures are those of its settings" (recording: Recording, l
   for offer in suggest(recording, limits) {
     output = process(recording, offer.settings)
     expect offer.summary == summarize(recording, output)
-    expect offer.swallowed == find_flags(recording, offer.settings.curve, output, limits).size
+    expect offer.swallowed
+      == find_flags(recording, offer.settings.curve, output, output, limits).size
   }
 }
 

@@ -74,7 +74,11 @@ test "at any width and zoom, the icons are apart, show each kind, and lead to th
   text = jumble(edit rng)
   (recording, settings) = (Paste { text }.parse().recording, first_guess().settings)
   output = compressor.process(recording, settings)
-  all = find_flags(recording, settings.curve, output, Limits { ceiling: -2000, noise: -5000 })
+  all = find_flags(recording, settings.curve, output, output, Limits {
+    ceiling: -2000,
+    noise: -5000,
+  })
+
   tab = open_with(text)
   tab.type("Ceiling", "-20")
   tab.press("enter")
