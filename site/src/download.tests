@@ -7,7 +7,7 @@ import ./views/sound_dialog { long_buzz, open_with_curve, up_six, use_file, verd
 
 with test_tabs
 
-fn download(tab: BrowserTab) -> Wav {
+pub fn download(tab: BrowserTab) -> Wav {
   count = tab.downloads().size
   tab.click("Download sound")
   expect becomes_true(10s, () => tab.downloads().size > count)

@@ -1,5 +1,6 @@
 import test_tabs { css, open_tab, wait }
-import ./download { is_buzz, is_talk }
+import ./catching { has_knock, open_knock }
+import ./download { download, is_buzz, is_talk }
 import ./rules/meter { buzz, left_only }
 import ./rules/wav { Format, Wav, read_wav }
 import ./views/paste_dialog { open_with }
@@ -42,6 +43,19 @@ test "what's heard follows the switch and the curve, and goes round until it's s
   tab.click("Stop")
   wait(1s)
   expect last_heard() == "off off" and tab.count(css(".readout")) == 0
+}
+
+test "a caught reading is hummed at the ceiling" with Loudspeaker = QuietLoudspeaker {} {
+  tab = open_with_curve(up_six)
+  tab.click("Paste readings")
+  tab.paste("Readings", "-8 -8 Ana")
+  tab.click("Use readings")
+  tab.click("Listen")
+  wait(100ms)
+  expect last_heard().starts_with("-2 ")
+  tab.click("Catch peaks")
+  wait(100ms)
+  expect last_heard().starts_with("-6 ")
 }
 
 test "it plays on when the recording is swapped for a shorter one" {
@@ -97,6 +111,25 @@ test "Before is the file's own sound, and After is leveled" with Deck = QuietDec
   tab.click("Listen")
   wait(100ms)
   expect last_cue() == meter.talk().samples and Deck.stop.calls.size == 1
+}
+
+test "After has the knock caught, as it's downloaded, and Before doesn't" with Deck = QuietDeck {} {
+  tab = open_knock(up_six)
+  downloaded = download(tab).samples
+  tab.click("Listen")
+  wait(100ms)
+  expect last_cue() == downloaded and has_knock(downloaded, 16_421, 824)
+  tab.click("Catch peaks")
+  wait(100ms)
+  expect last_cue().max() == 32_690 and Deck.start.calls.size == 1
+  tab.click("Catch peaks")
+  wait(100ms)
+  expect last_cue().max() == 16_421
+  tab.click("Stop")
+  tab.click(css(".segmented button", text: "Before"))
+  tab.click("Listen")
+  wait(100ms)
+  expect last_cue() == meter.talk_with_click().samples
 }
 
 // It lasts five seconds, and no two of its samples are alike.

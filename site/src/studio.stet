@@ -1,6 +1,7 @@
 // The recording and the settings that are on the page, and all that follows from them.
 import storage
 import extra/undo { History }
+import ./rules/catching { catch_peaks, tally }
 import ./rules/compressor
 import ./rules/curve { Curve }
 import ./rules/flags { find_flags }
@@ -25,15 +26,18 @@ pub live curve = @current.settings.curve
 pub live timing = @current.settings.timing
 pub live limits = @current.limits
 pub live settings = @current.settings
+pub live catches_peaks = @current.catches_peaks
 
 pub live input = @recording.levels()
-pub live output = compressor.process(@recording, @settings)
+live compressed = compressor.process(@recording, @settings)
+pub live output = catch_peaks(@recording, @compressed, @current)
+pub live caught = tally(@compressed, @output)
 pub live gains = compressor.gains_of(@recording, @output)
 pub live peaks = @recording.peaks(@output)
 pub live heard = compressor.follow(@recording, @timing)
 pub live before = summarize(@recording, @input)
 pub live after = summarize(@recording, @output)
-pub live flags = find_flags(@recording, @curve, @output, @output, @limits)
+pub live flags = find_flags(@recording, @curve, @compressed, @output, @limits)
 pub live word_count = @recording.stretches().count(stretch => stretch.mark != :pause)
 pub live suggestions = suggest(@recording, @limits)
 

@@ -23,13 +23,13 @@ pub fn use_file(tab: BrowserTab, name: Str, bytes: [u8]) {
   tab.click("Use readings")
 }
 
-// The curve's points are in decibels. It reacts in 1 ms.
-pub fn open_with_curve(corners: [(Int, Int)]) -> BrowserTab {
+// The curve's points are in decibels, and the attack is in milliseconds.
+pub fn open_with_curve(corners: [(Int, Int)], attack: Int = 1) -> BrowserTab {
   points = corners.map(((input, output)) => "\{\"input\":{input * 100},\"output\":{output * 100}}")
-  setup = `{"settings":{"curve":{"points":[POINTS]},"timing":{"attack":1,"release":500}},`
+  setup = `{"settings":{"curve":{"points":[POINTS]},"timing":{"attack":ATTACK,"release":500}},`
     + `"limits":{"ceiling":-600,"noise":-5000}}`
   tab = open_blank_tab()
-  tab.store(:local, "setup", setup.replace("POINTS", points.join(",")))
+  tab.store(:local, "setup", setup.replace("POINTS", points.join(",")).replace("ATTACK", "{attack}"))
   tab.visit("/")
   tab
 }

@@ -21,7 +21,7 @@ polyline { fill: none; stroke: var(--curve); stroke-width: 2; vector-effect: non
 .attack { --thumb-drop: -5px; }
 .release { --thumb-drop: 5px; }
 
-input {
+.track input {
   position: absolute;
   inset: 0;
   width: 100%;
@@ -32,10 +32,10 @@ input {
   cursor: ew-resize;
 }
 
-input::-webkit-slider-runnable-track { height: auto; background: none; }
-input::-moz-range-track, input::-moz-range-progress { background: none; }
+.track input::-webkit-slider-runnable-track { height: auto; background: none; }
+.track input::-moz-range-track, .track input::-moz-range-progress { background: none; }
 
-input::-webkit-slider-thumb {
+.track input::-webkit-slider-thumb {
   width: var(--thumb);
   height: var(--thumb);
   margin: 0;
@@ -47,7 +47,7 @@ input::-webkit-slider-thumb {
   appearance: none;
 }
 
-input::-moz-range-thumb {
+.track input::-moz-range-thumb {
   box-sizing: border-box;
   width: var(--thumb);
   height: var(--thumb);
@@ -56,3 +56,9 @@ input::-moz-range-thumb {
   background: var(--screen);
   translate: 0 var(--thumb-drop);
 }
+
+.catch { display: flex; flex-wrap: wrap; align-items: center; gap: 0 1rem; }
+.catch label { flex: none; font-size: 0.98rem; font-weight: 600; }
+
+/* This keeps room for two lines, or the graphs would be resized in the middle of a drag. */
+#caught { display: flex; flex: 1 11rem; align-items: center; min-height: 2lh; }

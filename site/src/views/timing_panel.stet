@@ -1,6 +1,8 @@
 // The handles for how quickly the compressor reacts and lets go. Each is a slider that rides on a
 // picture of the lag, which has time along it and how much of a jump has been covered up it.
+// Below them is the switch that catches peaks.
 import ../rules/compressor { Milliseconds, Timing, share_covered }
+import ../rules/level { excess_in_db }
 import ../studio
 
 table Lag | label: Str   | effect: Str {
@@ -47,7 +49,38 @@ pub view TimingPanel() {
     <div class="lags">
       for lag in Lag.all { <LagHandle lag={lag} time={lag.time_in(studio.timing)}/> }
     </div>
+    <CatchSwitch/>
   </section>
+}
+
+view CatchSwitch() {
+  <div class="catch">
+    <label>
+      <input
+        type="checkbox"
+        role="switch"
+        aria-describedby="caught"
+        checked={studio.catches_peaks}
+        on.change={studio.change(it => it.catches_peaks = checked)}
+      />
+      "Catch peaks"
+    </label>
+    <p id="caught" class="hint">{caught_text()}</p>
+  </div>
+}
+
+fn caught_text() -> Text {
+  if not studio.catches_peaks { return "Turns down just what would go over your ceiling." }
+  if studio.curve.is_straight() {
+    return "No readings caught. A straight curve changes nothing."
+  }
+
+  most = excess_in_db(studio.caught.most_lost)
+  match studio.caught.count {
+    0 => "No readings caught."
+    1 => "1 reading caught, losing {most}."
+    count => "{count.with_commas()} readings caught, losing up to {most}."
+  }
 }
 
 view LagHandle(lag: Lag, time: Milliseconds) {
