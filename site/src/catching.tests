@@ -143,10 +143,17 @@ test "the switch changes no suggestion or advice, and a suggestion leaves it on"
   }
 }
 
-test "the switch is a step for Undo, and is there after a reload" {
+fn last_line_copied(tab: BrowserTab) -> Text {
+  tab.click("Copy settings")
+  tab.copied()?.lines().last() else panic("nothing was copied")
+}
+
+test "the switch is a step for Undo, is copied with the settings, and is there after a reload" {
   tab = open_knock(up_six)
-  if each(false, true) { tab.click("Undo") } else { tab.press("ctrl+z") }
+  expect last_line_copied(tab) == "Catch peaks at -6.0 dB"
+  if each(false, true) { tab.click("Undo") } else { tab.press_in("Catch peaks", "ctrl+z") }
   expect not tab.is_checked("Catch peaks") and score(tab, "peak") == "0.0 dB"
+  expect last_line_copied(tab) == "  0.0 dB in, 0.0 dB out"
   tab.click("Redo")
   tab.reload()
   expect tab.is_checked("Catch peaks") and caught(tab) == "1 reading caught, losing 6.0 dB."

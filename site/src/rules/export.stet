@@ -1,11 +1,12 @@
 // What the host takes away: the settings in words, and the levels as a spreadsheet.
 import csv
-import ./compressor { Settings }
 import ./curve { Point }
 import ./level { in_db, to_decibels }
 import ./recording { Recording, millisecond }
+import ./setup { Setup }
 
-pub fn settings_in_words(settings: Settings) -> Text {
+pub fn settings_in_words(setup: Setup) -> Text {
+  settings = setup.settings
   var lines: List<Text> = [
     "Attack: {settings.timing.attack} ms",
     "Release: {settings.timing.release} ms",
@@ -16,6 +17,8 @@ pub fn settings_in_words(settings: Settings) -> Text {
     lines.push("  {in_db(point.input)} in, {in_db(point.output)} out")
     if points.get(index + 1) is some(next) { lines.push("    then {slope_between(point, next)}") }
   }
+
+  if setup.catches_peaks { lines.push("Catch peaks at {in_db(setup.limits.ceiling)}") }
 
   // Other programs expect a plain hyphen in a number.
   lines.join("\n").replace("−", "-")

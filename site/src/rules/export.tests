@@ -1,10 +1,12 @@
-import ./compressor { Timing }
+import ./compressor { Settings, Timing }
 import ./curve { curve_of }
 import ./recording { ana, ben, pause, recording_of }
+import ./setup { first_guess }
 
 test "the settings give each stretch of the curve as a ratio" {
   curve = curve_of([(-80, -80), (-60, -60), (-40, -30), (-10, -20), (0, -20)])
-  expect settings_in_words(Settings { curve, timing: Timing { attack: 5, release: 200 } }) == """
+  settings = Settings { curve, timing: Timing { attack: 5, release: 200 } }
+  expect settings_in_words(Setup { ..first_guess(), settings }) == """
     Attack: 5 ms
     Release: 200 ms
     Curve:
@@ -18,6 +20,13 @@ test "the settings give each stretch of the curve as a ratio" {
         then limit
       0.0 dB in, -20.0 dB out
     """
+}
+
+test "the switch adds a last line, which gives the ceiling" {
+  var setup = first_guess()
+  setup.limits.ceiling = -1250
+  expect settings_in_words(Setup { ..setup, catches_peaks: true })
+    == settings_in_words(setup) + "\nCatch peaks at -12.5 dB"
 }
 
 test "the download has a row for each reading, even one that would clip" {

@@ -9,7 +9,7 @@ import ../studio
 action copy_settings() {
   skip if running
 
-  if await Clipboard.write(settings_in_words(studio.settings)) {
+  if await Clipboard.write(settings_in_words(studio.current)) {
     toasts.show("The settings are on your clipboard.", kind: :success)
   } else {
     toasts.show("This browser wouldn't copy the settings.", kind: :error)
