@@ -68,7 +68,12 @@ view LoudestNoise(at: Size) {
   " The loudest reading in a pause is at "
   <button class="link" aria-label="Show the noise at {time}" on.click={show()}>{time}</button>
   ", and comes in at {in_db(reading.level)}. "
-  "If that's a cough or a bump, you can cut it out or mark it as speech."
+  "If that's a cough or a bump, you can cut it out or "
+  if studio.recording.is_measured {
+    "open the file again with a lower threshold."
+  } else {
+    "mark it as speech."
+  }
 }
 
 view LimitField(limit: Limit) {

@@ -1,7 +1,9 @@
 import test_tabs { BrowserTab, css, open_tab }
+import ../rules/meter { talk }
 import ../viewport { in_view }
 import ./curve_panel { drawn_curve, first_curve }
 import ./paste_dialog { open_dialog_with, open_with }
+import ./sound_dialog { verdict_on }
 
 with test_tabs
 
@@ -200,6 +202,37 @@ test "in a long pause, it's the cough that's shown, at the time that was pasted"
 test "the plot keeps its size as the time comes and goes, so a limit's drag isn't thrown off" {
   tab = open_tab("/")
   tab.resize(each(1100, 1500, 1700), 1000)
+  height = tab.bounding_box(css("#levels")).height
+  expect tab.count(css("#advice button")) == 1
+  tab.type("Noise limit", "-30")
+  tab.press("enter")
+  expect tab.count(css("#advice button")) == 0 and tab.bounding_box(css("#levels")).height == height
+}
+
+// The cough is one sample in the first pause, whose reading comes in at -41.8 dB.
+fn open_cough(tab: BrowserTab, threshold: Str) {
+  var wav = talk()
+  wav.samples[57_600] = 8192
+  _ = verdict_on(tab, "cough.wav", wav.bytes())
+  tab.type("Count as a pause below (dB)", threshold)
+  tab.click("Use readings")
+}
+
+test "a sound file's cough can be cut out, or made speech by a lower threshold" {
+  tab = open_tab("/")
+  open_cough(tab, "-40")
+  expect tab.texts(css("#advice"))[0].ends_with(
+    " The loudest reading in a pause is at 0:01.20, and comes in at −41.8 dB. If that's a cough or"
+      + " a bump, you can cut it out or open the file again with a lower threshold."
+  )
+  open_cough(tab, "-45")
+  expect not tab.has_text(css("#advice"), "0:01.20")
+}
+
+test "the plot keeps its size as a sound file's longer advice comes and goes" {
+  tab = open_tab("/")
+  open_cough(tab, "-40")
+  tab.resize(each(1000, 1100, 1500), 1000)
   height = tab.bounding_box(css("#levels")).height
   expect tab.count(css("#advice button")) == 1
   tab.type("Noise limit", "-30")
