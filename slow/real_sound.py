@@ -80,6 +80,11 @@ class Page:
         self.run(f"[...document.querySelectorAll('button')]"
                  f".find(it => it.innerText.trim().startsWith({label!r})).click()")
 
+    def set_ceiling(self, decibels):
+        self.run("document.querySelector('.ceiling input').select()")
+        self.call("Input.insertText", text=str(decibels))
+        self.run("document.activeElement.blur()")
+
     def choose(self, path):
         field = self.call("Runtime.evaluate", expression="document.querySelector('[type=file]')")
         self.call("DOM.setFileInputFiles", files=[path], objectId=field["result"]["objectId"])
@@ -124,6 +129,18 @@ def write_wav(path, rate, parts):
                                rate * 6, 6, 24, b"data", size))
         file.writelines(parts)
     return path
+
+
+def largest_sample(path):
+    largest = 0
+    with open(path, "rb") as file:
+        file.seek(file.read(100).index(b"data") + 8)
+        while narrow := file.read(3 << 20):
+            wide = bytearray(len(narrow) // 3 * 4)
+            wide[1::4], wide[2::4], wide[3::4] = narrow[0::3], narrow[1::3], narrow[2::3]
+            samples = memoryview(wide).cast("i")
+            largest = max(largest, max(samples), -min(samples))
+    return largest >> 8
 
 
 def check_playing(page, folder):
@@ -177,6 +194,17 @@ def check_an_hour(page, folder):
     page.click("Firm")
     page.timed("Downloading a suggestion", download, 300)
     assert os.path.getsize(leveled) == os.path.getsize(hour)
+    os.remove(leveled)
+
+    page.set_ceiling(-20)
+    page.timed("Catching peaks", lambda: page.run("document.querySelector('[role=switch]').click()"), 3000)
+    print(page.run("document.querySelector('#caught').innerText"))
+    ceiling = 2 ** 23 / 10
+    page.click("Listen")
+    assert 0.99 * ceiling < max(map(abs, page.listen(4))) <= ceiling
+    page.click("Stop")
+    page.timed("Downloading with peaks caught", download, 300)
+    assert 0.999 * ceiling < largest_sample(leveled) <= ceiling
     print("The page holds", page.run("performance.memory.usedJSHeapSize >> 20"), "MB")
     page.call("Page.reload")
     page.wait_for("Open hour.wav again")
