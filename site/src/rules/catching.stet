@@ -65,6 +65,12 @@ pub fn tally(compressed: [Int], output: [Int]) -> Caught {
 
   var count = 0, most_lost = 0
   for at, level in output {
+    invariant if count == 0 {
+      most_lost == 0
+    } else {
+      any done in 0..at { compressed[done] - output[done] == most_lost }
+    }
+
     if level < compressed[at] { count += 1 }
     most_lost = max(most_lost, compressed[at] - level)
   }

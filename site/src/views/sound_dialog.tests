@@ -29,7 +29,11 @@ pub fn open_with_curve(corners: [(Int, Int)], attack: Int = 1) -> BrowserTab {
   setup = `{"settings":{"curve":{"points":[POINTS]},"timing":{"attack":ATTACK,"release":500}},`
     + `"limits":{"ceiling":-600,"noise":-5000}}`
   tab = open_blank_tab()
-  tab.store(:local, "setup", setup.replace("POINTS", points.join(",")).replace("ATTACK", "{attack}"))
+  tab.store(
+    :local,
+    "setup",
+    setup.replace("POINTS", points.join(",")).replace("ATTACK", "{attack}"),
+  )
   tab.visit("/")
   tab
 }
