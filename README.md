@@ -137,7 +137,8 @@ that you had. Nothing leaves your browser. Pasted readings and made-up conversat
   level that it hears. It hears readings and not samples, and yours may follow them differently.
 - The **gap** is between the average levels of the loudest and the quietest speaker who can be heard.
 - A **word** is an unbroken run of one speaker's readings. Its beginning is **swallowed** if its
-  first 60 ms get at least 4 dB less gain than the curve gives its loudest moment.
+  first 60 ms get at least 4 dB less gain than the curve gives its loudest moment, not counting any
+  that's lost to catching a peak.
 - **Swelling hiss** is a pause in which any reading comes out over the noise limit. A level that's
   exactly at a limit is within it.
 
@@ -172,8 +173,8 @@ how the hum sounds.
 - **Proved:** the recording has the levels and peaks that were measured, and its pauses are exactly
   the readings below the threshold.
 - **Proved:** a leveled piece has as many samples as it had, and with a straight curve it has the same
-  bytes, whatever the timing. No sample is made larger than its own reading's gain would make it.
-  Turning that gain from decibels into a factor is only tested.
+  bytes, whatever the timing and the switch. No sample is made larger than its own reading's gain would
+  make it. Turning that gain from decibels into a factor is only tested.
 - **Proved:** each sample is multiplied by its frame's factor, the same on both channels, and the count
   of those that are held at full scale is right.
 - **Only tested:** which files are accepted and why others aren't, measuring a level and a peak, the
@@ -183,24 +184,38 @@ how the hum sounds.
   limit. The check below covers its readings, and the tests measure the leveled sound afresh.
 - **Only tested:** that what's heard and downloaded is from the file whose readings are showing.
 
-An hour of 24-bit stereo took up to 12 s to open and 21 s to download. The browser needs
-room for the whole leveled file, and the page says so if there isn't any. That was only tried by hand:
-a private window had room for two such downloads in a row, and for more a minute later.
+An hour of 24-bit stereo took up to 15 s to open and 33 s to download, with or without catching
+its peaks. The browser needs room for the whole leveled file, and the page says so if there isn't any.
+That was only tried by hand: a private window had room for two such downloads in a row, and for more a
+minute later.
 
 ### The compressor
 
 - **Proved:** the output has as many readings as the input. A straight one-to-one curve returns
-  every reading unchanged, whatever the timing.
-- **Proved:** each reading gets the curve's gain for the level that the compressor hears, and that
-  gain follows the straight lines between the points, to a hundredth of a decibel. No reading gets
-  more gain than one of the points shows, and the points never slope down.
+  every reading unchanged, whatever the timing, and with **Catch peaks** on or off.
+- **Proved:** until peaks are caught, each reading gets the curve's gain for the level that the
+  compressor hears, and that gain follows the straight lines between the points, to a hundredth of a
+  decibel. No reading gets more gain than one of the points shows, and the points never slope down.
 - **Only tested:** the lag, which decides what level it hears. It's compared with its formula.
+
+### Catch peaks
+
+- **Proved:** with the switch on and a curve that isn't straight, every peak that would be over the
+  ceiling comes out exactly at it. Catching never gives a reading more gain, and never changes the gain
+  of one whose peak was within the ceiling. With the switch off, it changes no reading.
+- **Proved:** the count is of the readings that lost gain, and the loss is the largest of theirs. A
+  suggestion leaves nothing to catch, at the limits that it was made for.
+- **Only tested:** that no sample of a caught reading is over the ceiling, since that rests on measuring
+  its peak and on turning decibels into a factor. The tests try generated sounds and curves, and the
+  largest 24-bit sample for each peak at every ceiling. slow/real_sound.py checks an hour's download,
+  and a few seconds of what Chromium plays. The hum is only checked to be given the caught level.
 
 ### Flags and figures
 
 - **Proved:** every peak over the ceiling, every pause over the noise limit and every swallowed
   beginning is flagged. Each flag is true, covers one whole word or pause, and has the right amount.
-  They're in order of time, and none comes twice. A straight curve swallows no beginning.
+  They're in order of time, and none comes twice. A straight curve swallows no beginning. Beginnings
+  are judged by the levels before catching, and the limits by those after.
 - **Proved:** each speaker's average is the mean of their readings that aren't silent, to the nearest
   tenth, so a silent reading's own level never enters it, before or after. The pauses' average is the
   mean of them all. The gap is the highest speaker's average less the lowest. The highest peak is
