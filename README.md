@@ -137,33 +137,39 @@ that you had. Nothing leaves your browser. Pasted readings and made-up conversat
   level that it hears. It hears readings and not samples, and yours may follow them differently.
 - The **gap** is between the average levels of the loudest and the quietest speaker who can be heard.
 - A **word** is an unbroken run of one speaker's readings. Its beginning is **swallowed** if its
-  first 60 ms get at least 4 dB less gain than the curve gives its loudest moment, not counting any
-  that's lost to catching a peak.
+  first 60 ms get, on average, at least 4 dB less gain than the curve gives its loudest moment, not
+  counting any that's lost to catching a peak.
 - **Swelling hiss** is a pause in which any reading comes out over the noise limit. A level that's
   exactly at a limit is within it.
 
 ## The rules
 
-The claims are in site/src/rules. They hold for every recording and every setting, in each call that
-returns: it isn't proved that the code never panics. They end where a view takes over, so all that
-the page shows, saves and exports is only tested. The page tests check which levels and samples are
-sent to be played, and slow/real_sound.py records what Chromium makes of the samples. Nothing checks
-how the hum sounds.
+What's proved holds for every recording and every setting. The claims are in site/src/rules, and
+they all share these gaps:
+
+- They're about the calculations. That the page gives each one the right readings and settings, and
+  then shows, saves, plays and exports its answer, is only tested.
+- They take speakers and pauses as they're marked. For a sound file or bare levels the marks are a
+  guess, which is only tested, and can be wrong.
+- It isn't proved that a calculation never stops with an error.
+
+The page tests check which levels and samples are sent to be played, and slow/real_sound.py records
+what Chromium makes of the samples. Nothing checks how the hum sounds.
 
 ### Pasting
 
-- **Proved:** if a paste is accepted, every level in it becomes one reading, in order, with its own
-  line's speaker and time, and there are no other readings. Apart from comments, no line is
-  skipped if a number is spotted in it, and no name holds a level that's spotted. Nobody is listed
-  twice, and a level is its own peak. With bare levels, the pauses are exactly the readings below the threshold.
+- **Proved:** if a paste is accepted, every level that the page recognizes in it, outside a comment,
+  becomes one reading, in order, with its own line's speaker and time. There are no other readings.
+  Nobody is listed twice, and a level is its own peak. With bare levels, the pauses are exactly the
+  readings below the threshold.
 - **Proved:** a recording has one time for each reading or none at all, and everyone who speaks is
   on its list of speakers. Each reading has a later time than the one before, and looking a time up
   finds the reading that it falls in.
 - **Checked on every paste:** that its times go up from 0. No recording can be made without that.
-- **Only tested:** splitting the text into lines and cells, and spotting and reading a number in a
-  cell, which is where the proof begins. So is that a good paste is accepted, that a refusal names
-  the right line, the step that's worked out from the times, and guessing the threshold and the two
-  voices.
+- **Only tested:** recognizing and reading the numbers and names in the text. A level that isn't
+  recognized can be skipped as a heading, or taken as part of a name (REVIEWS.md has cases).
+- **Only tested:** that a good paste is accepted, that a refusal names the right line, and the spacing
+  that's worked out from the times.
 
 ### Sound files
 
@@ -172,17 +178,20 @@ how the hum sounds.
   pieces in which a file is worked on cover it, with no gap or overlap.
 - **Proved:** the recording has the levels and peaks that were measured, and its pauses are exactly
   the readings below the threshold.
-- **Proved:** a leveled piece has as many samples as it had, and with a straight curve it has the same
-  bytes, whatever the timing and the switch. No sample is made larger than its own reading's gain would
-  make it. Turning that gain from decibels into a factor is only tested.
-- **Proved:** each sample is multiplied by its frame's factor, the same on both channels, and the count
-  of those that are held at full scale is right.
-- **Only tested:** which files are accepted and why others aren't, measuring a level and a peak, the
-  shape of the glide, and joining the pieces under a header. Measuring and leveling are compared with
-  plain models, on generated sounds of every kind.
+- **Proved:** a leveled piece has as many samples as it had, and with a straight curve they're
+  unchanged, whatever the timing and the switch. No sample gets more than its own reading's gain.
+  Turning that gain from decibels into a multiplier is only tested.
+- **Proved:** the step that multiplies the samples treats both channels alike, and rightly counts
+  those that it holds at full scale.
+- **Only tested:** that a sample gets no less gain than it should, the shape of the glide, and the
+  total of held samples that the page reports.
+- **Only tested:** which files are accepted and why others aren't, measuring a level and a peak, and
+  joining the pieces into a file. Measuring and leveling are compared with plain models, on generated
+  sounds of every kind.
 - **Only tested:** that a suggestion's samples are within the ceiling and its pauses within the noise
   limit. The check below covers its readings, and the tests measure the leveled sound afresh.
-- **Only tested:** that what's heard and downloaded is from the file whose readings are showing.
+- **Only tested:** that what's heard and downloaded is from the file whose readings are showing. A
+  change on disk that keeps the file's date is missed (see REVIEWS.md).
 
 An hour of 24-bit stereo took up to 15 s to open and 33 s to download, with or without catching
 its peaks. The browser needs room for the whole leveled file, and the page says so if there isn't any.
@@ -195,7 +204,7 @@ minute later.
   every reading unchanged, whatever the timing, and with **Catch peaks** on or off.
 - **Proved:** until peaks are caught, each reading gets the curve's gain for the level that the
   compressor hears, and that gain follows the straight lines between the points, to a hundredth of a
-  decibel. No reading gets more gain than one of the points shows, and the points never slope down.
+  decibel. No reading gets more than the largest gain of any point, and the curve never slopes down.
 - **Only tested:** the lag, which decides what level it hears. It's compared with its formula.
 
 ### Catch peaks
@@ -206,16 +215,18 @@ minute later.
 - **Proved:** the count is of the readings that lost gain, and the loss is the largest of theirs. A
   suggestion leaves nothing to catch, at the limits that it was made for.
 - **Only tested:** that no sample of a caught reading is over the ceiling, since that rests on measuring
-  its peak and on turning decibels into a factor. The tests try generated sounds and curves, and the
+  its peak and on turning decibels into a multiplier. The tests try generated sounds and curves, and the
   largest 24-bit sample for each peak at every ceiling. slow/real_sound.py checks an hour's download,
-  and a few seconds of what Chromium plays. The hum is only checked to be given the caught level.
+  and a few seconds of what Chromium plays. The hum is only checked to be given the caught level, and
+  it can go over the ceiling (see REVIEWS.md).
 
 ### Flags and figures
 
 - **Proved:** every peak over the ceiling, every pause over the noise limit and every swallowed
   beginning is flagged. Each flag is true, covers one whole word or pause, and has the right amount.
-  They're in order of time, and none comes twice. A straight curve swallows no beginning. Beginnings
-  are judged by the levels before catching, and the limits by those after.
+  They're in order of time, and none comes twice. A straight curve swallows no beginning.
+- **Only tested:** that the page judges beginnings by the levels before peaks are caught, and the
+  limits by those after.
 - **Proved:** each speaker's average is the mean of their readings that aren't silent, to the nearest
   tenth, so a silent reading's own level never enters it, before or after. The pauses' average is the
   mean of them all. The gap is the highest speaker's average less the lowest. The highest peak is
@@ -236,15 +247,16 @@ miss one that would fit.
   own, or else the gap ends at 1 dB or less, which may be wider than it was. It turns no speaker's
   average down to below −60 dB. The proof is that the check tests exactly these rules, and that a try
   which fails it is never offered.
-- **Proved:** if a suggestion is said to be held back by a limit, it comes within half a decibel of
-  that limit, so it may be quieter than the recording. Otherwise its curve has a point at the
-  quietest speaker's level, with at least the gain that would bring the speakers' average to −20 dB.
-  For this, levels below −76 dB count as −76, and the point is never over −4 dB.
+- **Proved:** if a limit holds a suggestion back, its highest peak or its loudest hiss is within half a
+  decibel of that limit. One knock is enough for that, so the voices may be far quieter than they were.
+- **Proved:** if no limit holds it back, its curve has a point at the quietest speaker's level, with at
+  least the gain that would bring the speakers' average to −20 dB. That's for speakers between −76
+  and −4 dB.
 - **Proved:** a suggestion's figures are those of its settings, and a strength is left out only if
   none of its tries passes the check.
-- **Proved:** the limits that the advice says to raise can each go half a decibel higher, and any
-  other has that much room already. The advice is about the firmest suggestion that's held back. It
-  isn't proved that the search then picks a louder one.
+- **Proved:** the advice is about the firmest suggestion that's held back. Raising the limits that it
+  names by half a decibel is possible, and leaves room for that suggestion to be that much louder.
+  It isn't proved that the new suggestions are louder, and sometimes they aren't.
 - **Proved:** the reading that the advice points out is the loudest in any pause, and the earliest of
   those that tie. In a recording with pauses, one is pointed out in just the two cases of rule 2 above.
   That the noise limit is never blamed in a recording without any is only tested.
