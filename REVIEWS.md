@@ -69,3 +69,83 @@ README.md names the gap behind each of these, or allows it, but each could hurt.
   tries, though never half a decibel quieter.
 - **A WAV whose header gives its sound a size of 0 is refused with "It has no samples",** though they're
   all there. A recorder that stops suddenly can leave such a file. Should it be read to its end?
+
+## 2027-01-09, at 6baf044
+
+The program is the same as in the review above, so its bugs are still open. This one looks elsewhere.
+
+### What was tried
+
+All of it was on the built page in Chromium, where touch was emulated. These held:
+
+- Dragging by mouse, by one finger and by two, also straight after typing in a field, and pressing
+  Escape over and over in the paste dialog. No icons overlapped at widths from 320 to 2,400 pixels,
+  and a table of 36,000 flags scrolled to its last row.
+- 250 generated pastes, with 2 to 12 speakers and various limits. Each got three suggestions, and by a
+  separate model all 750 kept both limits, narrowed the gap as promised and showed the right gap.
+- Zooming while listening, at four rates, a file of one sample, and pressing Listen and Stop or
+  changing recordings quickly. Canceling a download six times and then changing the curve during the
+  next still gave the right file.
+
+Some forty more odd pastes and text files, and sounds with two kinds of background noise, gave much of
+what's below. Nobody listened by ear, and no real phone, spreadsheet or other browser was tried.
+
+A buzz of 823 is samples that go +823, −823 and so on. talk.wav is mono, 16-bit and 48 kHz, with a buzz
+of 3,277 for 1 s, of 26 for 0.5 s, of 823 for 1 s and of 26 for 0.5 s. The limits are −6 and −50 unless
+others are given.
+
+### Bugs, worst first
+
+All three are small.
+
+1. **A beginning can be flagged as swallowed when it isn't, if the readings don't divide 60 ms.**
+   - **Input:** paste `-2 Ana` and `-36 -36 Ben` on two lines, 40 ms apart. Use a curve through
+     (−80, −70), (−40, −30) and (0, −30), reacting in 10 ms and letting go in 20.
+   - **Right:** no flag. README.md goes by the average loss over a word's first 60 ms, which has to be
+     4 dB or more. By the downloaded levels Ben loses 4.60 dB for 40 ms and 0.62 dB for the next 20,
+     which is 3.3 dB on average.
+   - **Seen:** "A word from Ben begins 4.6 dB too quietly". At 33 ms, or 30 readings a second, it says
+     6.5 dB, where the first 60 ms lose 4.2.
+2. **A text file that isn't in UTF-8 is said not to be a text file.**
+   - **Input:** in **Paste readings**, open a CSV of `0.0,-20,José` and `0.1,-30,Ben` that's saved as
+     Windows-1252, as Excel's plain CSV is on Windows. Or open `-20 Ana` and `-30 Ben` saved as UTF-16.
+   - **Right:** two readings, or a refusal that's true and says how to save the file.
+   - **Seen:** "That isn't a text file. For a WAV file, close this and choose “Open sound”."
+3. **A file that has been renamed loses its threshold.**
+   - **Input:** open a sound whose threshold is guessed as −56.5, set it to −45, accept it and reload.
+     Then open the same bytes under another name.
+   - **Right:** −45. README.md says "If it measures the same, it starts with the threshold that you had."
+   - **Seen:** −56.5. Under its old name it starts at −45.
+
+### For the owner to decide
+
+README.md names the gap behind the first two, and doesn't rule out the others. The first matters most.
+
+- **With two kinds of background noise, the louder is taken for speech, and a suggestion then lifts it
+  over the noise limit with no flag.** Put half a second of dithered silence before talk.wav, such as
+  the samples 1, −1 and six zeros over and over, which is −96 dB. Editors often leave that on export.
+  The threshold is guessed as −90.5, and the two speakers become one "Voice at −38.0 dB". Firm's
+  download has the real pauses at −48 dB, while the page says "Loudest hiss −87.3 dB, within your
+  noise limit". With plain zeros there, all is right. In a 53 s interview with hiss at −58, 3 s of
+  dither let the pauses out at −39. A host's room at −68 and a guest's at −56 also gave one voice, and
+  pauses at −47.6. Setting the threshold by hand is the way out, but nothing says that it's needed.
+- **Suggestions can leave the voices far quieter than the limits require.** Paste ten of `-18 Ana`,
+  five of `-42 pause`, ten of `-30 Ben` and five of `-42 pause`, 100 ms apart, with a noise limit of
+  −60. The suggestions put the voices at −36.5 to −38.8 dB, and the advice blames the noise limit. Yet
+  a curve through (−80, −80), (−40, −80), (−32, −20) and (0, −16), at 1 and 20 ms, puts them at −19,
+  with a gap of 1.5 dB and no flags. By the model, such a curve kept the limits and was over 10 dB
+  louder in at least 48 of the 250 pastes. It's a hard gate, though, and may sound worse. Should one be
+  offered, or the advice mention it?
+- **On a phone, scrolling from the plot often moves a limit instead.** At 390 pixels wide, a swipe that
+  starts within about 15 pixels of either line drags it. Of 26 upward swipes spread over the plot's
+  height, 12 set the ceiling to 0 or the noise limit to −30, and saved it. Undo brings it back. And a
+  tap on the plot shows no figures, though a sideways slide does.
+- **A typed limit is rounded to half a decibel, even upward.** A ceiling of −0.1 becomes 0, and −6.2
+  becomes −6. The field shows that, but README.md doesn't say so. With −0.1 typed and **Catch peaks**
+  on, a knock was downloaded at 32,765, where −0.1 dB is 32,392. Should a limit only round down?
+- **The paste dialog drops work without asking, in two ways.** A file that's dropped on the text
+  replaces what was typed, and the browser's Undo doesn't bring it back, though Escape asks first. And
+  any edit, even a blank line, puts a threshold that was set by hand back to the guess. With
+  `-60 -20 -22 -60 -50 -60 -36 -38`, it goes from −45 to −54.
+- **The downloaded levels have no byte-order mark.** `stet doc csv.Writer.for_people` says that Excel
+  then shows a name such as José wrongly.
