@@ -1,4 +1,5 @@
 // The dialogs warn when what they count as speech may be hiss.
+import random
 import test_tabs { BrowserTab, css, open_tab }
 import ./rules/meter { buzz, talk }
 import ./rules/wav { Wav }
@@ -75,4 +76,50 @@ test "the warning follows a threshold that's still being typed" {
   expect tab.value(threshold) == "-120"
   tab.type("Readings", "{borderline} -20")
   expect tab.value(threshold) == "-64"
+}
+
+// Tries every run of readings. `times` are in milliseconds, and end with the recording's length.
+fn warnings_due(decibels: [Int], times: [Int], pause_below: Int) -> List<Text> {
+  var due = List<Text>(), longest = 399
+  for start in 0..decibels.size {
+    for end in start + 1..=decibels.size {
+      (run, length) = (decibels[start..end], times[end] - times[start])
+      if length <= longest or not run.all(it => pause_below <= it <= -50) { continue }
+      tenths = (20 * -run.sum() + run.size - 1) / (2 * run.size)
+      time = "0:{(times[start] / 1000).zero_pad(2)}.{(times[start] / 10 % 100).zero_pad(2)}"
+      (due, longest) = ([warning(time, "−{tenths / 10}.{tenths % 10}")], length)
+    }
+  }
+
+  due
+}
+
+test "whatever the levels, times and threshold, the longest quiet run of speech is warned of" {
+  set_time_limit(120s)
+  tab = open_dialog_with(borderline)
+  var rng = random.new(1), warned = 0
+  for _ in 0..40 {
+    var decibels = List<Int>()
+    for _ in 0..8 {
+      level = [-120, -90, -62, -51, -50, -49, -20][rng.below(7)]
+      decibels.append(List.filled(1 + rng.below(4), level))
+    }
+
+    // The times are uneven, and their average space is a whole number of milliseconds.
+    step = [80, 100, 133][rng.below(3)]
+    times = List.filled_by(decibels.size + 1, at => {
+      at * step + if 0 < at < decibels.size - 1 { 10 * rng.below(3) } else { 0 }
+    })
+
+    lines = List.filled_by(decibels.size, at => "{F64(times[at]) / 1000.0} {decibels[at]}")
+    tab.type("Readings", "")
+    tab.paste("Readings", lines.join("\n"))
+    pause_below = [-120, -100, -62, -55, -50][rng.below(5)]
+    tab.type(threshold, "{pause_below}")
+    due = warnings_due(decibels, times, pause_below)
+    expect warnings(tab) == due
+    warned += due.size
+  }
+
+  expect 10 < warned < 35
 }
