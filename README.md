@@ -69,6 +69,14 @@ voice. It takes the quietest twentieth for hiss, so with fewer pauses than that 
 speaker for one, and the threshold has to be set by hand. It looks past digital silence for hiss at
 −50 dB or below.
 
+For bare levels or a sound file, the dialog warns you if an unbroken run of readings that count as
+speech stays at or below −50 dB for 0.4 s or more. That may be hiss, which your noise limit won't cover
+unless you raise the threshold. It gives the start and the average level of the longest run, the
+earliest if several tie. A run is as long as its readings' times say, may go on from one voice to the
+other, and includes any silent readings, as its average does. The warning follows the threshold as you
+type it, and you can still accept. **The guess can still be wrong with no warning,** as when the hiss
+is over −50 dB or its pauses are shorter, or when soft speech is taken for a pause.
+
 A reading's time is the one that was pasted, less the first reading's, kept to a microsecond. The
 page cuts it to a hundredth of a second, and the download rounds it to a thousandth. The recording
 lasts until its last time, plus the average space between two readings. Times only have to be roughly
@@ -150,7 +158,7 @@ they all share these gaps:
 - They're about the calculations. That the page gives each one the right readings and settings, and
   then shows, saves, plays and exports its answer, is only tested.
 - They take speakers and pauses as they're marked. For a sound file or bare levels the marks are a
-  guess, which is only tested, and can be wrong.
+  guess, which is only tested, and can be wrong with no warning.
 - It isn't proved that a calculation never stops with an error.
 
 The page tests check which levels and samples are sent to be played, and slow/real_sound.py records
@@ -170,6 +178,12 @@ what Chromium makes of the samples. Nothing checks how the hum sounds.
   recognized can be skipped as a heading, or taken as part of a name (REVIEWS.md has cases).
 - **Only tested:** that a good paste is accepted, that a refusal names the right line, and the spacing
   that's worked out from the times.
+
+### The warning about hiss
+
+- **Proved:** a run is found exactly when some speech stays at or below −50 dB for 0.4 s or more, and
+  it's the longest such run, and the earliest of those that tie.
+- **Only tested:** its average, and that it's shown for guessed marks alone.
 
 ### Sound files
 

@@ -6,6 +6,7 @@ import widgets/dialog
 import ../rules/level { Level, from_decibels, silence, to_decibels }
 import ../rules/measure { loudness_of }
 import ../rules/paste { Parsed, Paste }
+import ../rules/quiet_speech { possible_hiss }
 import ../rules/recording { Recording, Step }
 import ../source
 import ./looks { class_of }
@@ -104,7 +105,10 @@ pub view PasteDialog(on.close) {
         match @attempt {
           :blank => {}
           :refused(message) => <p class="danger">{message}</p>
-          :understood(parsed) => <Contents recording={parsed.recording}/>
+          :understood(parsed) => <Contents
+            recording={parsed.recording}
+            is_guessed={parsed.guessed_below is not none}
+          />
         }
       </div>
       if @attempt is :understood(parsed) {
@@ -132,19 +136,30 @@ pub view PasteDialog(on.close) {
   </dialog.AlertDialog>
 }
 
+// It reports each key, since Enter would accept the readings before any warning was seen.
 pub view ThresholdField(below: Level, on.choose: Level) {
+  // A number is left as it's typed until she leaves the field, even if it's out of range.
+  var typed: F64? = none
+  live shown = @typed else to_decibels(below)
+
+  fn follow(decibels: F64) {
+    @typed = decibels
+    on.choose(from_decibels(decibels).clamp(silence, 0))
+  }
+
   <label class="inline">
     "Count as a pause below (dB)"
     <input
       type="number"
       step="any"
-      value={to_decibels(below)}
-      on.change={on.choose(from_decibels(value).clamp(silence, 0))}
+      value={@shown}
+      on.input={follow(value)}
+      on.blur={@typed = none}
     />
   </label>
 }
 
-pub view Contents(recording: Recording) {
+pub view Contents(recording: Recording, is_guessed: Bool) {
   live count = recording.readings.size
 
   <p>"{@count.with_noun("reading", "readings")}, lasting {recording.time_of(@count)}"</p>
@@ -160,4 +175,11 @@ pub view Contents(recording: Recording) {
       </li>
     }
   </ul>
+  if is_guessed and possible_hiss(recording) is some(run) {
+    <div class="alert warning">
+      "From {recording.time_of(run.start)}, what counts as speech is very quiet, "
+      "at {level.in_db(run.average(recording))} on average. "
+      "This may be hiss, which your noise limit won't cover unless you raise the threshold."
+    </div>
+  }
 }

@@ -56,6 +56,7 @@ pub view SoundDialog() {
           :refused(reason) => <p class="danger">{reason}</p>
           :measured(sound) => <Contents
             recording={Marked { episode: sound.episode, pause_below: @pause_below }.recording()}
+            is_guessed={true}
           />
         }
       </div>

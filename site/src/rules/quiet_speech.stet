@@ -1,0 +1,75 @@
+// Finds readings that are marked as speech, but are so quiet for so long that they may be hiss.
+import ./level { db, to_nearest_tenth }
+import ./recording { Recording, millisecond, time_goes_on }
+
+const quiet_level = -50 * db
+const shortest_run = 400 * millisecond
+
+// The readings from `start` up to `end`.
+pub data Run { start: Size, end: Size } where start < end
+
+// The longest run that may be hiss, and the earliest if several tie.
+pub fn possible_hiss(recording: Recording) -> Run? {
+  claim if result is some(found) { may_be_hiss(recording, found) }
+  claim every run: Run {
+    if may_be_hiss(recording, run) { result is some(found) and is_no_worse(recording, found, run) }
+  }
+
+  var found: Run? = none, longest = shortest_run - 1, start = 0
+  for at, reading in recording.readings {
+    invariant start <= at and every done in start..at { is_quiet_speech(recording, done) }
+    invariant start == 0 or not is_quiet_speech(recording, start - 1)
+    invariant match found {
+      some(best) => may_be_hiss(recording, best)
+        and longest == length_of(recording, best)
+        and best.start <= start
+      none => longest == 399_999
+    }
+
+    invariant every run: Run {
+      if run.end <= at and may_be_hiss(recording, run) {
+        found is some(best) and is_no_worse(recording, best, run)
+      }
+    }
+
+    if reading.mark == :pause or reading.level > quiet_level {
+      start = at + 1
+      continue
+    }
+
+    prove every later in start + 1..=at { recording.time_at(start) < recording.time_at(later) } by {
+      time_goes_on(recording, start, later)
+    }
+
+    length = recording.time_at(at + 1) - recording.time_at(start)
+    if length > longest { (found, longest) = (Run { start, end: at + 1 }, length) }
+  }
+
+  found
+}
+
+// It's all speech, whoever's it is, and stays at or below -50 dB for 0.4 s or more.
+spec fn may_be_hiss(recording: Recording, run: Run) -> Bool {
+  run.end <= recording.readings.size
+    and length_of(recording, run) >= 400_000
+    and every at in run.start..run.end { is_quiet_speech(recording, at) }
+}
+
+spec fn is_quiet_speech(recording: Recording, at: Int) -> Bool {
+  recording.readings[at].mark != :pause and recording.readings[at].level <= -5000
+}
+
+spec fn is_no_worse(recording: Recording, found: Run, other: Run) -> Bool {
+  length_of(recording, found) > length_of(recording, other)
+    or (length_of(recording, found) == length_of(recording, other) and found.start <= other.start)
+}
+
+spec fn length_of(recording: Recording, run: Run) -> Int {
+  recording.time_at(run.end) - recording.time_at(run.start)
+}
+
+// Like the pauses' average, and unlike a speaker's, this counts silent readings.
+pub fn Run.average(self, recording: Recording) -> Int {
+  total = recording.levels()[@start..@end].sum()
+  to_nearest_tenth(total.floor_div(@end - @start))
+}
