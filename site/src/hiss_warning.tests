@@ -76,6 +76,11 @@ test "the warning follows a threshold that's still being typed" {
   expect tab.value(threshold) == "-120"
   tab.type("Readings", "{borderline} -20")
   expect tab.value(threshold) == "-64"
+
+  // Rubbing it out doesn't leave the threshold at -6.
+  tab.press_in(threshold, "end")
+  for _ in 0..3 { tab.press("backspace") }
+  expect tab.value(threshold) == "" and warnings(tab) == [warning("0:00.40", "−50.0")]
 }
 
 // Tries every run of readings. `times` are in milliseconds, and end with the recording's length.

@@ -138,13 +138,13 @@ pub view PasteDialog(on.close) {
 
 // It reports each key, since Enter would accept the readings before any warning was seen.
 pub view ThresholdField(below: Level, on.choose: Level) {
-  // A number is left as it's typed until she leaves the field, even if it's out of range.
-  var typed: F64? = none
-  live shown = @typed else to_decibels(below)
+  var typed = to_decibels(below)
+  live chosen: Level = from_decibels(@typed).clamp(silence, 0)
 
-  fn follow(decibels: F64) {
-    @typed = decibels
-    on.choose(from_decibels(decibels).clamp(silence, 0))
+  task show_a_new_guess {
+    restart on below
+
+    if @chosen != below { @typed = to_decibels(below) }
   }
 
   <label class="inline">
@@ -152,9 +152,9 @@ pub view ThresholdField(below: Level, on.choose: Level) {
     <input
       type="number"
       step="any"
-      value={@shown}
-      on.input={follow(value)}
-      on.blur={@typed = none}
+      value={edit @typed}
+      on.input={on.choose(@chosen)}
+      on.change={@typed = to_decibels(@chosen)}
     />
   </label>
 }
