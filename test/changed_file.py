@@ -1,19 +1,24 @@
 #!/usr/bin/env python3
 """Changes an open sound on disk and keeps its date, which the browser then doesn't notice."""
-import json, os, struct, time
+import json, os, random, struct, time
 from chromium import open_page, wait_until
 
 CURVE_A = [{"input": -8000, "output": -7400}, {"input": -600, "output": 0}, {"input": 0, "output": 0}]
 SETUP = {"settings": {"curve": {"points": CURVE_A}, "timing": {"attack": 10, "release": 500}},
          "limits": {"ceiling": -600, "noise": -5000}, "catches_peaks": True}
 
-# This notes the largest sample that the browser is given to play, as a share of full scale.
+# This keeps each stretch of a file's sound that the browser is given to play. Only the hum loops.
 WATCH = """
-window.loudest = 0;
+window.played = [];
 const start = AudioBufferSourceNode.prototype.start;
 AudioBufferSourceNode.prototype.start = function (...times) {
-  for (let channel = 0; !this.loop && channel < this.buffer.numberOfChannels; channel++)
-    for (const it of this.buffer.getChannelData(channel)) loudest = Math.max(loudest, Math.abs(it));
+  let largest = 0, digest = 0;
+  for (let channel = 0; channel < this.buffer.numberOfChannels; channel++)
+    for (const sample of this.buffer.getChannelData(channel)) {
+      largest = Math.max(largest, Math.abs(sample));
+      digest = (31 * digest + sample * 2 ** 23) | 0;
+    }
+  if (!this.loop) played.push({ largest, digest });
   start.apply(this, times);
 };
 """
@@ -71,14 +76,20 @@ class Trial:
         return contents
 
     def listen(self, side):
-        """Returns the largest sample of what's played first, or 0 if the page asks for the sound."""
-        page.run("loudest = 0")
+        """Returns what's played first, or None if the page asks for the sound again."""
+        page.run("played = []")
         page.click(side)
         page.click("Listen")
-        wait_until(lambda: self.is_asked_for() or page.run("loudest"), "the sound")
+        wait_until(lambda: self.is_asked_for() or page.run("played.length"), "the sound")
         page.click("Stop")
         assert page.run("({...localStorage})") == self.saved
-        return page.run("loudest")
+        return page.run("played[0]")
+
+
+def zoom(start, end):
+    for thumb, reading in [(1, end), (0, start)]:
+        page.run(f"thumb = document.querySelectorAll('.zoom input')[{thumb}]; thumb.value = {reading};"
+                 "thumb.dispatchEvent(new Event('input', { bubbles: true }))")
 
 
 def check_the_knock():
@@ -86,7 +97,7 @@ def check_the_knock():
     knock[96_000] = 16_384
     trial = Trial(wav(knock))
     assert struct.unpack_from("<h", trial.download(), 44 + 2 * 96_000) == (16_421,)
-    assert [trial.listen("Before"), trial.listen("After")] == [16_384 / 32_768, 16_421 / 32_768]
+    assert [32_768 * trial.listen(side)["largest"] for side in ["Before", "After"]] == [16_384, 16_421]
 
     for other in [buzz(12_000, 144_000), knock[:120_000] + buzz(12_000, 24_000)]:
         trial = Trial(wav(knock))
@@ -95,7 +106,7 @@ def check_the_knock():
         for side in ["Before", "After"]:
             trial = Trial(wav(knock))
             trial.replace(wav(other))
-            assert trial.listen(side) == 0, "another sound was played"
+            assert trial.listen(side) is None, "another sound was played"
 
     deep = [256 * sample for sample in knock]
     trial = Trial(wav(deep, width=3))
@@ -103,12 +114,73 @@ def check_the_knock():
     assert trial.download() is None, "a garbled sound was downloaded"
 
 
+def check_a_change_while_listening():
+    trial = Trial(wav(buzz(823, 80_000), rate=8000))
+    page.run("played = []")
+    page.click("Before")
+    page.click("Listen")
+    wait_until(lambda: page.run("played.length > 1"), "the sound")
+    trial.replace(wav(buzz(12_000, 80_000), rate=8000))
+    wait_until(lambda: trial.is_asked_for() or page.run("played.length > 10"), "the next stretch")
+    page.click("Stop")
+    assert trial.is_asked_for() and {32_768 * it["largest"] for it in page.run("played")} == {823}
+
+
+def changes_to(samples, form, at):
+    """Each is a file as it was and as it is, which give different readings."""
+    def edited(new_samples):
+        return wav([new_samples.get(i, it) for i, it in enumerate(samples)], **form)
+
+    whole, frame, top = edited({}), form["channels"] * form["width"], max(map(abs, samples))
+    spiked = edited({at: 4 * top})
+    softer = {i: samples[i] // 2 for i in range(max(0, at - 200), min(len(samples), at + 200))}
+    return {
+        "a spike is added": (whole, spiked),
+        "a spike is taken out": (spiked, whole),
+        "only a peak changes": (edited({at: 4 * top, at ^ 1: 3 * top}), edited({at: 5 * top, at ^ 1: 0})),
+        "only levels change": (spiked, edited({**softer, at: 4 * top})),
+        "the sound grows": (whole, wav(samples + samples[:1000], **form)),
+        "a file that ended early is finished": (whole[:-500 * frame], whole),
+        "the file is cut short": (whole, whole[:-500 * frame]),
+        "the header gives less sound": (whole, whole[:40] + struct.pack("<I", 500 * frame) + whole[44:]),
+        "the header gives another rate": (whole, wav(samples, **{**form, "rate": 9000})),
+        "the header is spoiled": (whole, b"JUNK" + whole[4:]),
+    }
+
+
+def check_any_change(rng, form, place):
+    """Nothing is downloaded, and what's played is just what was played before, or nothing."""
+    frames, height = 2 * rng.randrange(3 * form["rate"], 4 * form["rate"]), 1 << (8 * form["width"] - 5)
+    samples = [rng.randint(-height, height) for _ in range(frames * form["channels"])]
+    at = round(place * (len(samples) - 1))
+    for title, (original, changed) in changes_to(samples, form, at).items():
+        trial = Trial(original)
+        leveled = trial.download()
+        trial.replace(original)
+        assert leveled and trial.download() == leveled, "the same sound is refused"
+        trial.replace(changed)
+        assert trial.download() is None, f"it's downloaded after {title}"
+
+        # The view begins or ends with the reading that `at` is in.
+        trial, side = Trial(original), rng.choice(["Before", "After"])
+        start = max(0, at // form["channels"] * 50 // form["rate"] - rng.choice([0, 19]))
+        zoom(start, start + 20)
+        heard = trial.listen(side)
+        trial.replace(changed)
+        assert heard and trial.listen(side) in [heard, None], f"other sound is played after {title}"
+
+
 with open_page() as (page, folder):
     page.run(f"localStorage.setup = {json.dumps(json.dumps(SETUP))}")
     page.call("Page.addScriptToEvaluateOnNewDocument", source=WATCH)
     page.call("Page.reload")
-    wait_until(lambda: page.run("window.loudest === 0"), "the reload")
+    wait_until(lambda: page.run("!!window.played"), "the reload")
     page.wait_for("Open sound")
+    rng = random.Random(1)
+    check_any_change(rng, {"rate": 8000, "channels": 1, "width": 2}, place=0)
+    check_any_change(rng, {"rate": 11_025, "channels": 2, "width": 3}, place=rng.random())
+    check_any_change(rng, {"rate": 11_025, "channels": 1, "width": 2}, place=1)
+    check_a_change_while_listening()
     check_the_knock()
 
     # No refused download was only slow to arrive.

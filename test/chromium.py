@@ -110,7 +110,7 @@ def wait_until(condition, title):
     deadline = time.time() + 300
     while not condition():
         assert time.time() < deadline, f"gave up waiting for {title}"
-        time.sleep(0.1)
+        time.sleep(0.02)
 
 
 class Site(http.server.SimpleHTTPRequestHandler):
