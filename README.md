@@ -8,7 +8,7 @@ and keeps your work there.
 It's written in Stet, whose pages are experimental. It has only been tried in Chromium.
 
     stet run --watch    # serves it at http://127.0.0.1:8080
-    stet test           # runs the tests
+    stet test --scripts # runs the tests
     stet prove          # proves the claims
     stet release        # writes the site to site/dist
     stet build && slow/real_sound.py    # tries real playing, and an hour of sound
@@ -131,9 +131,12 @@ pass full scale is held there, and after a download the page says how many were.
 - **Download sound** saves ep12.wav as ep12-leveled.wav, with the settings as they were when you asked.
   It has the same rate, bit depth, channels and number of samples, but none of the file's notes or tags.
 - Opening and downloading show their progress and can be canceled. A refusal or a cancel changes nothing.
-- What you hear or download always comes from the file whose readings are showing. So a download is
-  canceled if other readings take their place, even from another tab. If the file is changed or moved
-  on disk, the page asks for it again.
+- What you hear or download always comes from sound that gives the readings that are showing. So a
+  download is canceled if other readings take their place, even from another tab.
+- If the file is moved or changed on disk, whatever its date, nothing is downloaded and the page asks for
+  it again, keeping your readings and settings. **Listen** asks once it comes within 3 s of a changed
+  part, and plays none of that part. A change that keeps the date, the size, the format, the sound's place
+  in the file and every reading's level and peak isn't noticed.
 
 **Coming back.** A reload keeps the readings, marks, peaks and file name, but not the sound. The page
 then hums, and asks you to open the file again. If it measures the same, it starts with the threshold
@@ -204,8 +207,10 @@ what Chromium makes of the samples. Nothing checks how the hum sounds.
   sounds of every kind.
 - **Only tested:** that a suggestion's samples are within the ceiling and its pauses within the noise
   limit. The check below covers its readings, and the tests measure the leveled sound afresh.
-- **Only tested:** that what's heard and downloaded is from the file whose readings are showing. A
-  change on disk that keeps the file's date is missed (see REVIEWS.md).
+- **Checked on every call:** each part of a file is measured again before it's played or downloaded, and
+  has to give the levels and peaks that it gave when it was opened.
+- **Only tested:** that those are the readings that are showing, and that a changed header or size is
+  noticed. test/changed_file.py changes real files under the built page.
 
 An hour of 24-bit stereo took up to 15 s to open and 33 s to download, with or without catching
 its peaks. The browser needs room for the whole leveled file, and the page says so if there isn't any.

@@ -170,12 +170,7 @@ def check_any_change(rng, form, place):
         assert heard and trial.listen(side) in [heard, None], f"other sound is played after {title}"
 
 
-with open_page() as (page, folder):
-    page.run(f"localStorage.setup = {json.dumps(json.dumps(SETUP))}")
-    page.call("Page.addScriptToEvaluateOnNewDocument", source=WATCH)
-    page.call("Page.reload")
-    wait_until(lambda: page.run("!!window.played"), "the reload")
-    page.wait_for("Open sound")
+with open_page(WATCH + f"localStorage.setup = {json.dumps(json.dumps(SETUP))}") as (page, folder):
     rng = random.Random(1)
     check_any_change(rng, {"rate": 8000, "channels": 1, "width": 2}, place=0)
     check_any_change(rng, {"rate": 11_025, "channels": 2, "width": 3}, place=rng.random())

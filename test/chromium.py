@@ -34,7 +34,7 @@ registerProcessor("tap", class extends AudioWorkletProcessor {
 
 
 class Page:
-    def __init__(self, folder, address):
+    def __init__(self, folder, address, probe):
         (their_input, commands), (replies, their_output) = os.pipe(), os.pipe()
         self.chromium = subprocess.Popen(
             ["bash", "-c", f'exec "$@" 3<&{their_input} 4>&{their_output}', "-",
@@ -48,7 +48,7 @@ class Page:
         tab = self.call("Target.createTarget", url="about:blank")
         self.session = self.call("Target.attachToTarget", flatten=True, **tab)
         self.call("Page.enable")
-        self.call("Page.addScriptToEvaluateOnNewDocument", source=PROBE)
+        self.call("Page.addScriptToEvaluateOnNewDocument", source=probe)
         self.call("Page.navigate", url=address)
         self.wait_for("Open sound")
 
@@ -127,13 +127,13 @@ class Site(http.server.SimpleHTTPRequestHandler):
 
 
 @contextlib.contextmanager
-def open_page():
-    """Gives the page, and an empty folder that its downloads go to."""
+def open_page(probe=PROBE):
+    """Gives the page, and an empty folder that its downloads go to. `probe` runs before the page."""
     site = functools.partial(Site, directory=os.environ.get("SITE", "site/tmp/site"))
     server = http.server.ThreadingHTTPServer(("127.0.0.1", 0), site)
     threading.Thread(target=server.serve_forever, daemon=True).start()
     with tempfile.TemporaryDirectory(ignore_cleanup_errors=True) as folder:
-        page = Page(folder, f"http://127.0.0.1:{server.server_port}/")
+        page = Page(folder, f"http://127.0.0.1:{server.server_port}/", probe)
         try:
             yield page, folder
         finally:

@@ -3,7 +3,8 @@
 import browser
 import worker
 import ./rules/episode { Episode }
-import ./rules/leveling { level }
+import ./rules/excerpt { Excerpt }
+import ./rules/leveling { Leveled }
 import ./rules/meter { Grid, Measurement, Piece }
 import ./rules/samples { decode }
 import ./rules/wav { Layout, Refusal, Search }
@@ -11,7 +12,8 @@ import ./rules/wav { Layout, Refusal, Search }
 // A file, with the readings that were measured from it.
 pub type Sound { file: File, pub readonly grid: Grid, pub readonly episode: Episode }
 
-// The browser won't read a file that has been changed or moved since it was chosen.
+// The file has been changed or moved since it was chosen. The browser goes by its date alone, so
+// it's checked here too.
 pub data Unreadable {}
 
 pub data NoWorker {}
@@ -21,6 +23,9 @@ pub data NoRoom {}
 pub const no_worker_message = "Part of this page didn't load. Reload it, and try again."
 
 const window_bytes = 65_536
+
+// Measuring each piece again makes a download slower, and a second worker makes up for that.
+const pieces_at_once = 2
 
 // Tells `report` what share of the work is done.
 pub fn measure(file: File, report: fn(F64)) -> Sound {
@@ -37,15 +42,18 @@ pub fn measure(file: File, report: fn(F64)) -> Sound {
 
 // Returns the leveled file, and how many of its samples were held at full scale.
 pub fn Sound.leveled(self, gains: [Int], report: fn(F64)) -> (File, Int) {
+  await @check_layout()
+  if await size_on_disk(@file) != Files.size(@file) { fail Unreadable {} }
   grid = @grid
   (header, ending) = grid.layout.wrapping()
   var parts: List<Blob> = [blob_of(header)], held = 0
-  for piece in grid.pieces() {
-    bytes = await read_piece(@file, grid.layout, piece)
-    done = await worker.run(() => level(grid, gains, piece, bytes)) else fail NoWorker {}
-    parts.push(blob_of(done.bytes))
-    held += done.held
-    report(F64(piece.end) / F64(grid.layout.frames))
+  for pieces in grid.pieces().chunks(pieces_at_once) {
+    for done in await all_of(pieces, piece => await @level_in_worker(piece, gains)) {
+      parts.push(blob_of(done.bytes))
+      held += done.held
+    }
+
+    report(F64(pieces[pieces.size - 1].end) / F64(grid.layout.frames))
   }
 
   parts.push(blob_of(ending))
@@ -56,8 +64,15 @@ pub fn Sound.leveled(self, gains: [Int], report: fn(F64)) -> (File, Int) {
   (file, held)
 }
 
+fn Sound.level_in_worker(self, piece: Piece, gains: [Int]) -> Leveled {
+  (excerpt, bytes) = await @read(piece)
+  done = await worker.run(() => excerpt.leveled(gains, bytes)) else fail NoWorker {}
+  done else fail Unreadable {}
+}
+
 // The leveled samples of `length` frames, which begin at `from` and go round and round `part`.
 pub fn Sound.looped(self, gains: [Int], part: Piece, from: Size, length: Size) -> List<i32> {
+  await @check_layout()
   first = Piece { start: from, end: min(part.end, from + length) }
   var samples = await @samples_in(first, gains)
   if first.size() == length { return samples }
@@ -71,8 +86,31 @@ pub fn Sound.looped(self, gains: [Int], part: Piece, from: Size, length: Size) -
 }
 
 fn Sound.samples_in(self, piece: Piece, gains: [Int]) -> List<i32> {
-  bytes = await read_piece(@file, @grid.layout, piece)
-  decode(level(@grid, gains, piece, bytes).bytes, @grid.layout.format.depth)
+  (excerpt, bytes) = await @read(piece)
+  done = excerpt.leveled(gains, bytes) else fail Unreadable {}
+  decode(done.bytes, @grid.layout.format.depth)
+}
+
+fn Sound.read(self, piece: Piece) -> (Excerpt, List<u8>) {
+  excerpt = Excerpt(@grid, @episode.measurements, piece)
+  bytes = await read_piece(@file, @grid.layout, excerpt.whole)
+  (excerpt, bytes)
+}
+
+fn Sound.check_layout(self) {
+  layout = await find_layout(@file) catch _ { fail Unreadable {} }
+  if layout != @grid.layout { fail Unreadable {} }
+}
+
+// A file keeps the size that it had when it was chosen, and only reading it all shows if it has
+// grown.
+fn size_on_disk(file: File) -> Int {
+  reader = file.stream().get_reader()
+  var size = 0
+  loop {
+    chunk = (await reader.read() catch _ { fail Unreadable {} })?.as<Uint8Array>() else return size
+    size += chunk.length
+  }
 }
 
 // The browser keeps this outside the page's memory, and on disk if it has to.
