@@ -64,3 +64,24 @@ test "a finger drags a limit by its label, and a mouse by its line" {
   drag_limit(tab, ".limit.ceiling", -20.0)
   expect tab.value("Ceiling") == "-20"
 }
+
+// The right edge is next to the labels, and a browser helps a finger that just misses a target.
+test "wherever on the plot a swipe starts, up or down, it scrolls the page and moves no limit" {
+  set_time_limit(120s)
+  tab = open_phone()
+  lane = tab.bounding_box(css("#levels"))
+  x = each(1.0, lane.width / 2.0, lane.width - 8.0, lane.width - 1.0)
+  for row in 0..21 {
+    y = lane.height * (F64(row) + 0.5) / 21.0
+    expect swipe(tab, "#levels", x, y, 60.0) > 0.0 and is_untouched(tab)
+    expect swipe(tab, "#levels", x, y, -90.0) < 0.0 and is_untouched(tab)
+  }
+}
+
+test "a finger that slides along a limit's line doesn't move it" {
+  (tab, line) = (open_phone(), css(each(".limit.ceiling", ".limit.noise")))
+  tab.finger_down(line, 40.0, 6.0)
+  tab.finger_move(line, 240.0, 30.0)
+  tab.finger_up()
+  expect is_untouched(tab)
+}
