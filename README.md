@@ -83,6 +83,9 @@ lasts until its last time, plus the average space between two readings. Times on
 even: the compressor treats them as even and the plot draws every reading equally wide, while the
 time axis, the zoom and **Listen** follow the times.
 
+A mouse drags a limit by its line or its label, to the nearest half decibel. A finger drags it by its
+label alone, and an up or down swipe that starts on the plot scrolls the page, even on a line.
+
 Each kind of flag has its own row of icons over the plot. Where a row has no room for them all it
 shows fewer, and the closest zoom shows every one. The Flags table always lists them all.
 

@@ -4,16 +4,17 @@
   height: 12px;
   translate: 0 -50%;
   cursor: ns-resize;
-  touch-action: none;
+  touch-action: pan-y;
 }
 
 .limit::before { content: ""; position: absolute; inset: 50% 0 auto; border-top: 1px dashed var(--tone); }
 
+/* Without the gap, a finger on the plot's last pixel would count as being on the label. */
 span {
   position: absolute;
   top: 50%;
-  left: 100%;
-  width: 3.6rem;
+  left: calc(100% + 2px);
+  width: calc(3.6rem - 2px);
   padding: 0.15rem 0;
   border: 1px solid var(--tone);
   border-radius: 6px;
@@ -22,6 +23,7 @@ span {
   font-size: 0.75rem;
   line-height: 1.1;
   text-align: center;
+  touch-action: none;
   translate: 0 -50%;
 }
 

@@ -11,7 +11,8 @@ pub view LimitLine(limit: Limit) {
   live level = studio.limits.level_of(limit)
 
   fn take_hold(event: PointerEvent) {
-    if event.button != 0 { return }
+    // A finger on the line is scrolling the page, so it has to take the label.
+    if event.button != 0 or (event.touch and event.x < event.width) { return }
     @pointer = event.id
     studio.preview(_ => {})
   }

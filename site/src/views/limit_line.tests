@@ -1,4 +1,4 @@
-import test_tabs { BrowserTab, css, open_blank_tab, open_tab, wait }
+import test_tabs { BrowserTab, css, open_blank_tab, open_tab }
 
 with test_tabs
 
@@ -41,7 +41,6 @@ fn swipe(tab: BrowserTab, target: Str, x: F64, y: F64, distance: F64) -> F64 {
   tab.finger_down(css(target), x, y)
   tab.finger_move(css(target), x, y - distance)
   tab.finger_up()
-  wait(1s)
   top - tab.bounding_box(css("h1")).y
 }
 

@@ -70,7 +70,8 @@ path { vector-effect: non-scaling-stroke; }
 .pin span { position: absolute; z-index: 1; inset-block: 0; display: flex; align-items: center; justify-content: center; }
 .pin :global(svg) { max-width: 100%; max-height: 100%; }
 
-.levels > svg { touch-action: pan-y; }
+/* Chromium gives a touch to the nearest thing that reacts to one, which would be a limit's label. */
+.levels > svg, .levels > svg:active { touch-action: pan-y; }
 .zoomed > svg { cursor: grab; }
 
 .captions { position: relative; height: 1.25rem; }
