@@ -172,3 +172,10 @@ test "the panel keeps its height whatever it says, so that a drag beside it isn'
     expect tab.bounding_box(css("#timing")).height == height
   }
 }
+
+test "a knock is caught under a ceiling that's typed between two half decibels" {
+  tab = open_knock(up_twelve)
+  tab.type("Ceiling", "-0.1")
+  tab.press("enter")
+  expect (download(tab).samples[96_000] - 30_932).abs() <= 1 and tab.value("Ceiling") == "-0.5"
+}

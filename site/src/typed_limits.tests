@@ -1,0 +1,20 @@
+// What becomes of a limit that's typed.
+import test_tabs { BrowserTab, css, open_tab }
+
+with test_tabs
+
+// Returns what the field then shows, which has to be what's on the plot.
+fn enter(tab: BrowserTab, label: Str, text: Str) -> F64 {
+  tab.type(label, text)
+  tab.press("enter")
+  shown = tab.value(label).to_float() else panic("the field has no number")
+  expect tab.texts(css(".limit")).has("{label} {shown.to_fixed(1).replace("-", "−")}")
+  shown
+}
+
+test "a limit goes to the lower half decibel, or to the nearest end of its range" {
+  tab = open_tab("/")
+  expect ["-6.2", "-6.3", "-6", "2", "-30"].map(text => enter(tab, "Ceiling", text))
+    == [-6.5, -6.5, -6.0, 0.0, -24.0]
+  expect enter(tab, "Noise limit", "-50.2") == -50.5
+}
