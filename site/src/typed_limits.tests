@@ -18,3 +18,13 @@ test "a limit goes to the lower half decibel, or to the nearest end of its range
     == [-6.5, -6.5, -6.0, 0.0, -24.0]
   expect enter(tab, "Noise limit", "-50.2") == -50.5
 }
+
+test "however near a half decibel it is, a limit never ends up higher than it was typed" {
+  tab = open_tab("/")
+  (label, whole) = each(("Ceiling", 0), ("Ceiling", 23), ("Noise limit", 30), ("Noise limit", 77))
+  for fraction in ["000001", "004", "24", "4999", "5", "5001", "74", "9999"] {
+    typed = "-{whole}.{fraction}"
+    excess = (typed.to_float() else panic("it's a number")) - enter(tab, label, typed)
+    expect 0.0 <= excess < 0.5
+  }
+}

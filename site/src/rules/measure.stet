@@ -1,6 +1,6 @@
 // The figures that sum up a list of levels, which has one for each reading of a recording.
 import json { Json }
-import ./level { db, floor, notch, to_nearest_notch, to_nearest_tenth }
+import ./level { db, floor, from_decibels, notch, to_nearest_notch, to_nearest_tenth }
 import ./recording { Mark, Reading, Recording }
 
 pub table Limit | label: Str    | lowest: Int | highest: Int {
@@ -26,6 +26,26 @@ pub fn Limits.can_raise(self, limit: Limit) -> Bool { @level_of(limit) + notch <
 pub fn Limits.set(edit self, limit: Limit, level: Int) {
   nearest = to_nearest_notch(level).clamp(limit.lowest, limit.highest)
   if limit == :ceiling { @ceiling = nearest } else { @noise = nearest }
+}
+
+// Sets a limit to a number that was typed.
+pub fn Limits.enter(edit self, limit: Limit, decibels: F64) {
+  spec least = if limit == :ceiling { -24.0 } else { -78.0 }
+  spec most = if limit == :ceiling { 0.0 } else { -30.0 }
+  claim every other: Limit {
+    other == limit or @level_of(other) == (old self).level_of(other)
+  }
+
+  claim if decibels < least { @level_of(limit) == limit.lowest }
+  claim if decibels > most { @level_of(limit) == limit.highest }
+
+  // It's a whole number of half decibels, and never looser than she asked for, or a half tighter.
+  claim @level_of(limit) % 50 == 0
+  claim if least <= decibels <= most {
+    F64(@level_of(limit) / 50) <= 2.0 * decibels < F64(@level_of(limit) / 50 + 1)
+  }
+
+  @set(limit, from_decibels(decibels))
 }
 
 // A measured level may have been rounded down, so one that's at the noise limit could be over it.

@@ -2,7 +2,7 @@
 import icons { Icon }
 import ../rules/advice { firmest_advice, noise_to_check }
 import ../rules/graph
-import ../rules/level { from_decibels, in_db, to_decibels }
+import ../rules/level { in_db, to_decibels }
 import ../rules/measure { Limit }
 import ../rules/recording { Stretch }
 import ../rules/suggest { Suggestion }
@@ -85,7 +85,7 @@ view LimitField(limit: Limit) {
       min={to_decibels(limit.lowest)}
       max={to_decibels(limit.highest)}
       value={to_decibels(studio.limits.level_of(limit))}
-      on.change={studio.change(it => it.limits.set(limit, from_decibels(value)))}
+      on.change={studio.change(it => it.limits.enter(limit, value))}
     />
   </label>
 }
