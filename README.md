@@ -83,6 +83,9 @@ lasts until its last time, plus the average space between two readings. Times on
 even: the compressor treats them as even and the plot draws every reading equally wide, while the
 time axis, the zoom and **Listen** follow the times.
 
+The ceiling runs from −24 to 0 dB, and the noise limit from −78 to −30. One that you type between two
+half decibels goes to the lower, and one outside its range goes to the nearest end.
+
 A mouse drags a limit by its line or its label, to the nearest half decibel. A finger drags it by its
 label alone, and an up or down swipe that starts on the plot scrolls the page, even on a line.
 
@@ -219,6 +222,11 @@ An hour of 24-bit stereo took up to 15 s to open and 33 s to download, with or w
 its peaks. The browser needs room for the whole leveled file, and the page says so if there isn't any.
 That was only tried by hand: a private window had room for two such downloads in a row, and for more a
 minute later.
+
+### Typing a limit
+
+- **Proved:** a number within a limit's range sets it to the half decibel at or just below that number,
+  so never higher. One outside the range sets it to the nearest end. The other limit doesn't change.
 
 ### The compressor
 

@@ -1,6 +1,6 @@
 // The figures that sum up a list of levels, which has one for each reading of a recording.
 import json { Json }
-import ./level { db, floor, from_decibels, notch, to_nearest_notch, to_nearest_tenth }
+import ./level { db, floor, notch, to_nearest_notch, to_nearest_tenth }
 import ./recording { Mark, Reading, Recording }
 
 pub table Limit | label: Str    | lowest: Int | highest: Int {
@@ -39,13 +39,17 @@ pub fn Limits.enter(edit self, limit: Limit, decibels: F64) {
   claim if decibels < least { @level_of(limit) == limit.lowest }
   claim if decibels > most { @level_of(limit) == limit.highest }
 
-  // It's a whole number of half decibels, and never looser than she asked for, or a half tighter.
+  // It's a whole number of half decibels, and the lower one, so never looser than she asked for.
   claim @level_of(limit) % 50 == 0
-  claim if least <= decibels <= most {
-    F64(@level_of(limit) / 50) <= 2.0 * decibels < F64(@level_of(limit) / 50 + 1)
-  }
+  claim if least <= decibels <= most { F64(@level_of(limit) / 50) == (2.0 * decibels).floor() }
+  claim if least <= decibels <= most { F64(@level_of(limit) / 50) <= 2.0 * decibels }
 
-  @set(limit, from_decibels(decibels))
+  // Going by way of hundredths would round -6.001 up.
+  notches = (2.0 * decibels).floor().to_int_clamped(limit.lowest / notch, limit.highest / notch)
+  prove if least <= decibels <= most { F64(notches) == (2.0 * decibels).floor() }
+  prove if least <= decibels <= most { F64(notches) <= 2.0 * decibels }
+  @set(limit, notches * notch)
+  prove @level_of(limit) / 50 == notches
 }
 
 // A measured level may have been rounded down, so one that's at the noise limit could be over it.
