@@ -152,16 +152,23 @@ spec fn is_swallowed(word: Stretch, recording: Recording, curve: Curve, compress
   word.mark != :pause and gain_lost(word, recording, curve, compressed) >= 400
 }
 
-// The curve's gain at a word's loudest level, less the mean gain of the readings that fit in its
-// first 60 ms, or else of its first one.
+// The curve's gain at a word's loudest level, less the mean gain over its first 60 ms, or over all
+// of a shorter word. It's rounded down, so it's 4 dB or more just when the exact loss is.
 spec fn gain_lost(word: Stretch, recording: Recording, curve: Curve, compressed: [Int]) -> Int {
   require word.end <= compressed.size == recording.readings.size
 
-  count = min(word.end - word.start, max(1, 60 / recording.step))
-  gains = range_list(word.start, word.start + count)
-    .sum(at => compressed[at] - recording.readings[at].level)
   peak = highest(recording.readings[word.start..word.end].map(reading => Int(reading.level)))
-  curve.gain_at(peak) - gains.floor_div(count)
+  gains = range_list(word.start, word.end).sum(at => {
+    (compressed[at] - recording.readings[at].level)
+      * (time_into(word, recording, at + 1) - time_into(word, recording, at))
+  })
+
+  curve.gain_at(peak) + (-gains).floor_div(time_into(word, recording, word.end))
+}
+
+// How many microseconds of a word's first 60 ms have gone by when a reading begins.
+spec fn time_into(word: Stretch, recording: Recording, at: Int) -> Int {
+  min(60_000, recording.time_at(at) - recording.time_at(word.start))
 }
 
 spec fn comes_before(a: Flag, b: Flag) -> Bool {

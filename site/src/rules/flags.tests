@@ -82,3 +82,49 @@ test "a beginning is judged before peaks are caught, and the limits after" {
   expect found.map(flag => (flag.fault, flag.stretch.start, flag.amount))
     == [(:hiss, 1, 44 * db), (:swallowed, 2, 5 * db)]
 }
+
+type Spacing = Int where 1000 <= it <= 70_000
+type Loss = Int where 0 <= it <= 800
+
+// `stretch` makes this reading last a little longer than the usual spacing.
+data Sample { loss: Loss, stretch: u8 }
+
+type Word = List<Sample> where 1 <= it.size <= 70
+
+// Goes through the first 60 ms a microsecond at a time. `times` has the word's end too.
+fn amounts_due(losses: [Int], times: [Int]) -> List<Int> {
+  var total = 0, length = 0
+  for at, loss in losses {
+    for _ in times[at]..min(times[at + 1], times[0] + 60_000) {
+      (total, length) = (total + loss, length + 1)
+    }
+  }
+
+  if total >= 400 * length { [total / length] } else { [] }
+}
+
+test "however far apart the readings are, a word is flagged just when its first 60 ms lose 4 dB" (
+  word: Word,
+  spacing: Spacing,
+  has_times: Bool,
+) {
+  step = (spacing + 500) / 1000
+  var recording = recording_of([(pause, -70, 1), (ana, -20, word.size), (pause, -70, 1)], step)
+  var times: List<Int> = [0, if has_times { spacing } else { 1000 * step }]
+  for sample in word {
+    length = if has_times { spacing + spacing * sample.stretch / 1000 } else { 1000 * step }
+    times.push(times[times.size - 1] + length)
+  }
+
+  if has_times { recording.set_times(times) }
+  losses = word.map(it => Int(it.loss))
+  output = [-7000].list() + losses.map(loss => -2000 - loss) + [-7000]
+  expect flags_for(recording, Curve.straight(), output).map(flag => flag.amount)
+    == amounts_due(losses, times[1..])
+}
+
+test "a loss that's a hair under 4 dB isn't rounded up to it" {
+  recording = recording_of([(ana, -20, 2)], step: 59)
+  expect flags_for(recording, Curve.straight(), [-2400, -2399]).is_empty()
+  expect flags_for(recording, Curve.straight(), [-2401, -2341]).map(flag => flag.amount) == [4 * db]
+}
