@@ -114,8 +114,8 @@ where a level is its own peak. A straight curve catches nothing, since it change
 whole sample on every channel, and the hour is of what's there. Anything else is refused.
 
 - Readings are 20, 50 or 100 ms long, the shortest that makes at most 36,000. Each sample belongs to
-  the reading that its time falls in. The last may be short, though the plot and the length that's
-  shown count it as whole.
+  the reading that its time falls in. The last may be short, though the plot, the length that's
+  shown, a word's beginning and the warning about hiss count it as whole.
 - A reading's **level** is the root mean square of its samples over both channels, to the nearest
   0.01 dB. Its **peak** is its largest sample of either sign, rounded up to 0.01 dB. Full scale is 0 dB.
 - Pauses and voices are guessed as for bare levels, and you can change the threshold before you accept
@@ -155,7 +155,8 @@ that you had. Nothing leaves your browser. Pasted readings and made-up conversat
 - The **gap** is between the average levels of the loudest and the quietest speaker who can be heard.
 - A **word** is an unbroken run of one speaker's readings. Its beginning is **swallowed** if its
   first 60 ms get, on average, at least 4 dB less gain than the curve gives its loudest moment, not
-  counting any that's lost to catching a peak.
+  counting any that's lost to catching a peak. Each reading counts for as much of those 60 ms as it
+  covers, going by the readings' times, and a shorter word is averaged over its own length.
 - **Swelling hiss** is a pause in which any reading comes out over the noise limit. A level that's
   exactly at a limit is within it.
 
@@ -255,6 +256,8 @@ minute later.
 - **Proved:** every peak over the ceiling, every pause over the noise limit and every swallowed
   beginning is flagged. Each flag is true, covers one whole word or pause, and has the right amount.
   They're in order of time, and none comes twice. A straight curve swallows no beginning.
+- **Proved:** a beginning is flagged exactly when its first 60 ms lose 4 dB or more on average, however
+  far apart the readings are.
 - **Only tested:** that the page judges beginnings by the levels before peaks are caught, and the
   limits by those after.
 - **Proved:** each speaker's average is the mean of their readings that aren't silent, to the nearest

@@ -3,7 +3,7 @@ import ./compressor { Settings, process }
 import ./curve { Curve }
 import ./level { Level, db, silence }
 import ./measure { Limits, highest }
-import ./recording { Recording, Stretch }
+import ./recording { Recording, Stretch, millisecond, time_goes_on }
 
 pub table Fault | label: Str {
   swallowed     | "Swallowed beginning"
@@ -14,7 +14,7 @@ pub table Fault | label: Str {
 // `amount` is how much gain the beginning loses, or how far the stretch goes over its limit.
 pub data Flag { fault: Fault, stretch: Stretch, amount: Int }
 
-const beginning_milliseconds = 60
+const beginning_length = 60 * millisecond
 const swallowed_loss = 4 * db
 
 // A beginning is judged by the levels that the compressor made, and the limits by those that come
@@ -117,7 +117,7 @@ fn flags_in(
 }
 
 // The spec functions below say what a flag means, for the claims. Of the code that finds the flags
-// they call only `gain_at`, which has claims of its own.
+// they call only `gain_at` and `time_at`, which have claims of their own.
 spec fn is_true(
   flag: Flag,
   recording: Recording,
@@ -163,7 +163,8 @@ spec fn gain_lost(word: Stretch, recording: Recording, curve: Curve, compressed:
       * (time_into(word, recording, at + 1) - time_into(word, recording, at))
   })
 
-  curve.gain_at(peak) + (-gains).floor_div(time_into(word, recording, word.end))
+  // Times go up, so no word is shorter than a microsecond.
+  curve.gain_at(peak) + (-gains).floor_div(max(1, time_into(word, recording, word.end)))
 }
 
 // How many microseconds of a word's first 60 ms have gone by when a reading begins.
@@ -227,11 +228,6 @@ fn highest_peak(recording: Recording, output: [Int], stretch: Stretch) -> Int {
   peak
 }
 
-// Where the first 60 ms of a word end. They always have at least one reading.
-fn end_of_beginning(recording: Recording, word: Stretch) -> Int {
-  min(word.end, word.start + max(1, beginning_milliseconds / recording.step))
-}
-
 // How much less gain a word's beginning gets than the curve gives to its loudest moment. That
 // happens when the compressor is still holding down a shout, or is slow to rise out of a pause.
 fn loss_at_beginning(recording: Recording, curve: Curve, compressed: [Int], word: Stretch) -> Int {
@@ -248,16 +244,23 @@ fn loss_at_beginning(recording: Recording, curve: Curve, compressed: [Int], word
   spec levels = recording.readings[word.start..word.end].map(reading => Int(reading.level))
   prove peak == highest(levels)
 
-  end = end_of_beginning(recording, word)
-  var gain = 0
-  for at in word.start..end {
-    invariant gain
-      == range_list(word.start, at).sum(i => compressed[i] - recording.readings[i].level)
+  // Each reading's gain counts for as long as it lasts, until the beginning is over.
+  began = recording.time_at(word.start)
+  var gain = 0, elapsed = 0
+  for at in word.start..word.end {
+    invariant elapsed == time_into(word, recording, at)
+    invariant gain == range_list(word.start, at).sum(i => {
+      (compressed[i] - recording.readings[i].level)
+        * (time_into(word, recording, i + 1) - time_into(word, recording, i))
+    })
 
-    gain += compressed[at] - recording.readings[at].level
+    next = min(beginning_length, recording.time_at(at + 1) - began)
+    gain += (compressed[at] - recording.readings[at].level) * (next - elapsed)
+    elapsed = next
   }
 
-  curve.gain_at(peak) - gain.floor_div(end - word.start)
+  proof time_goes_on(recording, word.start, word.end)
+  curve.gain_at(peak) + (-gain).floor_div(elapsed)
 }
 
 pub fn count_of(flags: [Flag], fault: Fault) -> Int { flags.count(flag => flag.fault == fault) }
