@@ -1,5 +1,5 @@
 import test_tabs { BrowserTab, css, role }
-import ./views/paste_dialog { open_with, short_talk }
+import ./views/paste_dialog { open_dialog_with, open_with, short_talk }
 
 with test_tabs
 
@@ -127,4 +127,20 @@ test "at any zoom, the keys reach each reading in view and show just what pointi
 
 fn inspected(tab: BrowserTab) -> (List<Text>, Text?) {
   (tab.texts(css(".readout")), tab.attribute(css(".heard"), "cx"))
+}
+
+// What a screen reader says of the zoom slider's two ends.
+pub fn spoken_ends(tab: BrowserTab) -> List<Text> {
+  ["Start of the view", "End of the view"].map(end => {
+    tab.attribute(end, "aria-valuetext") else tab.value(end)
+  })
+}
+
+test "a screen reader gives the zoom's ends as times" {
+  tab = open_dialog_with("-20 Ana\n".repeat(6000))
+  tab.click("Use readings")
+  expect spoken_ends(tab) == ["0:00.00", "10:00.00"]
+  tab.press_in("Start of the view", "right")
+  tab.type("End of the view", "655")
+  expect spoken_ends(tab) == ["0:00.10", "1:05.50"]
 }
