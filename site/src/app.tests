@@ -126,6 +126,11 @@ test "the page fits a phone, with the plot just above the curve" {
   expect plot.y < graph.y and graph.y + graph.height - plot.y < 800.0
 }
 
+test "no slider is left to be spoken as a bare position" {
+  (tab, sliders) = (open_tab("/"), ":is([type=range], [role=slider])")
+  expect tab.count(css(sliders)) >= 5 and tab.count(css("{sliders}:not([aria-valuetext])")) == 0
+}
+
 test "the page survives random use" {
   set_time_limit(120s)
   open_tab("/").run_random_steps(60)

@@ -1,7 +1,7 @@
 // Every part of the page that gives a time gives the one that was pasted.
 import csv
 import test_tabs { BrowserTab, css, wait }
-import ./viewport { in_view }
+import ./viewport { in_view, spoken_ends }
 import ./views/paste_dialog { open_with }
 
 with test_tabs
@@ -96,6 +96,21 @@ test "times that are only roughly even are kept on the axis, in the zoom and und
   expect in_view(tab) == (988, 21)
   tab.point_at(css("#levels"), tab.bounding_box(css("#levels")).width * 12.5 / 21.0, 80.0)
   expect tab.texts(css(".readout")) == ["1:20.00 Ben −2.0 → −2.0 dB"]
+}
+
+test "however the view or the recording changes, the zoom's ends are spoken as their times" {
+  tab = open_straight(uneven_talk)
+  expect spoken_ends(tab) == ["0:00.00", "3:20.10"]
+  tab.click("Show 1:20.00")
+  expect spoken_ends(tab) == ["1:19.04", "1:21.08"]
+  tab.click("Show all")
+  expect spoken_ends(tab) == ["0:00.00", "3:20.10"]
+
+  // These are as many readings, so the slider stays where it was.
+  tab.store(:local, "readings", `{"text":"LEVELS"}`.replace("LEVELS", "-20 ".repeat(2001)))
+  expect spoken_ends(tab) == ["0:00.00", "1:40.05"]
+  tab.reload()
+  expect spoken_ends(tab) == ["0:00.00", "1:40.05"]
 }
 
 test "listening goes at the pace of the times" {
