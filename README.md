@@ -81,7 +81,7 @@ A reading's time is the one that was pasted, less the first reading's, kept to a
 page cuts it to a hundredth of a second, and the download rounds it to a thousandth. The recording
 lasts until its last time, plus the average space between two readings. Times only have to be roughly
 even: the compressor treats them as even and the plot draws every reading equally wide, while the
-time axis, the zoom and **Listen** follow the times.
+time axis, the zoom and **Listen** follow the times. A screen reader gives the zoom's two ends as times.
 
 The ceiling runs from −24 to 0 dB, and the noise limit from −78 to −30. One that you type between two
 half decibels goes to the lower, and one outside its range goes to the nearest end.

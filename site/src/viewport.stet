@@ -1,4 +1,5 @@
 // Which part of the recording is in view, and which reading is being pointed at.
+import browser
 import widgets/range_slider { Range }
 import ./rules/plot { Span }
 import ./rules/recording { Stretch, second }
@@ -36,7 +37,20 @@ pub fn show_around(stretch: Stretch) {
 pub fn point_at(at: Int?) { @pointer = at }
 
 pub view ZoomSlider() {
+  live times = [@range.low, @range.high].map(at => studio.recording.time_of(at))
+
+  // The widget takes no words for its values, so a screen reader would give positions.
+  task speak_times {
+    restart on @times
+
+    await next_draw()
+    for end, thumb in document.query_selector_all("#zoom-slider input[type=range]") {
+      thumb.set_attribute("aria-valuetext", @times[end])
+    }
+  }
+
   <range_slider.Slider
+    id="zoom-slider"
     aria-label="Part in view"
     low_label="Start of the view"
     high_label="End of the view"
