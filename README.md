@@ -7,18 +7,11 @@ and keeps your work there.
 
 It's written in Stet, whose pages are experimental. It has only been tried in Chromium.
 
-    stet run --watch    # serves it at http://127.0.0.1:8080
-    stet test --scripts # runs the tests
-    stet prove          # proves the claims
-    stet release        # writes the site to site/dist
+    stet run --watch       # serves it at http://127.0.0.1:8080
+    stet test --scripts    # runs the tests
+    stet prove             # proves the claims
+    stet release           # writes the site to site/dist
     stet build && slow/real_sound.py    # tries real playing, and an hour of sound
-
-## A question for the owner
-
-**Should Catch peaks work on a straight curve?** SPEC.md says that a straight curve returns every
-reading unchanged, and the ticket for the switch didn't lift that rule. So with a straight curve
-nothing is caught: a peak over the ceiling stays there and is flagged, and the page says why. Any bend
-lets the switch work, even half a decibel at the curve's far left.
 
 ## Rules that the owner has settled
 
@@ -37,6 +30,10 @@ lets the switch work, even half a decibel at the curve's far left.
    curve returns a pasted −144 as −120, and −23.456 as −23.46.
 5. **The page keeps one set of your readings,** and Undo doesn't bring back an earlier one. It covers
    the curve, the timing, the limits and **Catch peaks**.
+6. **A straight curve catches nothing,** since it returns every reading unchanged. A peak over the
+   ceiling stays there and is flagged, and the page says why. Any bend lets **Catch peaks** work, even
+   half a decibel at the curve's far left.
+7. **The hum is only a sketch,** and may pass the ceiling even when its readings are within it.
 
 ## Using it
 
@@ -45,9 +42,9 @@ lets the switch work, even half a decibel at the curve's far left.
    removes it, Escape abandons any drag of a handle or a limit, and Ctrl+Z undoes.
 3. Set how quickly the compressor reacts and lets go, and drag your ceiling and your noise limit.
    Turn on **Catch peaks** if the odd knock goes over the ceiling.
-4. Click a flag to zoom in on it. Point at the plot for a reading's figures, or Tab to it and use
-   the arrow keys, with Shift for longer steps. **Listen** plays what's in view, before or after,
-   or hums it if there's no sound.
+4. Click a flag to zoom in on it. Point at the plot for a reading's figures, or slide a finger along
+   it, or Tab to it and use the arrow keys, with Shift for longer steps. **Listen** plays what's in
+   view, before or after, or hums it if there's no sound.
 5. Try a suggestion. If the advice under them gives a time, choose it to zoom in on that noise.
 6. Copy the settings, or download the levels or the sound.
 
@@ -58,11 +55,20 @@ a time in seconds and one level.
     -63.2 pause
     -36.4 Theo
 
-`pauses`, `silence`, `noise` and `hiss` mean a pause too, and anything else is a speaker's name. Any
-dash is a minus. A comma between two whole numbers is a decimal point if the second has no sign and
-no other comma adjoins them, so `-20,0` is one level. The page takes up to 36,000 readings and 12
-speakers. Levels are rounded to 0.01 dB as they're read, and anything below −120 dB counts as −120.
-It asks before Escape or a reload discards new text.
+`pauses`, `silence`, `noise` and `hiss` mean a pause too, and other words are a speaker's name, in any
+case. A name can't begin with a digit, a sign or a point, or have a negative number in it. Commas,
+semicolons and double quotes are dropped from it, and so are the words `dB` and `dBFS`, so `Ana DB` is Ana.
+
+A minus can be any of `-` `−` `–` `—` `‐` `‑` `‒`. Other dashes, such as the full-width `－`, aren't read
+as one: such a level may be refused, or with no warning be skipped as a heading or become part of a
+name. A comma between two whole numbers is a decimal point if the second has no sign and no other comma
+adjoins them, so `-20,0` is one level. The page takes up to 36,000 readings and 12 speakers. Levels are
+rounded to 0.01 dB as they're read, and anything below −120 dB counts as −120.
+
+The dialog also opens a text file of up to 4 MB, which has to be in UTF-8. One in UTF-16, or in
+Windows-1252 with accents, is refused as not being text. It asks before Escape or a reload discards new
+text, but a file replaces the text without asking. Any change to the text puts the threshold back to
+the guess.
 
 With bare levels, the page guesses the pauses and splits the speech into a louder and a quieter
 voice. It takes the quietest twentieth for hiss, so with fewer pauses than that it may take a soft
@@ -97,7 +103,7 @@ shows fewer, and the closest zoom shows every one. The Flags table always lists 
 With **Catch peaks** on, a reading whose peak plus its gain would be over the ceiling gets just enough
 less gain to put that peak exactly at the ceiling. No other reading's gain changes, and the compressor
 hears what it did before. It works for sound files, and for pasted readings and made-up conversations,
-where a level is its own peak. A straight curve catches nothing, since it changes nothing.
+where a level is its own peak. A straight curve catches nothing, and the hum may still pass the ceiling.
 
 - The plot, the figures, the flags, Listen's After and both downloads show the result. Only swallowed
   beginnings are still judged by the curve and the timing alone.
@@ -111,7 +117,8 @@ where a level is its own peak. A straight curve catches nothing, since it change
 
 **Opening.** Choose **Open sound**, or drop a file anywhere on the page. It has to be a WAV: 16-bit or
 24-bit, mono or stereo, 8 to 48 kHz, and up to an hour. One that ends early is read as far as its last
-whole sample on every channel, and the hour is of what's there. Anything else is refused.
+whole sample on every channel, and the hour is of what's there. Anything else is refused, as is a file
+whose header gives its sound a size of 0.
 
 - Readings are 20, 50 or 100 ms long, the shortest that makes at most 36,000. Each sample belongs to
   the reading that its time falls in. The last may be short, though the plot, the length that's
@@ -145,8 +152,9 @@ pass full scale is held there, and after a download the page says how many were.
   in the file and every reading's level and peak isn't noticed.
 
 **Coming back.** A reload keeps the readings, marks, peaks and file name, but not the sound. The page
-then hums, and asks you to open the file again. If it measures the same, it starts with the threshold
-that you had. Nothing leaves your browser. Pasted readings and made-up conversations have no sound.
+then hums, and asks you to open the file again. If it has the same name and measures the same, it starts
+with the threshold that you had, but a renamed file starts with the guess. Nothing leaves your browser.
+Pasted readings and made-up conversations have no sound.
 
 ## What the words mean
 
@@ -172,7 +180,8 @@ they all share these gaps:
 - It isn't proved that a calculation never stops with an error.
 
 The page tests check which levels and samples are sent to be played, and slow/real_sound.py records
-what Chromium makes of the samples. Nothing checks how the hum sounds.
+what Chromium makes of the samples. Nothing checks how the hum sounds. Swipes are only tested with
+emulated touch, and what a screen reader says only by the words that it's given.
 
 ### Pasting
 
@@ -249,7 +258,7 @@ minute later.
   its peak and on turning decibels into a multiplier. The tests try generated sounds and curves, and the
   largest 24-bit sample for each peak at every ceiling. slow/real_sound.py checks an hour's download,
   and a few seconds of what Chromium plays. The hum is only checked to be given the caught level, and
-  it can go over the ceiling (see REVIEWS.md).
+  it can go over the ceiling.
 
 ### Flags and figures
 
