@@ -1,6 +1,6 @@
 // Finds readings that are marked as speech, but are so quiet for so long that they may be hiss.
 import ./level { db, to_nearest_tenth }
-import ./recording { Recording, millisecond, time_goes_on }
+import ./recording { Recording, millisecond }
 
 const quiet_level = -50 * db
 const shortest_run = 400 * millisecond
@@ -12,7 +12,9 @@ pub data Run { start: Size, end: Size } where start < end
 pub fn possible_hiss(recording: Recording) -> Run? {
   claim if result is some(found) { may_be_hiss(recording, found) }
   claim every run: Run {
-    if may_be_hiss(recording, run) { result is some(found) and is_no_worse(recording, found, run) }
+    if may_be_hiss(recording, run) {
+      result is some(found) and is_picked_over(recording, found, run)
+    }
   }
 
   var found: Run? = none, longest = shortest_run - 1, start = 0
@@ -28,17 +30,13 @@ pub fn possible_hiss(recording: Recording) -> Run? {
 
     invariant every run: Run {
       if run.end <= at and may_be_hiss(recording, run) {
-        found is some(best) and is_no_worse(recording, best, run)
+        found is some(best) and is_picked_over(recording, best, run)
       }
     }
 
     if reading.mark == :pause or reading.level > quiet_level {
       start = at + 1
       continue
-    }
-
-    prove every later in start + 1..=at { recording.time_at(start) < recording.time_at(later) } by {
-      time_goes_on(recording, start, later)
     }
 
     length = recording.time_at(at + 1) - recording.time_at(start)
@@ -59,7 +57,7 @@ spec fn is_quiet_speech(recording: Recording, at: Int) -> Bool {
   recording.readings[at].mark != :pause and recording.readings[at].level <= -5000
 }
 
-spec fn is_no_worse(recording: Recording, found: Run, other: Run) -> Bool {
+spec fn is_picked_over(recording: Recording, found: Run, other: Run) -> Bool {
   length_of(recording, found) > length_of(recording, other)
     or (length_of(recording, found) == length_of(recording, other) and found.start <= other.start)
 }
