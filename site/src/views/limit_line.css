@@ -23,6 +23,7 @@ span {
   font-size: 0.75rem;
   line-height: 1.1;
   text-align: center;
+  white-space: nowrap;
   touch-action: none;
   translate: 0 -50%;
 }
