@@ -92,8 +92,8 @@ test "another tab's change ends a drag, which would otherwise overwrite it" {
 // Each is dragged between two points of its `frame`, which are given as shares of its size.
 table Handle | frame: Str                   | from: (F64, F64) | to: (F64, F64) {
   point      | "#curve-graph"               | (0.54, 0.324)    | (0.54, 0.26)
-  ceiling    | ".limit.ceiling"             | (0.5, 0.5)       | (0.5, 2.5)
-  noise      | ".limit.noise"               | (0.5, 0.5)       | (0.5, 2.5)
+  ceiling    | ".limit.ceiling span"        | (0.5, 0.5)       | (0.5, 2.5)
+  noise      | ".limit.noise span"          | (0.5, 0.5)       | (0.5, 2.5)
   attack     | ".attack input[type=range]"  | (0.4, 0.5)       | (0.8, 0.5)
   release    | ".release input[type=range]" | (0.7, 0.5)       | (0.2, 0.5)
 }
