@@ -83,11 +83,12 @@ other, and includes any silent readings, as its average does. The warning follow
 type it, and you can still accept. **The guess can still be wrong with no warning,** as when the hiss
 is over −50 dB or its pauses are shorter, or when soft speech is taken for a pause.
 
-A reading's time is the one that was pasted, less the first reading's, kept to a microsecond. The
-page cuts it to a hundredth of a second, and the download rounds it to a thousandth. The recording
-lasts until its last time, plus the average space between two readings. Times only have to be roughly
-even: the compressor treats them as even and the plot draws every reading equally wide, while the
-time axis, the zoom and **Listen** follow the times. A screen reader gives the zoom's two ends as times.
+A reading's time is the one that was pasted, less the first reading's, kept to a microsecond. The page
+cuts it to a hundredth of a second, and the download rounds it to a thousandth. The recording lasts
+until its last time, plus the average space between two readings. Times have to be 0.001 to 1 s apart
+on average, but only roughly even: the compressor treats them as even and the plot draws every reading
+equally wide, while the time axis, the zoom and **Listen** follow the times. A screen reader gives the
+zoom's two ends as times.
 
 The ceiling runs from −24 to 0 dB, and the noise limit from −78 to −30. One that you type between two
 half decibels goes to the lower, and one outside its range goes to the nearest end.
@@ -192,7 +193,8 @@ emulated touch, and what a screen reader says only by the words that it's given.
 - **Proved:** a recording has one time for each reading or none at all, and everyone who speaks is
   on its list of speakers. Each reading has a later time than the one before, and looking a time up
   finds the reading that it falls in.
-- **Checked on every paste:** that its times go up from 0. No recording can be made without that.
+- **Checked on every paste:** that its times go up from 0, by at most 2 s at a time. No recording can be
+  made without that.
 - **Only tested:** recognizing and reading the numbers and names in the text. A level that isn't
   recognized can be skipped as a heading, or taken as part of a name (REVIEWS.md has cases).
 - **Only tested:** that a good paste is accepted, that a refusal names the right line, and the spacing

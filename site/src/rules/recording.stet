@@ -20,6 +20,9 @@ pub type Step = Int where 1 <= it <= 1000, "Enter a whole number from 1 to 1000.
 pub const millisecond = 1000
 pub const second = 1000 * millisecond
 
+// A paste's times are at most a second apart on average, and none strays by over half of that.
+const longest_space = 2 * second
+
 pub type Recording {
   // The compressor takes the readings to be this far apart. It may be a rounded average, so for
   // when a reading comes, use `time_at`.
@@ -36,6 +39,7 @@ pub type Recording {
   // If there are times, there's one for each reading, and they go up from 0.
   claim @times.is_empty() or (@times.size == @readings.size and @times[0] == 0)
   claim every at in 1..@times.size { @times[at - 1] < @times[at] }
+  claim every at in 1..@times.size { @times[at] - @times[at - 1] <= longest_space }
   // Whoever speaks is on the list, so nobody is left out of the gap or the tables.
   claim every reading in @readings { reading.mark.is_among(@speakers.size) }
 
@@ -55,6 +59,7 @@ pub fn Recording.set_times(edit self, take times: List<Int>) {
   // Pasted times are worked out in floats, which no proof here follows, so this is checked.
   require times.is_empty() or times[0] == 0
   require every at in 1..times.size { times[at - 1] < times[at] }
+  require every at in 1..times.size { times[at] - times[at - 1] <= longest_space }
 
   @times = times
 }

@@ -4,6 +4,7 @@ import ./export { levels_as_csv }
 import ./paste { Paste, max_readings }
 import ./plot { Span, ticks }
 import ./recording { Recording }
+import ./rows
 
 type Start = Int where 0 <= it <= 2_000_000_000_000_000
 type Spacing = Int where 1000 <= it <= 800_000
@@ -85,4 +86,11 @@ test "readings with no times are one step apart" (step: recording.Step, count: C
   }
 
   for at in 0..count { expect read_back(rows[at + 1][0]) == at * step * 1000 }
+}
+
+test "the widest space that a paste can have is kept, and any wider is refused" {
+  widest = Paste { text: "0 -20\n1.5 -20\n2.0008 -20" }.parse().recording
+  expect widest.times == [0, 1_500_000, 2_000_800]
+  text = each("0 -20\n4611686018427.387904 -20", "0 -20\n1.001 -20", "0 -20\n1.51 -20\n2 -20")
+  expect Paste { text }.parse() fails rows.Problem { .. }
 }
