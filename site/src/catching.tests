@@ -1,7 +1,7 @@
 // What "Catch peaks" does to the page.
 import test_tabs { BrowserTab, css, open_tab }
-import ./download { download, is_buzz }
-import ./rules/meter { talk_with_click }
+import ./download { download }
+import ./helpers/sounds { has_knock, is_buzz, talk_with_knock }
 import ./views/sound_dialog { open_with_curve, up_six, use_file }
 import ./views/takeaway { downloaded_rows }
 
@@ -12,7 +12,7 @@ const up_twelve = [(-80, -68), (-12, 0), (0, 0)]
 // It starts from settings that were saved before there was a switch, and reacts in 10 ms.
 pub fn open_knock(corners: [(Int, Int)]) -> BrowserTab {
   tab = open_with_curve(corners, attack: 10)
-  use_file(tab, "knock.wav", talk_with_click().bytes())
+  use_file(tab, "knock.wav", talk_with_knock().bytes())
   expect not tab.is_checked("Catch peaks")
   tab.click("Catch peaks")
   tab
@@ -40,11 +40,6 @@ fn has_no_flags(tab: BrowserTab) -> Bool {
 fn levels_after(tab: BrowserTab) -> List<Text> {
   tab.click("Download levels")
   downloaded_rows(tab)[1..].map(row => Text(row.cut_last(',').1 else panic("a row has cells")))
-}
-
-// The knock is the first sample of its reading, and `rest` is the height of the others.
-pub fn has_knock(samples: [Int], knock: Int, rest: Int) -> Bool {
-  samples[96_000] == knock and is_buzz(samples[96_001..96_960], -rest)
 }
 
 test "a knock is caught at the ceiling, and the voices keep their gain" {

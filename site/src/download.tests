@@ -1,9 +1,10 @@
 // What comes of "Download sound".
 import random
 import test_tabs { BrowserTab, becomes_true, css, open_tab, wait }
-import ./rules/meter { left_only, talk, talk_with_click }
-import ./rules/wav { Wav, read_wav }
-import ./views/sound_dialog { long_buzz, open_with_curve, up_six, use_file, verdict_on }
+import ./helpers/sounds {
+  Wav, is_buzz, is_talk, left_only, long_buzz, read_wav, talk, talk_with_knock,
+}
+import ./views/sound_dialog { open_with_curve, up_six, use_file, verdict_on }
 
 with test_tabs
 
@@ -12,23 +13,6 @@ pub fn download(tab: BrowserTab) -> Wav {
   tab.click("Download sound")
   expect becomes_true(10s, () => tab.downloads().size > count)
   read_wav(tab.downloads()[count].body)
-}
-
-// The buzz has this height, give or take 1.
-pub fn is_buzz(samples: [Int], height: Int) -> Bool {
-  for at, sample in samples {
-    if (sample - if at % 2 == 0 { height } else { -height }).abs() > 1 { return false }
-  }
-
-  true
-}
-
-pub fn is_talk(samples: [Int], loud: Int, quiet: Int, hiss: Int) -> Bool {
-  samples.size == 144_000
-    and is_buzz(samples[..48_000], loud)
-    and is_buzz(samples[48_000..72_000], hiss)
-    and is_buzz(samples[72_000..120_000], quiet)
-    and is_buzz(samples[120_000..], hiss)
 }
 
 test "the download is the whole sound, leveled and named after its file" {
@@ -55,7 +39,7 @@ test "a straight curve gives back every sample of a 24-bit stereo file" {
 
 test "no suggestion's download has a sample over the ceiling" {
   tab = open_with_curve(up_six)
-  use_file(tab, "click.wav", talk_with_click().bytes())
+  use_file(tab, "knock.wav", talk_with_knock().bytes())
   for offer in ["#gentle", "#balanced", "#firm"] {
     tab.click(css(offer))
     expect 15_000 < (download(tab).samples.map(it => it.abs()).max() else 0) <= 16_422
@@ -64,10 +48,10 @@ test "no suggestion's download has a sample over the ceiling" {
 
 test "a sample that would pass full scale is held there, and the page says so" {
   tab = open_with_curve([(-80, -68), (-12, 0), (0, 0)])
-  use_file(tab, "click.wav", talk_with_click().bytes())
+  use_file(tab, "knock.wav", talk_with_knock().bytes())
   samples = download(tab).samples
   expect is_buzz(samples[..48_000], 13_046) and samples[96_000] == 32_767
-  expect tab.is_visible("Downloaded click-leveled.wav. 1 sample was held at full scale.")
+  expect tab.is_visible("Downloaded knock-leveled.wav. 1 sample was held at full scale.")
 }
 
 test "both channels get the same gain" {

@@ -1,8 +1,7 @@
 // The dialogs warn when what they count as speech may be hiss.
 import random
 import test_tabs { BrowserTab, css, open_tab }
-import ./rules/meter { buzz, talk }
-import ./rules/wav { Wav }
+import ./helpers/sounds { Wav, buzz, talk }
 import ./views/paste_dialog { open_dialog_with }
 import ./views/sound_dialog { verdict_on }
 

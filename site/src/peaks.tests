@@ -1,19 +1,19 @@
 // With a sound file, the ceiling goes by each reading's peak.
 import test_tabs { BrowserTab, css }
-import ./rules/meter { left_only, talk, talk_with_click }
+import ./helpers/sounds { left_only, talk, talk_with_knock }
 import ./views/sound_dialog { open_with_curve, up_six, use_file }
 import ./views/takeaway { downloaded_rows }
 
 with test_tabs
 
-fn open_click() -> BrowserTab {
+fn open_uncaught_knock() -> BrowserTab {
   tab = open_with_curve(up_six)
-  use_file(tab, "click.wav", talk_with_click().bytes())
+  use_file(tab, "knock.wav", talk_with_knock().bytes())
   tab
 }
 
 test "one loud sample is the highest peak, and is flagged, plotted and advised on" {
-  tab = open_click()
+  tab = open_uncaught_knock()
   expect tab.texts(css("#peak dd")) == ["0.0 dB", "6.0 dB over your ceiling"]
   expect tab.texts(css("#flags tbody tr:has(button)"))
     == ["0:01.50 Over the ceiling A word from Quieter voice goes 6.0 dB over your ceiling"]
@@ -35,15 +35,15 @@ test "a peak on one channel stands over the level of both" {
 }
 
 test "a reload keeps the file's name, the figures, the flags and the suggestions" {
-  tab = open_click()
+  tab = open_uncaught_knock()
   shown = css("option:checked, .scores dd, #flags tbody tr, .offer, #advice")
   at_first = tab.texts(shown)
   tab.reload()
-  expect at_first[0] == "click.wav" and tab.texts(shown) == at_first
+  expect at_first[0] == "knock.wav" and tab.texts(shown) == at_first
 }
 
 test "pasted readings take a file's place, and have no peaks of their own" {
-  tab = open_click()
+  tab = open_uncaught_knock()
   use_file(tab, "talk.wav", talk().bytes())
   expect tab.is_visible("Download sound")
   tab.click("Paste readings")

@@ -1,8 +1,10 @@
 import test_tabs { css, open_tab, wait }
-import ./catching { has_knock, open_knock }
-import ./download { download, is_buzz, is_talk }
-import ./rules/meter { buzz, left_only }
-import ./rules/wav { Format, Wav, read_wav }
+import ./catching { open_knock }
+import ./download { download }
+import ./helpers/sounds {
+  Wav, buzz, has_knock, is_buzz, is_talk, left_only, read_wav, talk, talk_with_knock,
+}
+import ./rules/wav { Format }
 import ./views/paste_dialog { open_with }
 import ./views/sound_dialog { open_with_curve, up_six, use_file }
 
@@ -23,11 +25,11 @@ fn last_heard() -> Text {
 }
 
 // It has a second of Ana and then one of hiss, which the first curve raises by 13 and 18 dB.
-const talk = "-40 ".repeat(20) + "Ana\n" + "-60 ".repeat(20) + "pause"
+const ana_then_hiss = "-40 ".repeat(20) + "Ana\n" + "-60 ".repeat(20) + "pause"
 
 test "what's heard follows the switch and the curve, and goes round until it's stopped"
     with Loudspeaker = QuietLoudspeaker {} {
-  tab = open_with(talk)
+  tab = open_with(ana_then_hiss)
   tab.click("Listen")
   wait(300ms)
   expect last_heard() == "-27 -47"
@@ -59,7 +61,7 @@ test "a caught reading is hummed at the ceiling" with Loudspeaker = QuietLoudspe
 }
 
 test "it plays on when the recording is swapped for a shorter one" {
-  tab = open_with(talk)
+  tab = open_with(ana_then_hiss)
   tab.type("Conversation", "A shy guest")
   tab.click("Listen")
   wait(2500ms)
@@ -101,7 +103,7 @@ fn last_cue() -> List<Int> {
 
 test "Before is the file's own sound, and After is leveled" with Deck = QuietDeck {} {
   tab = open_with_curve(up_six)
-  use_file(tab, "talk.wav", meter.talk().bytes())
+  use_file(tab, "talk.wav", talk().bytes())
   tab.click("Listen")
   wait(100ms)
   expect is_talk(last_cue(), 6538, 1642, 52)
@@ -110,7 +112,7 @@ test "Before is the file's own sound, and After is leveled" with Deck = QuietDec
   tab.click(css(".segmented button", text: "Before"))
   tab.click("Listen")
   wait(100ms)
-  expect last_cue() == meter.talk().samples and Deck.stop.calls.size == 1
+  expect last_cue() == talk().samples and Deck.stop.calls.size == 1
 }
 
 test "After has the knock caught, as it's downloaded, and Before doesn't" with Deck = QuietDeck {} {
@@ -129,7 +131,7 @@ test "After has the knock caught, as it's downloaded, and Before doesn't" with D
   tab.click(css(".segmented button", text: "Before"))
   tab.click("Listen")
   wait(100ms)
-  expect last_cue() == meter.talk_with_click().samples
+  expect last_cue() == talk_with_knock().samples
 }
 
 // It lasts five seconds, and no two of its samples are alike.

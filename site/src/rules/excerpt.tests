@@ -1,4 +1,5 @@
-import ./meter { measure_file, noise }
+import ../helpers/sounds { noise }
+import ./meter { measure_file }
 import ./wav { Rate, layout_in }
 
 test "a piece is leveled as it was before, unless a reading that it touches has changed" (

@@ -1,10 +1,11 @@
+import ../helpers/sounds { Wav, buzz, noise, read_wav, talk_with_knock }
 import ./compressor { Settings, Timing }
 import ./curve { Bend, Curve, curve_after, curve_of }
 import ./episode { Episode, Marked }
 import ./measure { Limits }
-import ./meter { buzz, exact_readings, measure_file, measurement_of, noise, talk_with_click }
+import ./meter { exact_readings, measure_file, measurement_of }
 import ./suggest { suggest }
-import ./wav { Rate, Wav, layout_in, read_wav }
+import ./wav { Rate, layout_in }
 
 fn recording_of(wav: Wav) -> Recording {
   episode = Episode { name: "", step: 20, measurements: measure_file(wav.bytes()) }
@@ -124,7 +125,7 @@ test "a suggestion's sound is within both limits" (
 }
 
 test "a suggestion keeps one loud sample under the ceiling" {
-  expect expect_within_limits(talk_with_click(), Limits { ceiling: -600, noise: -5000 }) > 0
+  expect expect_within_limits(talk_with_knock(), Limits { ceiling: -600, noise: -5000 }) > 0
 }
 
 // The pause is at -59.996 dB, which is measured as -60.

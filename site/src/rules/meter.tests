@@ -1,37 +1,5 @@
-import random
-import ./wav { Format, Rate, Wav, layout_in }
-
-// Samples that go +height, -height, +height and so on.
-pub fn buzz(height: Int, count: Int) -> List<Int> {
-  List.filled_by(count, at => if at % 2 == 0 { height } else { -height })
-}
-
-pub fn talk() -> Wav {
-  Wav { samples: buzz(3277, 48_000) + buzz(26, 24_000) + buzz(823, 48_000) + buzz(26, 24_000) }
-}
-
-// One sample in the quieter voice stands far over the rest.
-pub fn talk_with_click() -> Wav {
-  var wav = talk()
-  wav.samples[96_000] = 16_384
-  wav
-}
-
-pub fn left_only() -> Wav {
-  Wav { samples: buzz(3277, 48_000).flat_map(it => [it, 0]), channels: 2 }
-}
-
-// Bursts of noise, of any loudness and length.
-pub fn noise(seed: u32, rate: Rate, is_stereo: Bool, is_deep: Bool, milliseconds: Int) -> Wav {
-  (channels, bits) = (if is_stereo { 2 } else { 1 }, if is_deep { 24 } else { 16 })
-  var rng = random.new(seed), samples = List<Int>(), height = 0
-  for at in 0..(1 + rng.below(rate * milliseconds / 1000)) * channels {
-    if at == 0 or rng.below(rate / 20) == 0 { height = 1 << rng.below(bits) }
-    samples.push(rng.below(2 * height) - height)
-  }
-
-  Wav { samples, rate, channels, bits }
-}
+import ../helpers/sounds { Wav, left_only, noise, talk_with_knock }
+import ./wav { Format, Rate, layout_in }
 
 pub fn measure_file(bytes: [u8]) -> List<Measurement> {
   grid = Grid(layout_in(bytes))
@@ -75,7 +43,7 @@ test "a reading needn't be a whole number of samples" {
 }
 
 test "one loud sample moves its reading's peak far more than its level" {
-  found = measure_file(talk_with_click().bytes())
+  found = measure_file(talk_with_knock().bytes())
   expect found.size == 150 and found[99] == Measurement { level: -3200, peak: -3200 }
   expect found[100] == Measurement { level: -3050, peak: -602 }
 }

@@ -1,55 +1,4 @@
-// A WAV file to test with. It's written out here, apart from the page's own code.
-pub data Wav {
-  samples: List<Int>,
-  rate: Int = 48_000,
-  channels: Int = 1,
-  bits: Int = 16,
-  code: Int = 1,
-  is_extensible: Bool = false,
-  // These go both before and after the sound.
-  notes: Text = "",
-}
-
-fn low_bytes(number: Int, count: Int) -> List<u8> {
-  List.filled_by(count, at => u8.wrap(number >> (8 * at)))
-}
-
-fn block(name: Str, body: [u8]) -> List<u8> {
-  concat([name, low_bytes(body.size, 4), body, List.filled(body.size % 2, u8(0))])
-}
-
-pub fn Wav.bytes(self) -> List<u8> {
-  frame = @channels * @bits / 8
-  code = if @is_extensible { 0xfffe } else { @code }
-  var fields: List<(Int, Int)> = [
-    (code, 2),
-    (@channels, 2),
-    (@rate, 4),
-    (@rate * frame, 4),
-    (frame, 2),
-    (@bits, 2),
-  ]
-  if @is_extensible {
-    fields += [
-      (22, 2),
-      (@bits, 2),
-      (3, 4),
-      (@code, 4),
-      (0x10_0000, 4),
-      (0xaa00_0080, 4),
-      (0x719b_3800, 4),
-    ]
-  }
-
-  format = block("fmt ", fields.flat_map(((number, count)) => low_bytes(number, count)))
-  notes: List<u8> = if @notes.is_empty() { [] } else { block("note", @notes) }
-  var sound = List<u8>()
-  for sample in @samples {
-    for at in 0..@bits / 8 { sound.push(u8.wrap(sample >> (8 * at))) }
-  }
-
-  block("RIFF", concat(["WAVE", format, notes, block("data", sound), notes]))
-}
+import ../helpers/sounds { Wav }
 
 // The file is `size` bytes long, and begins with `bytes`. It's given in the smallest windows.
 pub fn layout_in(bytes: [u8], size: Int? = none) -> Layout {
@@ -128,16 +77,4 @@ test "a sound is wrapped as a plain WAV file" {
   layout = layout_in(bytes)
   (before, after) = layout.wrapping()
   expect concat([before, bytes[layout.start..layout.byte_at(layout.frames)], after]) == bytes
-}
-
-// Reads the samples of a file with a plain header.
-pub fn read_wav(bytes: [u8]) -> Wav {
-  bits: Int = bytes.load_le16(34)
-  samples = bytes[44..44 + Int(bytes.load_le32(40))].chunks(bits / 8).map(part => {
-    var number = Int(i8.wrap(part[part.size - 1]))
-    for byte in reverse part[..part.size - 1] { number = number * 256 + byte }
-    number
-  })
-
-  Wav { samples, rate: bytes.load_le32(24), channels: bytes.load_le16(22), bits }
 }

@@ -1,6 +1,5 @@
 import test_tabs { BrowserTab, becomes_true, css, open_blank_tab, open_tab, role, wait }
-import ../rules/meter { buzz, talk, talk_with_click }
-import ../rules/wav { Wav }
+import ../helpers/sounds { Wav, buzz, long_buzz, talk, talk_with_knock }
 import ./curve_panel { drawn_curve }
 import ./paste_dialog { open_with, short_talk }
 
@@ -40,9 +39,6 @@ pub fn open_with_curve(corners: [(Int, Int)], attack: Int = 1) -> BrowserTab {
 
 pub const up_six = [(-80, -74), (-6, 0), (0, 0)]
 
-// It has several pieces, so it takes a while to open or download.
-pub fn long_buzz() -> List<u8> { Wav { samples: buzz(3277, 8000 * 40), rate: 8000 }.bytes() }
-
 fn saved(tab: BrowserTab) -> List<Text?> {
   ["readings", "choice", "setup"].map(key => tab.stored(:local, key))
 }
@@ -79,7 +75,7 @@ test "the threshold can be changed, and is remembered for the same file alone" {
   _ = verdict_on(tab, "talk.wav", talk().bytes())
   expect tab.value("Count as a pause below (dB)") == "-25"
   tab.click("Cancel")
-  _ = verdict_on(tab, "talk.wav", talk_with_click().bytes())
+  _ = verdict_on(tab, "talk.wav", talk_with_knock().bytes())
   expect tab.value("Count as a pause below (dB)") == "-56"
 }
 

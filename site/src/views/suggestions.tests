@@ -1,5 +1,5 @@
 import test_tabs { BrowserTab, css, open_tab }
-import ../rules/meter { talk }
+import ../helpers/sounds { talk }
 import ../viewport { in_view }
 import ./curve_panel { drawn_curve, first_curve }
 import ./paste_dialog { open_dialog_with, open_with }
