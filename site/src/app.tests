@@ -1,5 +1,5 @@
 import test_tabs { BrowserTab, css, open_tab }
-import ./views/paste_dialog { open_with, short_talk }
+import ./helpers/steps { open_with, short_talk, use_readings }
 
 with test_tabs
 
@@ -71,9 +71,7 @@ test "a recording with one voice, or none, says what it can't measure" {
   tab = open_with("-20 Ana")
   expect tab.texts(css("#gap dd, #hiss dd"))
     == ["None", "it takes two speakers", "None", "there are no pauses"]
-  tab.click("Paste readings")
-  tab.type("Readings", "-60 pause")
-  tab.click("Use readings")
+  use_readings(tab, "-60 pause")
   expect tab.has_text(css("#advice"), "Nothing here is marked as speech")
     and tab.count(css(".offer")) == 0
 }

@@ -1,6 +1,6 @@
 // What the page says of a word's beginning, when the readings don't divide its 60 ms.
 import test_tabs { css }
-import ./views/sound_dialog { open_with_curve }
+import ./helpers/steps { open_with_curve, use_readings }
 
 with test_tabs
 
@@ -8,11 +8,8 @@ test "each reading counts for as much of a beginning as it covers" {
   tab = open_with_curve([(-80, -70), (-40, -30), (0, -30)], attack: 10)
   tab.type("Lets go in", "0")
   var found = List<List<Text>>()
-  for step in ["40", "33", "20"] {
-    tab.click("Paste readings")
-    tab.type("Readings", "-2 Ana\n-36 -36 Ben")
-    tab.type("Milliseconds between readings", step)
-    tab.click("Use readings")
+  for step in [40, 33, 20] {
+    use_readings(tab, "-2 Ana\n-36 -36 Ben", step: step)
     found.push(tab.texts(css("#flags tbody tr:has(.swallowed)")))
   }
 

@@ -2,29 +2,15 @@
 import test_tabs { BrowserTab, css, open_tab }
 import ./download { download }
 import ./helpers/sounds { has_knock, is_buzz, talk_with_knock }
-import ./views/sound_dialog { open_with_curve, up_six, use_file }
+import ./helpers/steps { open_with_caught_knock, open_with_curve, up_six, up_twelve, use_readings }
 import ./views/takeaway { downloaded_rows }
 
 with test_tabs
 
-const up_twelve = [(-80, -68), (-12, 0), (0, 0)]
-
-// It starts from settings that were saved before there was a switch, and reacts in 10 ms.
-pub fn open_knock(corners: [(Int, Int)]) -> BrowserTab {
-  tab = open_with_curve(corners, attack: 10)
-  use_file(tab, "knock.wav", talk_with_knock().bytes())
-  expect not tab.is_checked("Catch peaks")
-  tab.click("Catch peaks")
-  tab
-}
-
-// The readings are 100 ms apart.
-fn open_pasted(readings: Str) -> BrowserTab {
+// The curve gives 6 dB, and the readings are 100 ms apart.
+fn open_catching(readings: Str) -> BrowserTab {
   tab = open_with_curve(up_six, attack: 10)
-  tab.click("Paste readings")
-  tab.paste("Readings", readings)
-  tab.type("Milliseconds between readings", "100")
-  tab.click("Use readings")
+  use_readings(tab, readings, step: 100)
   tab.click("Catch peaks")
   tab
 }
@@ -43,7 +29,7 @@ fn levels_after(tab: BrowserTab) -> List<Text> {
 }
 
 test "a knock is caught at the ceiling, and the voices keep their gain" {
-  tab = open_knock(up_six)
+  tab = open_with_caught_knock(up_six)
   expect caught(tab) == "1 reading caught, losing 6.0 dB."
   expect score(tab, "peak") == "−6.0 dB" and has_no_flags(tab)
   expect tab.attribute(css("path.peaks"), "d")
@@ -60,7 +46,7 @@ test "a knock is caught at the ceiling, and the voices keep their gain" {
 }
 
 test "a knock that would clip is caught, so that no sample is held" {
-  tab = open_knock(up_twelve)
+  tab = open_with_caught_knock(up_twelve)
   expect caught(tab) == "1 reading caught, losing 12.0 dB."
   samples = download(tab).samples
   expect samples[96_000] == 16_421 and is_buzz(samples[..48_000], 13_045)
@@ -71,7 +57,7 @@ test "a knock that would clip is caught, so that no sample is held" {
 }
 
 test "a lower ceiling catches a whole voice too" {
-  tab = open_knock(up_twelve)
+  tab = open_with_caught_knock(up_twelve)
   tab.type("Ceiling", "-12")
   tab.press("enter")
   expect caught(tab) == "51 readings caught, losing up to 18.0 dB."
@@ -81,7 +67,7 @@ test "a lower ceiling catches a whole voice too" {
 }
 
 test "a pasted reading is caught if it's over the ceiling, and not if it's exactly at it" {
-  tab = open_pasted("-20 -8 -12 Ana\n-32 Ben")
+  tab = open_catching("-20 -8 -12 Ana\n-32 Ben")
   expect caught(tab) == "1 reading caught, losing 4.0 dB." and score(tab, "gap") == "17.3 dB"
   expect levels_after(tab) == ["-14.00", "-6.00", "-6.00", "-26.00"]
   tab.click("Catch peaks")
@@ -90,14 +76,14 @@ test "a pasted reading is caught if it's over the ceiling, and not if it's exact
 }
 
 test "a beginning that's caught isn't swallowed" {
-  tab = open_pasted("-62 pause\n-7 -20 -20 Ana")
+  tab = open_catching("-62 pause\n-7 -20 -20 Ana")
   expect levels_after(tab) == ["-56.00", "-6.00", "-14.00", "-14.00"]
   expect caught(tab) == "1 reading caught, losing 5.0 dB."
   expect score(tab, "swallowed") == "0" and has_no_flags(tab)
 }
 
 test "the least loss doesn't read as none" {
-  expect caught(open_pasted("-11.99 Ana")) == "1 reading caught, losing 0.1 dB."
+  expect caught(open_catching("-11.99 Ana")) == "1 reading caught, losing 0.1 dB."
 }
 
 test "a made-up conversation's peaks are caught, and its swallowed beginnings stay as they were" {
@@ -113,7 +99,7 @@ test "a made-up conversation's peaks are caught, and its swallowed beginnings st
 }
 
 test "a straight curve catches nothing, and the page says so and flags the peak" {
-  tab = open_pasted("-20 -2 Ana")
+  tab = open_catching("-20 -2 Ana")
   tab.click("Straighten")
   expect caught(tab) == "No readings caught. A straight curve changes nothing."
   expect levels_after(tab) == ["-20.00", "-2.00"] and tab.count(css(".pin.peak")) == 1
@@ -125,7 +111,7 @@ fn offers_and_advice(tab: BrowserTab) -> (List<Text>, List<Text?>) {
 }
 
 test "the switch changes no suggestion or advice, and a suggestion leaves it on" {
-  tab = open_knock(up_six)
+  tab = open_with_caught_knock(up_six)
   offered = offers_and_advice(tab)
   tab.click("Catch peaks")
   expect offers_and_advice(tab) == offered
@@ -144,7 +130,7 @@ fn last_line_copied(tab: BrowserTab) -> Text {
 }
 
 test "the switch is a step for Undo, is copied with the settings, and is there after a reload" {
-  tab = open_knock(up_six)
+  tab = open_with_caught_knock(up_six)
   expect last_line_copied(tab) == "Catch peaks at -6.0 dB"
   if each(false, true) { tab.click("Undo") } else { tab.press_in("Catch peaks", "ctrl+z") }
   expect not tab.is_checked("Catch peaks") and score(tab, "peak") == "0.0 dB"
@@ -155,7 +141,7 @@ test "the switch is a step for Undo, is copied with the settings, and is there a
 }
 
 test "the panel keeps its height whatever it says, so that a drag beside it isn't thrown off" {
-  tab = open_pasted("-1 Ana\n".repeat(1200))
+  tab = open_catching("-1 Ana\n".repeat(1200))
   tab.resize(each(320, 1000, 1500), 1000)
   expect caught(tab) == "1,200 readings caught, losing up to 6.0 dB."
   height = tab.bounding_box(css("#timing")).height
@@ -169,7 +155,7 @@ test "the panel keeps its height whatever it says, so that a drag beside it isn'
 }
 
 test "a knock is caught under a ceiling that's typed between two half decibels" {
-  tab = open_knock(up_twelve)
+  tab = open_with_caught_knock(up_twelve)
   tab.type("Ceiling", "-0.1")
   tab.press("enter")
   expect (download(tab).samples[96_000] - 30_932).abs() <= 1 and tab.value("Ceiling") == "-0.5"

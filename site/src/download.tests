@@ -4,7 +4,7 @@ import test_tabs { BrowserTab, becomes_true, css, open_tab, wait }
 import ./helpers/sounds {
   Wav, is_buzz, is_talk, left_only, long_buzz, read_wav, talk, talk_with_knock,
 }
-import ./views/sound_dialog { open_with_curve, up_six, use_file, verdict_on }
+import ./helpers/steps { open_with_curve, up_six, up_twelve, use_file, verdict_on }
 
 with test_tabs
 
@@ -47,7 +47,7 @@ test "no suggestion's download has a sample over the ceiling" {
 }
 
 test "a sample that would pass full scale is held there, and the page says so" {
-  tab = open_with_curve([(-80, -68), (-12, 0), (0, 0)])
+  tab = open_with_curve(up_twelve)
   use_file(tab, "knock.wav", talk_with_knock().bytes())
   samples = download(tab).samples
   expect is_buzz(samples[..48_000], 13_046) and samples[96_000] == 32_767

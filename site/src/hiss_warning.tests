@@ -2,8 +2,7 @@
 import random
 import test_tabs { BrowserTab, css, open_tab }
 import ./helpers/sounds { Wav, buzz, talk }
-import ./views/paste_dialog { open_dialog_with }
-import ./views/sound_dialog { verdict_on }
+import ./helpers/steps { paste_readings, verdict_on }
 
 with test_tabs
 
@@ -47,7 +46,8 @@ test "a guest's noisier room is warned of, and the readings can still be accepte
 const borderline = "-70 -70 -20 -20 -50 -50 -50 -50 -20 -20 -70 -70"
 
 test "bare levels are warned of from exactly 0.4 s at exactly -50 dB, and named ones never" {
-  tab = open_dialog_with(borderline)
+  tab = open_tab("/")
+  paste_readings(tab, borderline, step: 100)
   expect tab.value(threshold) == "-64" and warnings(tab) == [warning("0:00.40", "−50.0")]
   for readings in [
     "-70 -70 -20 -20 -50 -50 -50 -20 -20 -70 -70",
@@ -66,7 +66,8 @@ test "bare levels are warned of from exactly 0.4 s at exactly -50 dB, and named 
 
 // Enter accepts the readings, so a warning that waited for it would never be seen.
 test "the warning follows a threshold that's still being typed" {
-  tab = open_dialog_with(borderline)
+  tab = open_tab("/")
+  paste_readings(tab, borderline, step: 100)
   tab.type(threshold, "-49.05")
   expect tab.value(threshold) == "-49.05" and warnings(tab).is_empty()
   tab.type(threshold, "-130")
@@ -100,7 +101,8 @@ fn warnings_due(decibels: [Int], times: [Int], pause_below: Int) -> List<Text> {
 
 test "whatever the levels, times and threshold, the longest quiet run of speech is warned of" {
   set_time_limit(120s)
-  tab = open_dialog_with(borderline)
+  tab = open_tab("/")
+  paste_readings(tab, borderline, step: 100)
   var rng = random.new(1), warned = 0
   for _ in 0..40 {
     var decibels = List<Int>()

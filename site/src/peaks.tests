@@ -1,19 +1,19 @@
 // With a sound file, the ceiling goes by each reading's peak.
 import test_tabs { BrowserTab, css }
 import ./helpers/sounds { left_only, talk, talk_with_knock }
-import ./views/sound_dialog { open_with_curve, up_six, use_file }
+import ./helpers/steps { open_with_curve, up_six, use_file, use_readings }
 import ./views/takeaway { downloaded_rows }
 
 with test_tabs
 
-fn open_uncaught_knock() -> BrowserTab {
+fn open_with_knock() -> BrowserTab {
   tab = open_with_curve(up_six)
   use_file(tab, "knock.wav", talk_with_knock().bytes())
   tab
 }
 
 test "one loud sample is the highest peak, and is flagged, plotted and advised on" {
-  tab = open_uncaught_knock()
+  tab = open_with_knock()
   expect tab.texts(css("#peak dd")) == ["0.0 dB", "6.0 dB over your ceiling"]
   expect tab.texts(css("#flags tbody tr:has(button)"))
     == ["0:01.50 Over the ceiling A word from Quieter voice goes 6.0 dB over your ceiling"]
@@ -35,7 +35,7 @@ test "a peak on one channel stands over the level of both" {
 }
 
 test "a reload keeps the file's name, the figures, the flags and the suggestions" {
-  tab = open_uncaught_knock()
+  tab = open_with_knock()
   shown = css("option:checked, .scores dd, #flags tbody tr, .offer, #advice")
   at_first = tab.texts(shown)
   tab.reload()
@@ -43,12 +43,10 @@ test "a reload keeps the file's name, the figures, the flags and the suggestions
 }
 
 test "pasted readings take a file's place, and have no peaks of their own" {
-  tab = open_uncaught_knock()
+  tab = open_with_knock()
   use_file(tab, "talk.wav", talk().bytes())
   expect tab.is_visible("Download sound")
-  tab.click("Paste readings")
-  tab.paste("Readings", "-20 Ana\n-32 Ben")
-  tab.click("Use readings")
+  use_readings(tab, "-20 Ana\n-32 Ben")
   expect tab.texts(css("#peak dd"))[0] == "−14.0 dB" and tab.count(css(".peaks")) == 0
   expect tab.texts(css("option:checked")) == ["Your readings"]
   expect not tab.is_visible("Download sound") and tab.count(css("#reopen")) == 0

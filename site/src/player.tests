@@ -1,12 +1,12 @@
 import test_tabs { css, open_tab, wait }
-import ./catching { open_knock }
 import ./download { download }
 import ./helpers/sounds {
   Wav, buzz, has_knock, is_buzz, is_talk, left_only, read_wav, talk, talk_with_knock,
 }
+import ./helpers/steps {
+  open_with, open_with_caught_knock, open_with_curve, up_six, use_file, use_readings,
+}
 import ./rules/wav { Format }
-import ./views/paste_dialog { open_with }
-import ./views/sound_dialog { open_with_curve, up_six, use_file }
 
 with test_tabs
 
@@ -49,9 +49,7 @@ test "what's heard follows the switch and the curve, and goes round until it's s
 
 test "a caught reading is hummed at the ceiling" with Loudspeaker = QuietLoudspeaker {} {
   tab = open_with_curve(up_six)
-  tab.click("Paste readings")
-  tab.paste("Readings", "-8 -8 Ana")
-  tab.click("Use readings")
+  use_readings(tab, "-8 -8 Ana")
   tab.click("Listen")
   wait(100ms)
   expect last_heard().starts_with("-2 ")
@@ -116,7 +114,7 @@ test "Before is the file's own sound, and After is leveled" with Deck = QuietDec
 }
 
 test "After has the knock caught, as it's downloaded, and Before doesn't" with Deck = QuietDeck {} {
-  tab = open_knock(up_six)
+  tab = open_with_caught_knock(up_six)
   downloaded = download(tab).samples
   tab.click("Listen")
   wait(100ms)
@@ -193,9 +191,7 @@ test "only the file whose readings are showing is played, and otherwise it hums"
     tab.reload()
     tab.click("Listen")
   } else {
-    tab.click("Paste readings")
-    tab.paste("Readings", "-32 Ben")
-    tab.click("Use readings")
+    use_readings(tab, "-32 Ben")
   }
 
   count = Deck.play.calls.size

@@ -1,7 +1,7 @@
 // What the page makes of the silence that a call or a noise gate leaves inside a speaker's turn.
-import test_tabs { BrowserTab, css }
+import test_tabs { BrowserTab, css, open_tab }
+import ./helpers/steps { open_with, paste_readings }
 import ./views/curve_panel { drawn_curve }
-import ./views/paste_dialog { open_dialog_with }
 import ./views/suggestions { number_in }
 import ./views/takeaway { downloaded_rows }
 
@@ -25,7 +25,12 @@ fn draw_line(tab: BrowserTab, left: Str, right: Str) {
 }
 
 test "a moment of silence doesn't make the loudest speaker the quiet one" {
-  tab = open_dialog_with("-20 -20 -20 -inf -20 Ana\n-62 -62 -62 -62 pause\n-32 -32 -32 -32 -32 Ben")
+  tab = open_tab("/")
+  paste_readings(
+    tab,
+    "-20 -20 -20 -inf -20 Ana\n-62 -62 -62 -62 pause\n-32 -32 -32 -32 -32 Ben",
+    step: 100,
+  )
   expect tab.texts(css(".verdict li"))
     == ["Ana at −20.0 dB", "Ben at −32.0 dB", "Pauses at −62.0 dB"]
   tab.click("Use readings")
@@ -42,15 +47,15 @@ test "a moment of silence doesn't make the loudest speaker the quiet one" {
 
 test "a reading is silent below -80 dB, and not at it" {
   (second, average) = each(("-80", "−50.0"), ("-80.01", "−20.0"), ("-96", "−20.0"))
-  tab = open_dialog_with("-20 {second} Ana")
+  tab = open_tab("/")
+  paste_readings(tab, "-20 {second} Ana", step: 100)
   expect tab.texts(css(".verdict li")) == ["Ana at {average} dB"]
   tab.click("Use readings")
   expect tab.texts(css("#speakers tbody td:nth-child(2)")) == [average]
 }
 
 test "a silent reading is still left out once the curve has lifted it over -80 dB" {
-  tab = open_dialog_with("-20 -85 Ana")
-  tab.click("Use readings")
+  tab = open_with("-20 -85 Ana", step: 100)
   draw_line(tab, "-70", "0")
   tab.click("Add point")
   for (field, level) in [("In", "-10"), ("Out", "0")] {
@@ -64,8 +69,7 @@ test "a silent reading is still left out once the curve has lifted it over -80 d
 }
 
 test "silence in a pause still counts in its average, and is flagged if it's lifted too far" {
-  tab = open_dialog_with("-20 -20 Ana\n-inf -inf pause")
-  tab.click("Use readings")
+  tab = open_with("-20 -20 Ana\n-inf -inf pause", step: 100)
   draw_line(tab, "-20", "0")
   tab.type("Reacts in", "0")
   tab.type("Lets go in", "0")
@@ -81,7 +85,8 @@ test "silence in a pause still counts in its average, and is flagged if it's lif
 const with_silent_guest = "-20 -20 Ana\n-62 -62 pause\n-32 -32 Ben\n-inf -inf Cy"
 
 test "a speaker with only silent readings is listed as silent, and has no part in the gap" {
-  tab = open_dialog_with(with_silent_guest)
+  tab = open_tab("/")
+  paste_readings(tab, with_silent_guest, step: 100)
   expect tab.texts(css(".verdict li"))
     == ["Ana at −20.0 dB", "Ben at −32.0 dB", "Cy is silent", "Pauses at −62.0 dB"]
   tab.click("Use readings")
@@ -91,22 +96,21 @@ test "a speaker with only silent readings is listed as silent, and has no part i
 }
 
 test "the averages sort by level, with a silent speaker among them" {
-  tab = open_dialog_with(with_silent_guest)
-  tab.click("Use readings")
+  tab = open_with(with_silent_guest, step: 100)
   tab.click(css("#speakers th button", text: "Before"))
   expect tab.texts(css("#speakers tbody .tagged")) == ["Pauses", "Ben", "Ana", "Cy"]
 }
 
 test "if every speaker is silent, there's no gap and no suggestion, and the page says why" {
-  tab = open_dialog_with(each("-inf -inf Cy", "-100 Ana\n-15 pause\n-120 Ben"))
-  tab.click("Use readings")
+  tab = open_with(each("-inf -inf Cy", "-100 Ana\n-15 pause\n-120 Ben"), step: 100)
   expect tab.texts(css("#gap .figure")) == ["None"] and tab.count(css(".offer")) == 0
   expect tab.texts(css("#advice"))
     == ["Every speaker is silent, so nobody can be heard and there's nothing to even out."]
 }
 
 test "a guessed voice with no readings at all isn't listed as silent" {
-  tab = open_dialog_with("-60 -62")
+  tab = open_tab("/")
+  paste_readings(tab, "-60 -62", step: 100)
   tab.type("Count as a pause below (dB)", "-10")
   tab.press("tab")
   expect tab.texts(css(".verdict li")) == ["Pauses at −61.0 dB"]
@@ -116,8 +120,7 @@ test "a guessed voice with no readings at all isn't listed as silent" {
 }
 
 test "a silent reading that's lifted over the ceiling is flagged" {
-  tab = open_dialog_with("-81 Cy")
-  tab.click("Use readings")
+  tab = open_with("-81 Cy", step: 100)
   draw_line(tab, "0", "0")
   expect tab.texts(css("#peak dd")) == ["−1.0 dB", "5.0 dB over your ceiling"]
   expect tab.count(css(".pin.peak")) == 1 and averages(tab) == ["Cy silent silent"]

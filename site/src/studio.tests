@@ -1,6 +1,6 @@
 import test_tabs { BrowserTab, css, open_blank_tab, open_tab }
-import ./views/curve_panel { drawn_curve, first_curve, move_to, take_hold }
-import ./views/paste_dialog { open_with, short_talk }
+import ./helpers/steps { move_to, open_with, short_talk, take_hold, use_readings }
+import ./views/curve_panel { drawn_curve, first_curve }
 
 with test_tabs
 
@@ -73,9 +73,7 @@ test "the page still works when nothing can be saved" {
   tab = open_tab("/")
   tab.set_storage_full(true)
   tab.click("Straighten")
-  tab.click("Paste readings")
-  tab.paste("Readings", short_talk)
-  tab.click("Use readings")
+  use_readings(tab, short_talk)
   expect drawn_curve(tab) == straight and tab.has_text(css(".legend"), "Ben")
 }
 

@@ -1,8 +1,8 @@
 // Every part of the page that gives a time gives the one that was pasted.
 import csv
 import test_tabs { BrowserTab, css, wait }
+import ./helpers/steps { open_with }
 import ./viewport { in_view, spoken_ends }
-import ./views/paste_dialog { open_with }
 
 with test_tabs
 
@@ -11,12 +11,6 @@ fn with_shout(count: Size, shout: Int, time_on: fn(Int) -> Text) -> Text {
   List
     .filled_by(count, line => time_on(line) + if line == shout { " -2 Ben" } else { " -20 Ana" })
     .join("\n")
-}
-
-fn open_straight(readings: Str) -> BrowserTab {
-  tab = open_with(readings)
-  tab.click("Straighten")
-  tab
 }
 
 fn description(tab: BrowserTab) -> Text {
@@ -48,9 +42,8 @@ fn reading_at_tick(tab: BrowserTab, label: Str) -> F64 {
 
 test "a reading for every 1,024 samples keeps its time, after a reload too" {
   set_time_limit(120s)
-  tab = open_straight(
-    with_shout(28_125, 27_000, line => (F64(line) * 1024.0 / 48_000.0).to_fixed(6))
-  )
+  tab = open_with(with_shout(28_125, 27_000, line => (F64(line) * 1024.0 / 48_000.0).to_fixed(6)))
+  tab.click("Straighten")
   for _ in 0..2 {
     expect description(tab) == "28,125 readings, lasting 10:00.00"
     expect_one_flag(tab, "9:36.00")
@@ -67,7 +60,8 @@ test "a reading for every 1,024 samples keeps its time, after a reload too" {
 
 test "thirty readings a second keep their times" {
   set_time_limit(120s)
-  tab = open_straight(with_shout(36_000, 35_100, line => (F64(line) / 30.0).to_fixed(3)))
+  tab = open_with(with_shout(36_000, 35_100, line => (F64(line) / 30.0).to_fixed(3)))
+  tab.click("Straighten")
   expect description(tab) == "36,000 readings, lasting 20:00.00"
   expect_one_flag(tab, "19:30.00")
   expect downloaded_row(tab, 35_999) == "1199.967,Ana,-20.00,-20.00"
@@ -75,7 +69,8 @@ test "thirty readings a second keep their times" {
 
 test "times are counted from the first reading" {
   set_time_limit(120s)
-  tab = open_straight(with_shout(24_000, 20_000, line => (120.0 + F64(line) * 0.0125).to_fixed(4)))
+  tab = open_with(with_shout(24_000, 20_000, line => (120.0 + F64(line) * 0.0125).to_fixed(4)))
+  tab.click("Straighten")
   expect description(tab) == "24,000 readings, lasting 5:00.00"
   expect_one_flag(tab, "4:10.00")
 }
@@ -86,7 +81,8 @@ const uneven_talk = with_shout(2001, 1000, line => {
 })
 
 test "times that are only roughly even are kept on the axis, in the zoom and under the pointer" {
-  tab = open_straight(uneven_talk)
+  tab = open_with(uneven_talk)
+  tab.click("Straighten")
   expect description(tab) == "2,001 readings, lasting 3:20.10"
   expect_one_flag(tab, "1:20.00")
   expect (reading_at_tick(tab, "1:00"), reading_at_tick(tab, "2:00")) == (750.0, 1333.0)
@@ -99,7 +95,8 @@ test "times that are only roughly even are kept on the axis, in the zoom and und
 }
 
 test "however the view or the recording changes, the zoom's ends are spoken as their times" {
-  tab = open_straight(uneven_talk)
+  tab = open_with(uneven_talk)
+  tab.click("Straighten")
   expect spoken_ends(tab) == ["0:00.00", "3:20.10"]
   tab.click("Show 1:20.00")
   expect spoken_ends(tab) == ["1:19.04", "1:21.08"]
@@ -114,7 +111,8 @@ test "however the view or the recording changes, the zoom's ends are spoken as t
 }
 
 test "listening goes at the pace of the times" {
-  tab = open_straight(uneven_talk)
+  tab = open_with(uneven_talk)
+  tab.click("Straighten")
   tab.type("Start of the view", "990")
   tab.click("Listen")
   wait(2060ms)
@@ -122,13 +120,15 @@ test "listening goes at the pace of the times" {
 }
 
 test "ten readings a second keep their times" {
-  tab = open_straight(with_shout(6000, 5760, line => (F64(line) / 10.0).to_fixed(1)))
+  tab = open_with(with_shout(6000, 5760, line => (F64(line) / 10.0).to_fixed(1)))
+  tab.click("Straighten")
   expect description(tab) == "6,000 readings, lasting 10:00.00"
   expect_one_flag(tab, "9:36.00")
 }
 
 test "readings that were saved earlier get their times" {
-  tab = open_straight("-20 Ana")
+  tab = open_with("-20 Ana")
+  tab.click("Straighten")
   tab.store(:local, "readings", `{"text":"5 -20 Ana\n5.3 -2 Ben\n6 -20 Ana","step":50}`)
   tab.reload()
   expect_one_flag(tab, "0:00.30")

@@ -1,5 +1,5 @@
 import test_tabs { BrowserTab, css, role }
-import ./views/paste_dialog { open_dialog_with, open_with, short_talk }
+import ./helpers/steps { open_with, short_talk, use_readings }
 
 with test_tabs
 
@@ -20,9 +20,7 @@ test "a flag's pin zooms in on it, and a new recording starts with all of it in 
   tab.click("Show all")
   expect in_view(tab) == (0, 200)
   tab.click("Swelling hiss at 0:05.00")
-  tab.click("Paste readings")
-  tab.type("Readings", short_talk)
-  tab.click("Use readings")
+  use_readings(tab, short_talk)
   expect in_view(tab) == (0, 8) and tab.texts(css(".caption")) == ["Ana", "Ben"]
 }
 
@@ -137,8 +135,7 @@ pub fn spoken_ends(tab: BrowserTab) -> List<Text> {
 }
 
 test "a screen reader gives the zoom's ends as times" {
-  tab = open_dialog_with("-20 Ana\n".repeat(6000))
-  tab.click("Use readings")
+  tab = open_with("-20 Ana\n".repeat(6000), step: 100)
   expect spoken_ends(tab) == ["0:00.00", "10:00.00"]
   tab.press_in("Start of the view", "right")
   tab.type("End of the view", "655")

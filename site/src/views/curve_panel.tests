@@ -1,16 +1,7 @@
 import test_tabs { BrowserTab, css, open_tab }
+import ../helpers/steps { move_to, take_hold }
 
 with test_tabs
-
-// The graph has four units to a decibel, and 0 dB in and out is at (360, 10).
-pub fn move_to(tab: BrowserTab, input: F64, output: F64) {
-  tab.point_at(css("#curve-graph"), 360.0 + 4.0 * input, 10.0 - 4.0 * output)
-}
-
-pub fn take_hold(tab: BrowserTab, input: F64, output: F64) {
-  move_to(tab, input, output)
-  tab.pointer_down()
-}
 
 // The curve as it's drawn, as each point's decibels in and out.
 pub fn drawn_curve(tab: BrowserTab) -> Text {

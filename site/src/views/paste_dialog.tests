@@ -1,36 +1,7 @@
 import test_tabs { BrowserTab, css, open_tab, role }
+import ../helpers/steps { open_with, paste_readings, short_talk }
 
 with test_tabs
-
-// Ana averages -16 dB and peaks at -4, Ben averages -36 dB, and the readings are 100 ms apart.
-pub const short_talk = """
-  seconds,level,who
-  0.0,-60,pause
-  0.1,-20,Ana
-  0.2,-24,Ana
-  0.3,-4,Ana
-  0.4,-64,pause
-  0.5,-40,Ben
-  0.6,-32,Ben
-  0.7,-62,pause
-  """
-
-pub fn open_with(readings: Str) -> BrowserTab {
-  tab = open_tab("/")
-  tab.click("Paste readings")
-  tab.paste("Readings", readings)
-  tab.click("Use readings")
-  tab
-}
-
-// Leaves the dialog open, with the readings 100 ms apart.
-pub fn open_dialog_with(readings: Str) -> BrowserTab {
-  tab = open_tab("/")
-  tab.click("Paste readings")
-  tab.paste("Readings", readings)
-  tab.type("Milliseconds between readings", "100")
-  tab
-}
 
 test "pasted readings are described, used, and still there after a look at another conversation" {
   tab = open_tab("/")
@@ -60,9 +31,7 @@ test "a mistake is pointed out, and canceling leaves the earlier readings" {
 
 test "bare levels get a step and a threshold, which can be changed" {
   tab = open_tab("/")
-  tab.click("Paste readings")
-  tab.paste("Readings", "-60 -20 -22 -60 -50 -60 -36 -38")
-  tab.type("Milliseconds between readings", "500")
+  paste_readings(tab, "-60 -20 -22 -60 -50 -60 -36 -38", step: 500)
   expect tab.value("Count as a pause below (dB)") == "-54"
   tab.type("Count as a pause below (dB)", "-45")
   tab.press("tab")

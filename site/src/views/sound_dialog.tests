@@ -1,43 +1,9 @@
 import test_tabs { BrowserTab, becomes_true, css, open_blank_tab, open_tab, role, wait }
 import ../helpers/sounds { Wav, buzz, long_buzz, talk, talk_with_knock }
+import ../helpers/steps { drop_file, open_with, short_talk, verdict_on }
 import ./curve_panel { drawn_curve }
-import ./paste_dialog { open_with, short_talk }
 
 with test_tabs
-
-pub fn drop_file(tab: BrowserTab, name: Str, bytes: [u8]) {
-  tab.add_file(name, "audio/wav", bytes)
-  tab.drop_files(css("h1"), [name])
-}
-
-// Leaves the dialog open, and returns what it says.
-pub fn verdict_on(tab: BrowserTab, name: Str, bytes: [u8]) -> List<Text> {
-  drop_file(tab, name, bytes)
-  expect becomes_true(10s, () => tab.count(css(".verdict p")) == 1)
-  tab.texts(css(".verdict p, .verdict li"))
-}
-
-pub fn use_file(tab: BrowserTab, name: Str, bytes: [u8]) {
-  _ = verdict_on(tab, name, bytes)
-  tab.click("Use readings")
-}
-
-// The curve's points are in decibels, and the attack is in milliseconds.
-pub fn open_with_curve(corners: [(Int, Int)], attack: Int = 1) -> BrowserTab {
-  points = corners.map(((input, output)) => "\{\"input\":{input * 100},\"output\":{output * 100}}")
-  setup = `{"settings":{"curve":{"points":[POINTS]},"timing":{"attack":ATTACK,"release":500}},`
-    + `"limits":{"ceiling":-600,"noise":-5000}}`
-  tab = open_blank_tab()
-  tab.store(
-    :local,
-    "setup",
-    setup.replace("POINTS", points.join(",")).replace("ATTACK", "{attack}"),
-  )
-  tab.visit("/")
-  tab
-}
-
-pub const up_six = [(-80, -74), (-6, 0), (0, 0)]
 
 fn saved(tab: BrowserTab) -> List<Text?> {
   ["readings", "choice", "setup"].map(key => tab.stored(:local, key))

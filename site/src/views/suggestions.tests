@@ -1,9 +1,8 @@
 import test_tabs { BrowserTab, css, open_tab }
 import ../helpers/sounds { talk }
+import ../helpers/steps { open_with, verdict_on }
 import ../viewport { in_view }
 import ./curve_panel { drawn_curve, first_curve }
-import ./paste_dialog { open_dialog_with, open_with }
-import ./sound_dialog { verdict_on }
 
 with test_tabs
 
@@ -127,17 +126,11 @@ fn talk_with(cough: Str) -> Text {
   "-20 -20 -20 -20 -20 Ana\n-62 -62 {cough} -62 pause\n-32 -32 -32 -32 -32 Ben"
 }
 
-fn open_talk(readings: Str) -> BrowserTab {
-  tab = open_dialog_with(readings)
-  tab.click("Use readings")
-  tab
-}
-
 const raise_noise_limit =
   "Each stays within both limits. Raise your noise limit and the voices can be louder."
 
 test "the advice gives a cough's time and level, whether or not any settings are found" {
-  tab = open_talk(talk_with("-15"))
+  tab = open_with(talk_with("-15"), step: 100)
   expect tab.texts(css(".offer")) == [
     "Gentle Gap 6.0 dB Voices at −55.5 dB",
     "Balanced Gap 3.2 dB Voices at −52.9 dB",
@@ -152,7 +145,7 @@ test "the advice gives a cough's time and level, whether or not any settings are
 }
 
 test "the advice gives no time unless the noise limit is in the way" {
-  expect open_talk(talk_with("-62")).texts(css("#advice"))
+  expect open_with(talk_with("-62"), step: 100).texts(css("#advice"))
     == ["Each keeps every peak within your ceiling, and every pause within your noise limit."]
 }
 
@@ -162,7 +155,7 @@ test "the advice gives no time when it's only about the ceiling" {
 }
 
 test "of two equal coughs, the advice gives the earlier" {
-  expect open_talk(talk_with("-30") + "\n-62 -30 -62 pause").texts(css("#advice"))
+  expect open_with(talk_with("-30") + "\n-62 -30 -62 pause", step: 100).texts(css("#advice"))
     == [raise_noise_limit + noise_note("0:00.70", "−30.0")]
 }
 
@@ -174,7 +167,7 @@ test "one cough in ten minutes is shown by a click or a key, and no setting chan
     + "-62 pause\n".repeat(5)
   var lines = exchange.repeat(200).lines()
   lines[3012] = "-15 pause"
-  tab = open_talk(lines.join("\n"))
+  tab = open_with(lines.join("\n"), step: 100)
   expect tab.texts(css("#advice")) == [raise_noise_limit + noise_note("5:01.20", "−15.0")]
 
   time = "Show the noise at 5:01.20"

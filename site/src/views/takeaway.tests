@@ -1,6 +1,6 @@
 import csv
 import test_tabs { BrowserTab, open_tab }
-import ./paste_dialog { open_with }
+import ../helpers/steps { open_with }
 
 with test_tabs
 

@@ -1,25 +1,14 @@
 import random
 import test_tabs { BoundingBox, BrowserTab, css, open_tab }
+import ../helpers/steps { open_with }
 import ../rules/compressor
 import ../rules/flags { Fault, Flag, find_flags }
 import ../rules/measure { Limits }
 import ../rules/paste { Paste }
 import ../rules/setup { first_guess }
 import ../viewport { in_view }
-import ./paste_dialog { open_with }
 
 with test_tabs
-
-// The readings are 100 ms apart, and go through a straight curve.
-fn open_straight(readings: Str) -> BrowserTab {
-  tab = open_tab("/")
-  tab.click("Straighten")
-  tab.click("Paste readings")
-  tab.paste("Readings", readings)
-  tab.type("Milliseconds between readings", "100")
-  tab.click("Use readings")
-  tab
-}
 
 fn icons_apart(tab: BrowserTab) -> List<BoundingBox> {
   icons = tab.bounding_boxes(css(".pin svg"))
@@ -33,7 +22,8 @@ fn exchange(bens_last: Int) -> Text {
 }
 
 test "with hiss in every pause, the icons go along the whole plot and none covers another" {
-  tab = open_straight(exchange(-30).repeat(100))
+  tab = open_with(exchange(-30).repeat(100), step: 100)
+  tab.click("Straighten")
   tab.resize(each(1440, 390), 900)
   expect tab.texts(css("#flags header .hint")) == ["200 to check"]
   expect tab.texts(css("#flags tbody button"))[0] == "0:02.50"
@@ -48,7 +38,8 @@ test "with hiss in every pause, the icons go along the whole plot and none cover
 }
 
 test "one shout among the hiss has its own icon, and zooming in brings back the hiss beside it" {
-  tab = open_straight(exchange(-30).repeat(49) + exchange(-2) + exchange(-30).repeat(50))
+  tab = open_with(exchange(-30).repeat(49) + exchange(-2) + exchange(-30).repeat(50), step: 100)
+  tab.click("Straighten")
   tab.resize(each(1440, 390), 900)
   expect tab.texts(css("#flags header .hint")) == ["201 to check"]
   _ = icons_apart(tab)
