@@ -1,9 +1,8 @@
 // What "Catch peaks" does to the page.
 import test_tabs { BrowserTab, css, open_tab }
-import ./download { download }
+import ./helpers/results { downloaded_rows, downloaded_sound, levels_after, score }
 import ./helpers/sounds { has_knock, is_buzz, talk_with_knock }
 import ./helpers/steps { open_with_caught_knock, open_with_curve, up_six, up_twelve, use_readings }
-import ./views/takeaway { downloaded_rows }
 
 with test_tabs
 
@@ -16,16 +15,10 @@ fn open_catching(readings: Str) -> BrowserTab {
 }
 
 fn caught(tab: BrowserTab) -> Text { tab.texts(css("#caught"))[0] }
-fn score(tab: BrowserTab, name: Str) -> Text { tab.texts(css("#{name} .figure"))[0] }
 
 fn has_no_flags(tab: BrowserTab) -> Bool {
   tab.is_visible("No word is swallowed, and nothing goes over your limits.")
     and tab.count(css(".pin")) == 0
-}
-
-fn levels_after(tab: BrowserTab) -> List<Text> {
-  tab.click("Download levels")
-  downloaded_rows(tab)[1..].map(row => Text(row.cut_last(',').1 else panic("a row has cells")))
 }
 
 test "a knock is caught at the ceiling, and the voices keep their gain" {
@@ -35,9 +28,8 @@ test "a knock is caught at the ceiling, and the voices keep their gain" {
   expect tab.attribute(css("path.peaks"), "d")
     == "M0 13.99H50V56H75V26H100V6H101V26H125V56H150V80H0Z"
   expect tab.attribute(css(".applied"), "d") == "M0 -6H100V-0.02H101V-6H150V0H0Z"
-  tab.click("Download levels")
   expect downloaded_rows(tab)[101] == "2.000,Quieter voice,-30.50,-30.48"
-  samples = download(tab).samples
+  samples = downloaded_sound(tab).samples
   expect has_knock(samples, 16_421, 824) and is_buzz(samples[..48_000], 6538)
 
   // The glides are outside the knock's reading, and take 5 ms.
@@ -48,11 +40,11 @@ test "a knock is caught at the ceiling, and the voices keep their gain" {
 test "a knock that would clip is caught, so that no sample is held" {
   tab = open_with_caught_knock(up_twelve)
   expect caught(tab) == "1 reading caught, losing 12.0 dB."
-  samples = download(tab).samples
+  samples = downloaded_sound(tab).samples
   expect samples[96_000] == 16_421 and is_buzz(samples[..48_000], 13_045)
   expect tab.texts(css("#outcome")) == ["Downloaded knock-leveled.wav."]
   tab.click("Catch peaks")
-  expect download(tab).samples[96_000] == 32_767
+  expect downloaded_sound(tab).samples[96_000] == 32_767
   expect tab.has_text(css("#outcome"), "1 sample was held at full scale.")
 }
 
@@ -62,7 +54,7 @@ test "a lower ceiling catches a whole voice too" {
   tab.press("enter")
   expect caught(tab) == "51 readings caught, losing up to 18.0 dB."
   expect score(tab, "gap") == "8.3 dB" and score(tab, "peak") == "−12.0 dB" and has_no_flags(tab)
-  samples = download(tab).samples
+  samples = downloaded_sound(tab).samples
   expect is_buzz(samples[..48_000], 8221) and has_knock(samples, 8230, 413)
 }
 
@@ -152,11 +144,4 @@ test "the panel keeps its height whatever it says, so that a drag beside it isn'
     tab.click(button)
     expect tab.bounding_box(css("#timing")).height == height
   }
-}
-
-test "a knock is caught under a ceiling that's typed between two half decibels" {
-  tab = open_with_caught_knock(up_twelve)
-  tab.type("Ceiling", "-0.1")
-  tab.press("enter")
-  expect (download(tab).samples[96_000] - 30_932).abs() <= 1 and tab.value("Ceiling") == "-0.5"
 }

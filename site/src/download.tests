@@ -1,6 +1,7 @@
 // What comes of "Download sound".
 import random
 import test_tabs { BrowserTab, becomes_true, css, open_tab, wait }
+import ./helpers/results { downloaded_sound }
 import ./helpers/sounds {
   Wav, is_buzz, is_talk, left_only, long_buzz, read_wav, talk, talk_with_knock,
 }
@@ -8,17 +9,10 @@ import ./helpers/steps { open_with_curve, up_six, up_twelve, use_file, verdict_o
 
 with test_tabs
 
-pub fn download(tab: BrowserTab) -> Wav {
-  count = tab.downloads().size
-  tab.click("Download sound")
-  expect becomes_true(10s, () => tab.downloads().size > count)
-  read_wav(tab.downloads()[count].body)
-}
-
 test "the download is the whole sound, leveled and named after its file" {
   tab = open_with_curve(up_six)
   use_file(tab, "talk.wav", talk().bytes())
-  wav = download(tab)
+  wav = downloaded_sound(tab)
   expect is_talk(wav.samples, 6538, 1642, 52) and wav == Wav { samples: wav.samples }
   expect tab.downloads()[0].name == "talk-leveled.wav"
 }
@@ -34,7 +28,8 @@ test "a straight curve gives back every sample of a 24-bit stereo file" {
   bytes = Wav { ..plain, is_extensible: true, notes: "odd" }.bytes()
   expect verdict_on(tab, "deep.wav", bytes)[0].starts_with("51 readings")
   tab.click("Use readings")
-  expect download(tab) == plain and tab.texts(css("#outcome")) == ["Downloaded deep-leveled.wav."]
+  expect downloaded_sound(tab) == plain
+    and tab.texts(css("#outcome")) == ["Downloaded deep-leveled.wav."]
 }
 
 test "no suggestion's download has a sample over the ceiling" {
@@ -42,14 +37,14 @@ test "no suggestion's download has a sample over the ceiling" {
   use_file(tab, "knock.wav", talk_with_knock().bytes())
   for offer in ["#gentle", "#balanced", "#firm"] {
     tab.click(css(offer))
-    expect 15_000 < (download(tab).samples.map(it => it.abs()).max() else 0) <= 16_422
+    expect 15_000 < (downloaded_sound(tab).samples.map(it => it.abs()).max() else 0) <= 16_422
   }
 }
 
 test "a sample that would pass full scale is held there, and the page says so" {
   tab = open_with_curve(up_twelve)
   use_file(tab, "knock.wav", talk_with_knock().bytes())
-  samples = download(tab).samples
+  samples = downloaded_sound(tab).samples
   expect is_buzz(samples[..48_000], 13_046) and samples[96_000] == 32_767
   expect tab.is_visible("Downloaded knock-leveled.wav. 1 sample was held at full scale.")
 }
@@ -57,7 +52,7 @@ test "a sample that would pass full scale is held there, and the page says so" {
 test "both channels get the same gain" {
   tab = open_with_curve(up_six)
   use_file(tab, "left.wav", left_only().bytes())
-  frames = download(tab).samples.chunks(2).map(it => (it[0], it[1]))
+  frames = downloaded_sound(tab).samples.chunks(2).map(it => (it[0], it[1]))
   expect frames.size == 48_000 and is_buzz(frames.map(it => it.0), 6538)
   expect frames.all(it => it.1 == 0)
 }
@@ -67,7 +62,7 @@ test "a file that ends early is downloaded as far as it goes" {
   bytes = talk().bytes()
   expect verdict_on(tab, "cut.wav", bytes[..bytes.size - 48_001])[0].starts_with("125 readings")
   tab.click("Use readings")
-  expect download(tab).samples.size == 119_999
+  expect downloaded_sound(tab).samples.size == 119_999
 }
 
 fn begin_long_download() -> BrowserTab {
@@ -92,7 +87,7 @@ test "a canceled download saves nothing, and can be asked for again" {
   tab.click("Cancel")
   wait(5s)
   expect tab.downloads().is_empty() and tab.count(css("progress")) == 0
-  expect download(tab).samples.size == 320_000
+  expect downloaded_sound(tab).samples.size == 320_000
 }
 
 test "a download is canceled if other readings take its sound's place" {
@@ -115,7 +110,7 @@ test "a file that's refused or not accepted leaves the earlier sound to download
     tab.click("Cancel")
   }
 
-  expect is_talk(download(tab).samples, 6538, 1642, 52)
+  expect is_talk(downloaded_sound(tab).samples, 6538, 1642, 52)
 }
 
 test "after a reload, or another tab's file of the same name, the page asks for the file" {
@@ -125,7 +120,7 @@ test "after a reload, or another tab's file of the same name, the page asks for 
   expect tab.is_disabled("Download sound")
   expect tab.has_text(css("#reopen"), "Open talk.wav again to hear or download it.")
   use_file(tab, "talk.wav", talk().bytes())
-  expect tab.count(css("#reopen")) == 0 and download(tab).samples.size == 144_000
+  expect tab.count(css("#reopen")) == 0 and downloaded_sound(tab).samples.size == 144_000
 }
 
 // The product is too large for one of JavaScript's plain numbers.
@@ -133,5 +128,6 @@ test "the largest sample can be given a large gain" {
   tab = open_with_curve([(-80, 0), (0, 0)])
   samples = List.filled_by(960, at => if at == 500 { -8_388_608 } else { 0 })
   use_file(tab, "tick.wav", Wav { samples, bits: 24 }.bytes())
-  expect download(tab).samples == samples and tab.has_text(css("#outcome"), "1 sample was held")
+  expect downloaded_sound(tab).samples == samples
+    and tab.has_text(css("#outcome"), "1 sample was held")
 }

@@ -1,8 +1,8 @@
 // With a sound file, the ceiling goes by each reading's peak.
 import test_tabs { BrowserTab, css }
+import ./helpers/results { downloaded_rows }
 import ./helpers/sounds { left_only, talk, talk_with_knock }
 import ./helpers/steps { open_with_curve, up_six, use_file, use_readings }
-import ./views/takeaway { downloaded_rows }
 
 with test_tabs
 
@@ -23,7 +23,6 @@ test "one loud sample is the highest peak, and is flagged, plotted and advised o
   expect tab.has_text(css("#advice"), "Raise your ceiling")
   tab.point_at(css("#levels > svg"), 100.5, 40.0)
   expect tab.texts(css(".readout")) == ["0:02.00 Quieter voice −30.5 → −24.5 dB, peak 0.0"]
-  tab.click("Download levels")
   expect downloaded_rows(tab)[101] == "2.000,Quieter voice,-30.50,-24.50"
 }
 

@@ -1,5 +1,5 @@
 import test_tabs { css, open_tab, wait }
-import ./download { download }
+import ./helpers/results { downloaded_sound }
 import ./helpers/sounds {
   Wav, buzz, has_knock, is_buzz, is_talk, left_only, read_wav, talk, talk_with_knock,
 }
@@ -115,7 +115,7 @@ test "Before is the file's own sound, and After is leveled" with Deck = QuietDec
 
 test "After has the knock caught, as it's downloaded, and Before doesn't" with Deck = QuietDeck {} {
   tab = open_with_caught_knock(up_six)
-  downloaded = download(tab).samples
+  downloaded = downloaded_sound(tab).samples
   tab.click("Listen")
   wait(100ms)
   expect last_cue() == downloaded and has_knock(downloaded, 16_421, 824)

@@ -1,18 +1,11 @@
 // What the page makes of the silence that a call or a noise gate leaves inside a speaker's turn.
 import test_tabs { BrowserTab, css, open_tab }
+import ./helpers/results { downloaded_rows, drawn_curve, levels_after, number_in }
 import ./helpers/steps { open_with, paste_readings }
-import ./views/curve_panel { drawn_curve }
-import ./views/suggestions { number_in }
-import ./views/takeaway { downloaded_rows }
 
 with test_tabs
 
 fn averages(tab: BrowserTab) -> List<Text> { tab.texts(css("#speakers tbody tr")) }
-
-fn levels_after(tab: BrowserTab) -> List<Text> {
-  tab.click("Download levels")
-  downloaded_rows(tab)[1..].map(row => row.cut_last(',').1 else panic("a row has four cells"))
-}
 
 // Takes the first curve's inner points away, and puts its ends at these levels.
 fn draw_line(tab: BrowserTab, left: Str, right: Str) {
@@ -40,7 +33,6 @@ test "a moment of silence doesn't make the loudest speaker the quiet one" {
   gaps = tab.texts(css(".offer b")).map(gap => number_in(gap))
   expect not gaps.is_empty() and gaps.all(gap => gap < 12.0)
 
-  tab.click("Download levels")
   readings = downloaded_rows(tab)[1..].list()
   expect readings.size == 14 and readings[3].starts_with("0.300,Ana,-120.00,")
 }

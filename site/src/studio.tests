@@ -1,6 +1,6 @@
 import test_tabs { BrowserTab, css, open_blank_tab, open_tab }
+import ./helpers/results { drawn_curve, first_curve }
 import ./helpers/steps { move_to, open_with, short_talk, take_hold, use_readings }
-import ./views/curve_panel { drawn_curve, first_curve }
 
 with test_tabs
 

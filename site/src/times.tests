@@ -1,8 +1,8 @@
 // Every part of the page that gives a time gives the one that was pasted.
 import csv
 import test_tabs { BrowserTab, css, wait }
+import ./helpers/results { downloaded_rows, in_view, spoken_ends }
 import ./helpers/steps { open_with }
-import ./viewport { in_view, spoken_ends }
 
 with test_tabs
 
@@ -26,12 +26,6 @@ fn expect_one_flag(tab: BrowserTab, time: Str) {
   expect tab.name_of(css(".pin")) == "Over the ceiling at {time}"
 }
 
-fn downloaded_row(tab: BrowserTab, at: Int) -> Text {
-  tab.click("Download levels")
-  file = tab.downloads().last() else panic("nothing was downloaded")
-  csv.rows(file.text(), ',')[at + 1].join(",")
-}
-
 // The reading that a time on the axis stands at.
 fn reading_at_tick(tab: BrowserTab, label: Str) -> F64 {
   (lane, tick) =
@@ -47,7 +41,7 @@ test "a reading for every 1,024 samples keeps its time, after a reload too" {
   for _ in 0..2 {
     expect description(tab) == "28,125 readings, lasting 10:00.00"
     expect_one_flag(tab, "9:36.00")
-    expect downloaded_row(tab, 27_000) == "576.000,Ben,-2.00,-2.00"
+    expect downloaded_rows(tab)[1..][27_000] == "576.000,Ben,-2.00,-2.00"
     tab.click("Over the ceiling at 9:36.00")
     for width in [390, 1440] {
       tab.resize(width, 900)
@@ -64,7 +58,7 @@ test "thirty readings a second keep their times" {
   tab.click("Straighten")
   expect description(tab) == "36,000 readings, lasting 20:00.00"
   expect_one_flag(tab, "19:30.00")
-  expect downloaded_row(tab, 35_999) == "1199.967,Ana,-20.00,-20.00"
+  expect downloaded_rows(tab)[1..][35_999] == "1199.967,Ana,-20.00,-20.00"
 }
 
 test "times are counted from the first reading" {

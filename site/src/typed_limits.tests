@@ -1,5 +1,7 @@
 // What becomes of a limit that's typed.
 import test_tabs { BrowserTab, css, open_tab }
+import ./helpers/results { downloaded_sound }
+import ./helpers/steps { open_with_caught_knock, up_twelve }
 
 with test_tabs
 
@@ -27,4 +29,12 @@ test "however near a half decibel it is, a limit never ends up higher than it wa
     excess = (typed.to_float() else panic("it's a number")) - enter(tab, label, typed)
     expect 0.0 <= excess < 0.5
   }
+}
+
+test "a knock is caught under a ceiling that's typed between two half decibels" {
+  tab = open_with_caught_knock(up_twelve)
+  tab.type("Ceiling", "-0.1")
+  tab.press("enter")
+  expect (downloaded_sound(tab).samples[96_000] - 30_932).abs() <= 1
+    and tab.value("Ceiling") == "-0.5"
 }

@@ -1,14 +1,8 @@
 import test_tabs { BrowserTab, css, role }
+import ./helpers/results { in_view, spoken_ends }
 import ./helpers/steps { open_with, short_talk, use_readings }
 
 with test_tabs
-
-// The first reading in view, and how many there are.
-pub fn in_view(tab: BrowserTab) -> (Int, Int) {
-  box = tab.attribute(role(:img, "Levels over time"), "viewBox") else panic("there's no plot")
-  numbers = box.words().list().filter_map(word => word.to_int())
-  (numbers[0], numbers[2])
-}
 
 const long_talk = "-20 ".repeat(100) + "Ana\n" + "-40 pause\n" + "-30 ".repeat(99) + "Ben"
 
@@ -125,13 +119,6 @@ test "at any zoom, the keys reach each reading in view and show just what pointi
 
 fn inspected(tab: BrowserTab) -> (List<Text>, Text?) {
   (tab.texts(css(".readout")), tab.attribute(css(".heard"), "cx"))
-}
-
-// What a screen reader says of the zoom slider's two ends.
-pub fn spoken_ends(tab: BrowserTab) -> List<Text> {
-  ["Start of the view", "End of the view"].map(end => {
-    tab.attribute(end, "aria-valuetext") else tab.value(end)
-  })
 }
 
 test "a screen reader gives the zoom's ends as times" {

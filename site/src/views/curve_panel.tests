@@ -1,21 +1,8 @@
 import test_tabs { BrowserTab, css, open_tab }
+import ../helpers/results { drawn_curve, first_curve }
 import ../helpers/steps { move_to, take_hold }
 
 with test_tabs
-
-// The curve as it's drawn, as each point's decibels in and out.
-pub fn drawn_curve(tab: BrowserTab) -> Text {
-  corners = tab.attribute(css("polyline.curve"), "points") else panic("there's no curve")
-  corners.split(' ')
-    .list()
-    .map(corner => {
-      (x, y) = corner.cut(',')
-      "{((x.to_float() else 0.0) - 360.0) / 4.0}:{(10.0 - (y?.to_float() else 0.0)) / 4.0}"
-    })
-    .join(" ")
-}
-
-pub const first_curve = "-80:-70 -60:-42 -40:-27 -20:-17 0:-12"
 
 test "a dragged point pushes the others, which spring back" {
   tab = open_tab("/")

@@ -1,7 +1,7 @@
 import test_tabs { BrowserTab, becomes_true, css, open_blank_tab, open_tab, role, wait }
+import ../helpers/results { drawn_curve }
 import ../helpers/sounds { Wav, buzz, long_buzz, talk, talk_with_knock }
 import ../helpers/steps { drop_file, open_with, short_talk, verdict_on }
-import ./curve_panel { drawn_curve }
 
 with test_tabs
 

@@ -1,16 +1,9 @@
 import test_tabs { BrowserTab, css, open_tab }
+import ../helpers/results { drawn_curve, first_curve, in_view, number_in, score }
 import ../helpers/sounds { talk }
 import ../helpers/steps { open_with, verdict_on }
-import ../viewport { in_view }
-import ./curve_panel { drawn_curve, first_curve }
 
 with test_tabs
-
-pub fn number_in(figure: Str) -> F64 {
-  figure.replace("−", "-").replace(" dB", "").to_float() else panic("{figure} isn't a number")
-}
-
-fn score(tab: BrowserTab, name: Str) -> F64 { number_in(tab.texts(css("#{name} .figure"))[0]) }
 
 test "a suggestion does what its card says, within the limits that were typed" {
   set_time_limit(120s)
@@ -23,7 +16,7 @@ test "a suggestion does what its card says, within the limits that were typed" {
     promised = tab.texts(css("{card} b"))
     tab.click(css(card))
     expect tab.texts(css("#gap .figure")) == promised
-    expect score(tab, "peak") <= -14.0 and score(tab, "hiss") <= -54.5
+    expect number_in(score(tab, "peak")) <= -14.0 and number_in(score(tab, "hiss")) <= -54.5
     expect tab.count(css(".pin.peak, .pin.hiss")) == 0
     expect tab.texts(css(".offer[aria-pressed=true]")) == tab.texts(css(card))
   }
@@ -52,7 +45,7 @@ test "a limit that's typed just before a card is clicked still counts" {
   tab = open_tab("/")
   tab.type("Ceiling", "-20")
   tab.click(css("#gentle"))
-  expect tab.value("Ceiling") == "-20" and score(tab, "peak") <= -20.0
+  expect tab.value("Ceiling") == "-20" and number_in(score(tab, "peak")) <= -20.0
 }
 
 test "when no settings are found, it says so and offers none" {

@@ -1,18 +1,13 @@
-import csv
 import test_tabs { BrowserTab, open_tab }
+import ../helpers/results { downloaded_rows }
 import ../helpers/steps { open_with }
 
 with test_tabs
-
-pub fn downloaded_rows(tab: BrowserTab) -> List<Text> {
-  csv.rows(tab.downloads()[0].text(), ',').map(cells => cells.join(","))
-}
 
 test "through a straight curve, every reading is downloaded as it was pasted" {
   tab = open_with("-23.45 0 Ana\n-101.07 pause\n-30 =Ben")
   tab.click("Straighten")
   tab.type("Reacts in", each("0", "14"))
-  tab.click("Download levels")
   expect downloaded_rows(tab) == [
     "seconds,who,before_db,after_db",
     "0.000,Ana,-23.45,-23.45",
@@ -24,7 +19,6 @@ test "through a straight curve, every reading is downloaded as it was pasted" {
 
 test "the download has the processed level" {
   tab = open_with("-40 Ana")
-  tab.click("Download levels")
   expect downloaded_rows(tab)[1] == "0.000,Ana,-40.00,-27.00"
 }
 

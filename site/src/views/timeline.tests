@@ -1,12 +1,12 @@
 import random
 import test_tabs { BoundingBox, BrowserTab, css, open_tab }
+import ../helpers/results { in_view }
 import ../helpers/steps { open_with }
 import ../rules/compressor
 import ../rules/flags { Fault, Flag, find_flags }
 import ../rules/measure { Limits }
 import ../rules/paste { Paste }
 import ../rules/setup { first_guess }
-import ../viewport { in_view }
 
 with test_tabs
 
