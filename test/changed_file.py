@@ -42,11 +42,12 @@ class Trial:
     """A sound that's open on the page, with a new name so that nothing is left from the last."""
     count = 0
 
-    def __init__(self, contents):
+    def __init__(self, page, contents):
         Trial.count += 1
+        self.page = page
         self.name = f"sound-{Trial.count}"
-        self.path = f"{folder}/{self.name}.wav"
-        self.leveled = f"{folder}/{self.name}-leveled.wav"
+        self.path = f"{page.folder}/{self.name}.wav"
+        self.leveled = f"{page.folder}/{self.name}-leveled.wav"
         with open(self.path, "wb") as file:
             file.write(contents)
         page.use(self.path, "readings, lasting")
@@ -54,20 +55,20 @@ class Trial:
         self.saved = page.run("({...localStorage})")
 
     def replace(self, contents):
-        with open(f"{folder}/other.wav", "wb") as file:
+        with open(f"{self.page.folder}/other.wav", "wb") as file:
             file.write(contents)
         was = os.stat(self.path)
         os.utime(file.name, ns=(was.st_atime_ns, was.st_mtime_ns))
         os.replace(file.name, self.path)
 
     def is_asked_for(self):
-        return f"Open {self.name}.wav again" in page.run("document.body.innerText")
+        return f"Open {self.name}.wav again" in self.page.run("document.body.innerText")
 
     def download(self):
         """Returns the leveled file, or None if the page asks for the sound again."""
-        page.click("Download sound")
+        self.page.click("Download sound")
         wait_until(lambda: self.is_asked_for() or os.path.exists(self.leveled), "the download")
-        assert page.run("({...localStorage})") == self.saved
+        assert self.page.run("({...localStorage})") == self.saved
         if self.is_asked_for():
             return None
         with open(self.leveled, "rb") as file:
@@ -77,45 +78,45 @@ class Trial:
 
     def listen(self, side):
         """Returns what's played first, or None if the page asks for the sound again."""
-        page.run("played = []")
-        page.click(side)
-        page.click("Listen")
-        wait_until(lambda: self.is_asked_for() or page.run("played.length"), "the sound")
-        page.click("Stop")
-        assert page.run("({...localStorage})") == self.saved
-        return page.run("played[0]")
+        self.page.run("played = []")
+        self.page.click(side)
+        self.page.click("Listen")
+        wait_until(lambda: self.is_asked_for() or self.page.run("played.length"), "the sound")
+        self.page.click("Stop")
+        assert self.page.run("({...localStorage})") == self.saved
+        return self.page.run("played[0]")
 
 
-def zoom(start, end):
+def zoom(page, start, end):
     for thumb, reading in [(1, end), (0, start)]:
         page.run(f"thumb = document.querySelectorAll('.zoom input')[{thumb}]; thumb.value = {reading};"
                  "thumb.dispatchEvent(new Event('input', { bubbles: true }))")
 
 
-def check_the_knock():
+def check_the_knock(page):
     knock = buzz(3277, 48_000) + buzz(26, 24_000) + buzz(823, 48_000) + buzz(26, 24_000)
     knock[96_000] = 16_384
-    trial = Trial(wav(knock))
+    trial = Trial(page, wav(knock))
     assert struct.unpack_from("<h", trial.download(), 44 + 2 * 96_000) == (16_421,)
     assert [32_768 * trial.listen(side)["largest"] for side in ["Before", "After"]] == [16_384, 16_421]
 
     for other in [buzz(12_000, 144_000), knock[:120_000] + buzz(12_000, 24_000)]:
-        trial = Trial(wav(knock))
+        trial = Trial(page, wav(knock))
         trial.replace(wav(other))
         assert trial.download() is None, "another sound was downloaded"
         for side in ["Before", "After"]:
-            trial = Trial(wav(knock))
+            trial = Trial(page, wav(knock))
             trial.replace(wav(other))
             assert trial.listen(side) is None, "another sound was played"
 
     deep = [256 * sample for sample in knock]
-    trial = Trial(wav(deep, width=3))
+    trial = Trial(page, wav(deep, width=3))
     trial.replace(wav(deep, width=3, title=block(b"LIST", b"INFO" + block(b"INAM", b"Knock\0"))))
     assert trial.download() is None, "a garbled sound was downloaded"
 
 
-def check_a_change_while_listening():
-    trial = Trial(wav(buzz(823, 80_000), rate=8000))
+def check_a_change_while_listening(page):
+    trial = Trial(page, wav(buzz(823, 80_000), rate=8000))
     page.run("played = []")
     page.click("Before")
     page.click("Listen")
@@ -148,13 +149,13 @@ def changes_to(samples, form, at):
     }
 
 
-def check_any_change(rng, form, place):
+def check_any_change(page, rng, form, place):
     """Nothing is downloaded, and what's played is just what was played before, or nothing."""
     frames, height = 2 * rng.randrange(3 * form["rate"], 4 * form["rate"]), 1 << (8 * form["width"] - 5)
     samples = [rng.randint(-height, height) for _ in range(frames * form["channels"])]
     at = round(place * (len(samples) - 1))
     for title, (original, changed) in changes_to(samples, form, at).items():
-        trial = Trial(original)
+        trial = Trial(page, original)
         leveled = trial.download()
         trial.replace(original)
         assert leveled and trial.download() == leveled, "the same sound is refused"
@@ -162,22 +163,26 @@ def check_any_change(rng, form, place):
         assert trial.download() is None, f"it's downloaded after {title}"
 
         # The view begins or ends with the reading that `at` is in.
-        trial, side = Trial(original), rng.choice(["Before", "After"])
+        trial, side = Trial(page, original), rng.choice(["Before", "After"])
         start = max(0, at // form["channels"] * 50 // form["rate"] - rng.choice([0, 19]))
-        zoom(start, start + 20)
+        zoom(page, start, start + 20)
         heard = trial.listen(side)
         trial.replace(changed)
         assert heard and trial.listen(side) in [heard, None], f"other sound is played after {title}"
 
 
-with open_page(WATCH + f"localStorage.setup = {json.dumps(json.dumps(SETUP))}") as (page, folder):
-    rng = random.Random(1)
-    check_any_change(rng, {"rate": 8000, "channels": 1, "width": 2}, place=0)
-    check_any_change(rng, {"rate": 11_025, "channels": 2, "width": 3}, place=rng.random())
-    check_any_change(rng, {"rate": 11_025, "channels": 1, "width": 2}, place=1)
-    check_a_change_while_listening()
-    check_the_knock()
+def main():
+    with open_page(WATCH + f"localStorage.setup = {json.dumps(json.dumps(SETUP))}") as page:
+        rng = random.Random(1)
+        check_any_change(page, rng, {"rate": 8000, "channels": 1, "width": 2}, place=0)
+        check_any_change(page, rng, {"rate": 11_025, "channels": 2, "width": 3}, place=rng.random())
+        check_any_change(page, rng, {"rate": 11_025, "channels": 1, "width": 2}, place=1)
+        check_a_change_while_listening(page)
+        check_the_knock(page)
 
-    # No refused download was only slow to arrive.
-    time.sleep(0.5)
-    assert not [name for name in os.listdir(folder) if "leveled" in name]
+        # No refused download was only slow to arrive.
+        time.sleep(0.5)
+        assert not [name for name in os.listdir(page.folder) if "leveled" in name]
+
+
+main()

@@ -1,40 +1,12 @@
 """Drives the built page in Chromium, in real time and with real files, as no page test can."""
 import contextlib, functools, http.server, json, os, subprocess, tempfile, threading, time
 
-# This notes the page's longest pause, and copies the left channel of what a file's deck plays.
-PROBE = """
-window.longestPause = 0; window.heard = []; window.contexts = [];
-new PerformanceObserver(list => {
-  for (const task of list.getEntries()) longestPause = Math.max(longestPause, task.duration);
-}).observe({ entryTypes: ["longtask"] });
-window.AudioContext = class extends AudioContext {
-  constructor(options) {
-    super(options);
-    if (!options?.sampleRate) return;
-    contexts.push(this);
-    const samples = window.heard = [];
-    const speaker = this.destination, hub = new GainNode(this);
-    Object.defineProperty(this, "destination", { value: hub });
-    Promise.all([this.suspend(), this.audioWorklet.addModule("/tap.js")]).then(() => {
-      const tap = new AudioWorkletNode(this, "tap");
-      tap.port.onmessage = event => samples.push(...event.data);
-      hub.connect(tap).connect(speaker);
-      this.resume();
-    });
-  }
-};
-"""
-
-# A ScriptProcessorNode would be simpler, but now and then it drops a block itself.
-TAP = b"""
-registerProcessor("tap", class extends AudioWorkletProcessor {
-  process([[left = new Float32Array(128)]]) { this.port.postMessage(left); return true; }
-});
-"""
-
 
 class Page:
+    """`folder` starts empty, and the page's downloads go to it."""
+
     def __init__(self, folder, address, probe):
+        self.folder = folder
         (their_input, commands), (replies, their_output) = os.pipe(), os.pipe()
         self.chromium = subprocess.Popen(
             ["bash", "-c", f'exec "$@" 3<&{their_input} 4>&{their_output}', "-",
@@ -89,22 +61,6 @@ class Page:
         self.wait_for(verdict)
         self.click("Use readings")
 
-    def listen(self, seconds, meanwhile=lambda: None):
-        """Returns the 24-bit samples that the latest deck has played, from the first that isn't 0."""
-        for _ in range(2 * seconds):
-            time.sleep(0.5)
-            meanwhile()
-        return self.run("heard.slice(heard.findIndex(it => it)).map(it => Math.round(it * 2 ** 23))")
-
-    def timed(self, title, work, longest_pause):
-        began = time.time()
-        self.run("longestPause = 0")
-        work()
-        time.sleep(0.2)
-        pause = self.run("longestPause")
-        print(f"{title}: {time.time() - began:.1f} s, and the longest pause was {pause} ms")
-        assert pause < longest_pause
-
 
 def wait_until(condition, title):
     deadline = time.time() + 300
@@ -115,27 +71,28 @@ def wait_until(condition, title):
 
 class Site(http.server.SimpleHTTPRequestHandler):
     def do_GET(self):
-        if self.path != "/tap.js":
+        if self.path not in self.server.scripts:
             return super().do_GET()
         self.send_response(200)
         self.send_header("Content-Type", "text/javascript")
         self.end_headers()
-        self.wfile.write(TAP)
+        self.wfile.write(self.server.scripts[self.path])
 
     def log_message(self, *_):
         pass
 
 
 @contextlib.contextmanager
-def open_page(probe=PROBE):
-    """Gives the page, and an empty folder that its downloads go to. `probe` runs before the page."""
+def open_page(probe="", scripts=()):
+    """`probe` is JavaScript that runs before the page, and `scripts` has any that it loads, by path."""
     site = functools.partial(Site, directory=os.environ.get("SITE", "site/tmp/site"))
     server = http.server.ThreadingHTTPServer(("127.0.0.1", 0), site)
+    server.scripts = dict(scripts)
     threading.Thread(target=server.serve_forever, daemon=True).start()
     with tempfile.TemporaryDirectory(ignore_cleanup_errors=True) as folder:
         page = Page(folder, f"http://127.0.0.1:{server.server_port}/", probe)
         try:
-            yield page, folder
+            yield page
         finally:
             page.chromium.terminate()
             page.chromium.wait()
