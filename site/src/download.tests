@@ -3,7 +3,7 @@ import random
 import test_tabs { BrowserTab, becomes_true, css, open_tab, wait }
 import ./helpers/results { downloaded_sound }
 import ./helpers/sounds {
-  Wav, is_buzz, is_talk, left_only, long_buzz, read_wav, talk, talk_with_knock,
+  Wav, buzz, is_buzz, is_talk, left_only, long_buzz, read_wav, talk, talk_with_knock,
 }
 import ./helpers/steps { open_with_curve, up_six, up_twelve, use_file, verdict_on }
 
@@ -130,4 +130,21 @@ test "the largest sample can be given a large gain" {
   use_file(tab, "tick.wav", Wav { samples, bits: 24 }.bytes())
   expect downloaded_sound(tab).samples == samples
     and tab.has_text(css("#outcome"), "1 sample was held")
+}
+
+// A file is leveled five seconds at a time, and two such pieces at once.
+test "the pieces of a long file are joined in order, and their held samples are added up" {
+  set_time_limit(120s)
+  (length, held) = each((164_000, 5), (120_000, 4))
+  knocks = [4000, 36_000, 56_000, 96_000, 162_000]
+  var samples = buzz(3277, 164_000)
+  for at in knocks { samples[at] = 20_000 }
+
+  tab = open_with_curve(up_six, attack: 10)
+  use_file(tab, "knocks.wav", Wav { samples, rate: 8000 }.bytes()[..44 + 2 * length])
+  var due = buzz(6538, length)
+  for at in knocks[..held] { due[at] = 32_767 }
+
+  expect downloaded_sound(tab).samples == due
+  expect tab.has_text(css("#outcome"), " {held} samples were held at full scale.")
 }

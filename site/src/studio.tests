@@ -132,3 +132,20 @@ test "any drag is saved if it's finished, and leaves no trace if it's abandoned"
   tab.reload()
   expect setup_shown(tab) == at_last
 }
+
+// The attack's thumb stands at the sixth of its fifteen stops.
+test "a click that doesn't move changes no limit or time, and leaves nothing to undo" {
+  tab = open_tab("/")
+  at_first = setup_shown(tab)
+  for (frame, across) in [
+    (".limit.ceiling", 0.5),
+    (Handle.noise.frame, 0.5),
+    (Handle.attack.frame, 0.36),
+  ] {
+    box = tab.bounding_box(css(frame))
+    tab.point_at(css(frame), across * box.width, box.height / 2.0)
+    tab.pointer_down()
+    tab.pointer_up()
+    expect setup_shown(tab) == at_first and tab.is_disabled("Undo")
+  }
+}

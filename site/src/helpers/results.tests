@@ -3,6 +3,9 @@ import csv
 import test_tabs { BrowserTab, becomes_true, css, role }
 import ./sounds { Wav, read_wav }
 
+// What the open dialog makes of a paste or a file, a line at a time.
+pub fn verdict(tab: BrowserTab) -> List<Text> { tab.texts(css(".verdict p, .verdict li")) }
+
 pub fn score(tab: BrowserTab, name: Str) -> Text { tab.texts(css("#{name} .figure"))[0] }
 
 pub fn number_in(figure: Str) -> F64 {

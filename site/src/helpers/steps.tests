@@ -1,5 +1,6 @@
 // What the host does on the page, for the page tests to share.
 import test_tabs { BrowserTab, becomes_true, css, open_blank_tab, open_tab }
+import ./results { verdict }
 import ./sounds { talk_with_knock }
 
 // Ana averages -16 dB and peaks at -4, Ben averages -36 dB, and the readings are 100 ms apart.
@@ -63,7 +64,7 @@ pub fn drop_file(tab: BrowserTab, name: Str, bytes: [u8]) {
 pub fn verdict_on(tab: BrowserTab, name: Str, bytes: [u8]) -> List<Text> {
   drop_file(tab, name, bytes)
   expect becomes_true(10s, () => tab.count(css(".verdict p")) == 1)
-  tab.texts(css(".verdict p, .verdict li"))
+  verdict(tab)
 }
 
 pub fn use_file(tab: BrowserTab, name: Str, bytes: [u8]) {

@@ -1,4 +1,5 @@
 import test_tabs { BrowserTab, css, open_tab, role }
+import ../helpers/results { verdict }
 import ../helpers/steps { open_with, paste_readings, short_talk }
 
 with test_tabs
@@ -8,7 +9,7 @@ test "pasted readings are described, used, and still there after a look at anoth
   tab.click("Paste readings")
   expect tab.is_disabled("Use readings")
   tab.paste("Readings", short_talk)
-  expect tab.texts(css(".verdict p, .verdict li"))
+  expect verdict(tab)
     == ["8 readings, lasting 0:00.80", "Ana at −16.0 dB", "Ben at −36.0 dB", "Pauses at −62.0 dB"]
   tab.click("Use readings")
   expect tab.count(role(:dialog)) == 0
@@ -35,7 +36,7 @@ test "bare levels get a step and a threshold, which can be changed" {
   expect tab.value("Count as a pause below (dB)") == "-54"
   tab.type("Count as a pause below (dB)", "-45")
   tab.press("tab")
-  expect tab.texts(css(".verdict p, .verdict li")) == [
+  expect verdict(tab) == [
     "8 readings, lasting 0:04.00",
     "Louder voice at −21.0 dB",
     "Quieter voice at −37.0 dB",
@@ -88,4 +89,37 @@ test "only Cancel leaves new readings behind without asking" {
   if by_reload { tab.reload() } else { tab.press("escape") }
   was_asked = tab.browser_messages() == ["Leave site?"] or tab.is_visible("Discard these readings?")
   expect was_asked == (entry != :untouched)
+}
+
+fn verdict_on_paste(readings: Str) -> List<Text> {
+  tab = open_tab("/")
+  paste_readings(tab, readings)
+  verdict(tab)
+}
+
+test "a name loses a “dB” and can't begin with a digit, and a full-width minus isn't read" {
+  expect verdict_on_paste("-20 Ana DB\n-30 Ana")
+    == ["2 readings, lasting 0:00.10", "Ana at −25.0 dB"]
+  expect verdict_on_paste("-20 1st guest\n-30 Ana") == ["Line 1: “1st” isn't a number."]
+  expect verdict_on_paste("－20 Ana\n-22 Ben") == ["1 reading, lasting 0:00.05", "Ben at −22.0 dB"]
+}
+
+fn open_text_file(tab: BrowserTab, name: Str, bytes: [u8]) {
+  tab.add_file(name, "text/plain", bytes)
+  tab.type(css("dialog input[type=file]"), name)
+}
+
+test "a text file replaces what was typed, unless it isn't in UTF-8 or is over 4 MB" {
+  set_time_limit(120s)
+  tab = open_tab("/")
+  paste_readings(tab, "-1 Typed")
+  open_text_file(tab, "wide.txt", concat([[0xff, 0xfe], "-20 Ana".bytes.flat_map(it => [it, 0])]))
+  expect verdict(tab)[0].starts_with("That isn't a text file.")
+  expect tab.value("Readings") == "-1 Typed"
+  open_text_file(tab, "over.txt", "-20 Ana".pad_end(4_000_001))
+  expect verdict(tab)[0].starts_with("That file is too large to be a list of levels.")
+  expect tab.value("Readings") == "-1 Typed"
+  open_text_file(tab, "largest.txt", "-20 Ana".pad_end(4_000_000))
+  expect verdict(tab) == ["1 reading, lasting 0:00.05", "Ana at −20.0 dB"]
+  expect tab.count(css("dialog")) == 1 and tab.browser_messages().is_empty()
 }

@@ -1,7 +1,7 @@
 import test_tabs { BrowserTab, becomes_true, css, open_blank_tab, open_tab, role, wait }
-import ../helpers/results { drawn_curve }
+import ../helpers/results { downloaded_sound, drawn_curve, verdict }
 import ../helpers/sounds { Wav, buzz, long_buzz, talk, talk_with_knock }
-import ../helpers/steps { drop_file, open_with, short_talk, verdict_on }
+import ../helpers/steps { drop_file, open_with, short_talk, use_file, verdict_on }
 
 with test_tabs
 
@@ -15,7 +15,7 @@ test "a chosen file is measured and described, and then replaces the readings bu
   tab.add_file("talk.wav", "audio/wav", talk().bytes())
   tab.type(css(".masthead input[type=file]"), "talk.wav")
   wait(1s)
-  expect tab.texts(css(".verdict p, .verdict li")) == [
+  expect verdict(tab) == [
     "150 readings, lasting 0:03.00",
     "Louder voice at −20.0 dB",
     "Quieter voice at −32.0 dB",
@@ -116,4 +116,37 @@ test "the same file can be chosen again, and a long name fits a phone" {
   expect not tab.overflows_horizontally(css("html"))
   tab.reload()
   expect tab.has_text(css("#reopen"), long_name) and not tab.overflows_horizontally(css("html"))
+}
+
+test "a file that has been renamed starts with the guess" {
+  (tab, threshold) = (open_tab("/"), "Count as a pause below (dB)")
+  _ = verdict_on(tab, "talk.wav", talk().bytes())
+  tab.type(threshold, "-45")
+  tab.click("Use readings")
+  tab.reload()
+  _ = verdict_on(tab, "other.wav", talk().bytes())
+  expect tab.value(threshold) == "-56"
+  tab.click("Cancel")
+  _ = verdict_on(tab, "talk.wav", talk().bytes())
+  expect tab.value(threshold) == "-45"
+}
+
+test "a header that gives the sound no size is refused, though the samples are there" {
+  var bytes = talk().bytes()
+  bytes.store_le32(40, 0)
+  expect verdict_on(open_tab("/"), "talk.wav", bytes) == ["It has no samples. {accepted}"]
+}
+
+test "a file leaves nothing of the paste that it replaces, and outlasts a canceled one" {
+  tab = open_with("-60 -20 -50", step: 500)
+  use_file(tab, "talk.wav", talk().bytes())
+  tab.click("Paste readings")
+  expect tab.value("Readings") == ""
+  tab.type("Readings", "-20 Ana")
+  expect tab.value("Milliseconds between readings") == "50"
+  tab.click("Cancel")
+  listed = tab.texts(css("option"))
+  expect listed.has("talk.wav") and not listed.has("Your readings")
+  expect downloaded_sound(tab).samples.size == 144_000
+  expect tab.downloads()[0].name == "talk-leveled.wav"
 }
