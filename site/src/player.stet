@@ -5,7 +5,7 @@ import ./rules/level { silence }
 import ./rules/meter { Piece }
 import ./rules/murmur { Tone, tone_at }
 import ./rules/recording { millisecond }
-import ./sound_file { Sound, Unreadable }
+import ./sound_file { FileProblem, Sound }
 import ./source
 import ./studio
 import ./synth { Loudspeaker }
@@ -65,7 +65,7 @@ task play {
 
   sound = source.sound else return
   Loudspeaker.play(Tone { voice: 0.0, hiss: 0.0 })
-  await keep_deck_fed(sound) catch Unreadable(_) { source.lose_sound() }
+  await keep_deck_fed(sound) catch FileProblem(_) { source.lose_sound() }
 }
 
 unique type Turn {} cleanup Deck.stop()

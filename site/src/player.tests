@@ -1,7 +1,11 @@
 import test_tabs { css, open_tab, wait }
 import ./helpers/results { downloaded_sound }
-import ./helpers/sounds { Wav, buzz, has_knock, is_buzz, is_talk, left_only, read_wav, talk, talk_with_knock }
-import ./helpers/steps { open_with, open_with_caught_knock, open_with_curve, up_six, use_file, use_readings }
+import ./helpers/sounds {
+  Wav, buzz, has_knock, is_buzz, is_talk, left_only, read_wav, talk, talk_with_knock,
+}
+import ./helpers/steps {
+  open_with, open_with_caught_knock, open_with_curve, up_six, use_file, use_readings,
+}
 import ./rules/wav { Format }
 
 with test_tabs

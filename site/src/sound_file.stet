@@ -1,5 +1,5 @@
-// Reads a sound file a piece at a time. Whatever goes through all of it is done in a worker, so
-// that an hour of sound doesn't hold up the page.
+// Reads a sound file a piece at a time. For opening and downloading, the pieces are measured and
+// leveled in workers, so that an hour of sound doesn't hold up the page.
 import browser
 import worker
 import ./rules/episode { Episode }
@@ -12,9 +12,14 @@ import ./rules/wav { Layout, Refusal, Search }
 // A file, with the readings that were measured from it.
 pub type Sound { file: File, pub readonly grid: Grid, pub readonly episode: Episode }
 
-// The file has been changed or moved since it was chosen. The browser goes by its date alone, so
-// it's checked here too.
-pub data Unreadable {}
+// A file is `unreadable` if the browser won't give its bytes, as when it has been moved or its date
+// has changed. One that keeps its date can still be read, so three checks find if it has `changed`:
+// - `check_header` catches a sound that has another format, place or length.
+// - `check_size` catches a file that has grown, as when a recording is finished. Only a download
+//   does this, since it reads the whole file. Playing can't wait for that every second, and never
+//   reaches what was added.
+// - `level_piece` catches other samples, by measuring each piece again before it's leveled.
+pub type FileProblem = unreadable | changed
 
 pub data NoWorker {}
 
@@ -42,13 +47,13 @@ pub fn measure(file: File, report: fn(F64)) -> Sound {
 
 // Returns the leveled file, and how many of its samples were held at full scale.
 pub fn Sound.leveled(self, gains: [Int], report: fn(F64)) -> (File, Int) {
-  await @check_layout()
-  if await size_on_disk(@file) != Files.size(@file) { fail Unreadable {} }
+  await @check_header()
+  await @check_size()
   grid = @grid
   (header, ending) = grid.layout.wrapping()
   var parts: List<Blob> = [blob_of(header)], held = 0
   for pieces in grid.pieces().chunks(pieces_at_once) {
-    for done in await all_of(pieces, piece => await @level_in_worker(piece, gains)) {
+    for done in await all_of(pieces, piece => await @level_piece(piece, gains, :worker)) {
       parts.push(blob_of(done.bytes))
       held += done.held
     }
@@ -64,19 +69,15 @@ pub fn Sound.leveled(self, gains: [Int], report: fn(F64)) -> (File, Int) {
   (file, held)
 }
 
-fn Sound.level_in_worker(self, piece: Piece, gains: [Int]) -> Leveled {
-  (excerpt, bytes) = await @read(piece)
-  done = await worker.run(() => excerpt.leveled(gains, bytes)) else fail NoWorker {}
-  done else fail Unreadable {}
-}
-
 // The leveled samples of `length` frames, which begin at `from` and go round and round `part`.
 pub fn Sound.looped(self, gains: [Int], part: Piece, from: Size, length: Size) -> List<i32> {
-  await @check_layout()
+  await @check_header()
+  depth = @grid.layout.format.depth
   first = Piece { start: from, end: min(part.end, from + length) }
-  var samples = await @samples_in(first, gains)
+  var samples = decode((await @level_piece(first, gains, :page)).bytes, depth)
   if first.size() == length { return samples }
-  again = await @samples_in(Piece { ..part, end: min(part.end, part.start + length) }, gains)
+  from_start = Piece { ..part, end: min(part.end, part.start + length) }
+  again = decode((await @level_piece(from_start, gains, :page)).bytes, depth)
   count = length * @grid.layout.format.channels
   while samples.size < count {
     samples.extend(again[..min(again.size, count - samples.size)])
@@ -85,32 +86,36 @@ pub fn Sound.looped(self, gains: [Int], part: Piece, from: Size, length: Size) -
   samples
 }
 
-fn Sound.samples_in(self, piece: Piece, gains: [Int]) -> List<i32> {
-  (excerpt, bytes) = await @read(piece)
-  done = excerpt.leveled(gains, bytes) else fail Unreadable {}
-  decode(done.bytes, @grid.layout.format.depth)
-}
+// Playing needs only a few seconds at a time, so it doesn't wait for a worker.
+type Thread = page | worker
 
-fn Sound.read(self, piece: Piece) -> (Excerpt, List<u8>) {
+fn Sound.level_piece(self, piece: Piece, gains: [Int], thread: Thread) -> Leveled {
   excerpt = Excerpt(@grid, @episode.measurements, piece)
   bytes = await read_piece(@file, @grid.layout, excerpt.whole)
-  (excerpt, bytes)
+  done = match thread {
+    :page => excerpt.leveled(gains, bytes)
+    :worker => await worker.run(() => excerpt.leveled(gains, bytes)) else fail NoWorker {}
+  }
+
+  done else fail FileProblem.changed
 }
 
-fn Sound.check_layout(self) {
-  layout = await find_layout(@file) catch _ { fail Unreadable {} }
-  if layout != @grid.layout { fail Unreadable {} }
+fn Sound.check_header(self) {
+  layout = await find_layout(@file) catch Refusal(_) { fail FileProblem.changed }
+  if layout != @grid.layout { fail FileProblem.changed }
 }
 
-// A file keeps the size that it had when it was chosen, and only reading it all shows if it has
-// grown.
-fn size_on_disk(file: File) -> Int {
-  reader = file.stream().get_reader()
+// `Files.size` stays as it was when the file was chosen, so the bytes have to be counted. That's
+// little work, and is done on the page.
+fn Sound.check_size(self) {
+  reader = @file.stream().get_reader()
   var size = 0
   loop {
-    chunk = (await reader.read() catch _ { fail Unreadable {} })?.as<Uint8Array>() else return size
-    size += chunk.length
+    chunk = await reader.read() catch _ { fail FileProblem.unreadable }
+    size += (chunk?.as<Uint8Array>() else break).length
   }
+
+  if size != Files.size(@file) { fail FileProblem.changed }
 }
 
 // The browser keeps this outside the page's memory, and on disk if it has to.
@@ -130,7 +135,7 @@ fn read_piece(file: File, layout: Layout, piece: Piece) -> List<u8> {
 }
 
 fn read_range(file: File, start: Int, end: Int) -> List<u8> {
-  bytes = await Files.read_bytes(Files.slice(file, start, end)) else fail Unreadable {}
-  if bytes.size != end - start { fail Unreadable {} }
+  bytes = await Files.read_bytes(Files.slice(file, start, end)) else fail FileProblem.unreadable
+  if bytes.size != end - start { fail FileProblem.unreadable }
   bytes
 }

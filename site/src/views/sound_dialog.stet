@@ -3,7 +3,7 @@ import widgets/dialog
 import ../rules/episode { Marked }
 import ../rules/level { Level }
 import ../rules/wav { Refusal, accepted }
-import ../sound_file { NoWorker, Sound, Unreadable }
+import ../sound_file { FileProblem, NoWorker, Sound }
 import ../source
 import ./paste_dialog { Contents, ThresholdField }
 
@@ -22,7 +22,7 @@ pub action open(files: List<File>) {
   sound = await sound_file.measure(file, share => @stage = :measuring(share)) catch problem {
     @stage = :refused(match problem {
       Refusal(refusal) => "{refusal.reason} {accepted}"
-      Unreadable(_) => "It couldn't be read. {accepted}"
+      FileProblem(_) => "It couldn't be read. {accepted}"
       NoWorker(_) => sound_file.no_worker_message
     })
 

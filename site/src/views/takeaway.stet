@@ -2,7 +2,7 @@
 import icons { Icon }
 import widgets/toasts
 import ../rules/export { levels_as_csv, settings_in_words }
-import ../sound_file { NoRoom, NoWorker, Unreadable }
+import ../sound_file { FileProblem, NoRoom, NoWorker }
 import ../source
 import ../studio
 
@@ -37,7 +37,7 @@ action download_sound() {
   @share_done = 0.0
   (file, held) = await sound.leveled(gains, share => @share_done = share) catch problem {
     match problem {
-      Unreadable(_) => source.lose_sound()
+      FileProblem(_) => source.lose_sound()
       NoWorker(_) => toasts.show(sound_file.no_worker_message, kind: :error)
       NoRoom(_) => @outcome = no_room_message
     }
