@@ -2,9 +2,10 @@
 import ./deck { Deck }
 import ./rules/cue { Cue }
 import ./rules/level { silence }
-import ./rules/meter { Piece }
+import ./rules/meter { Grid, Piece }
 import ./rules/murmur { Tone, tone_at }
 import ./rules/recording { millisecond }
+import ./rules/wav { Format }
 import ./sound_file { FileProblem, Sound }
 import ./source
 import ./studio
@@ -68,35 +69,61 @@ task play {
   await keep_deck_fed(sound) catch FileProblem(_) { source.lose_sound() }
 }
 
-unique type Turn {} cleanup Deck.stop()
-
 // With no gain, leveling gives back the original.
 live gains = if @side == :before { List.filled(studio.gains.size, 0) } else { studio.gains }
+
+// The task that feeds the deck is stopped at whichever `await` it has reached, and no later line
+// runs. It holds one of these, whose cleanup silences the deck however the task ends.
+unique type StartedDeck {} cleanup Deck.stop()
+
+fn start_deck(format: Format) -> StartedDeck {
+  Deck.start(format)
+  StartedDeck {}
+}
 
 // The deck is given this much at a time, and more after a second, so a busy page leaves no gap.
 const cue_seconds = 3
 
+// What the deck was last given, and the gains that it was leveled with.
+data Feed { cue: Cue, gains: List<Int> }
+
 fn keep_deck_fed(sound: Sound) {
-  (grid, rate) = (sound.grid, sound.grid.layout.format.rate)
-  Deck.start(grid.layout.format)
-  _turn = Turn {}
-  var cued: Cue? = none, cued_gains = List<Int>()
+  grid = sound.grid
+  _deck = start_deck(grid.layout.format)
+  var last: Feed? = none
   loop {
-    (now, span, gains_now) = (Deck.now(), viewport.span, @gains)
-    part = Piece { start: grid.first_frame(span.start), end: grid.first_frame(span.end) }
-    going_on = cued?.moved_to(now).within(part)
-    from = going_on?.from else part.start
-    @time = studio.recording.time_at(grid.reading_at(from))
-    is_good = cued is some(cue) and cue.part == part and now < cue.at + rate
-    if not is_good or gains_now != cued_gains {
-      samples = await sound.looped(gains_now, part, from, cue_seconds * rate)
+    (now, part) = (Deck.now(), frames_in_view(grid))
 
-      // A fresh start is put off a little, so that none of it is late.
-      next = going_on else Cue { part, from, at: Deck.now() + rate / 20 }
-      Deck.play(next.at, samples)
-      (cued, cued_gains) = (next, gains_now)
-    }
-
+    // This is none at first, and when the view has moved away from what's playing.
+    reached = last?.cue.moved_to(now).within(part)
+    move_playhead(grid, reached?.from else part.start)
+    is_fed = last is some(feed) and still_serves(feed, part, now, grid.layout.format.rate)
+    if not is_fed { last = await feed_deck(sound, part, reached) }
     await sleep(15ms)
   }
+}
+
+fn frames_in_view(grid: Grid) -> Piece {
+  Piece { start: grid.first_frame(viewport.span.start), end: grid.first_frame(viewport.span.end) }
+}
+
+fn move_playhead(grid: Grid, frame: Size) {
+  @time = studio.recording.time_at(grid.reading_at(frame))
+}
+
+// It's under a second old, and neither the view nor the gains have changed since.
+fn still_serves(feed: Feed, part: Piece, now: Int, rate: Int) -> Bool {
+  now < feed.cue.at + rate and feed.cue.part == part and feed.gains == @gains
+}
+
+// Goes on from where the sound has `reached`, or else from the start of `part`.
+fn feed_deck(sound: Sound, part: Piece, reached: Cue?) -> Feed {
+  (used_gains, rate) = (@gains, sound.grid.layout.format.rate)
+  from = reached?.from else part.start
+  samples = await sound.looped(used_gains, part, from, cue_seconds * rate)
+
+  // A fresh start is put off a little, so that none of it is late.
+  next = reached else Cue { part, from, at: Deck.now() + rate / 20 }
+  Deck.play(next.at, samples)
+  Feed { cue: next, gains: used_gains }
 }

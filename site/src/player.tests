@@ -6,7 +6,6 @@ import ./helpers/sounds {
 import ./helpers/steps {
   open_with, open_with_caught_knock, open_with_curve, up_six, use_file, use_readings,
 }
-import ./rules/wav { Format }
 
 with test_tabs
 
