@@ -4,8 +4,8 @@ import extra/undo { History }
 import ./rules/catching { catch_peaks, tally }
 import ./rules/compressor
 import ./rules/curve { Curve }
+import ./rules/figures { summarize }
 import ./rules/flags { find_flags }
-import ./rules/measure { summarize }
 import ./rules/setup { Setup, first_guess }
 import ./rules/suggest { suggest }
 import ./source

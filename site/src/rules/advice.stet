@@ -1,6 +1,7 @@
 // What the host can do about a suggestion that leaves the voices too quiet.
+import ./figures { Summary, voice_levels }
 import ./level { notch }
-import ./measure { Limit, Limits, Summary, voice_levels }
+import ./limits { Limit, Limits }
 import ./promises { means_before }
 import ./recording { Recording }
 import ./suggest { Suggestion }

@@ -1,7 +1,7 @@
 import ./compressor { Settings, Timing }
 import ./curve { Curve, curve_of }
 import ./level { db }
-import ./measure { Limits }
+import ./limits { Limits }
 import ./recording { ana, ben, pause, recording_of, with_crest }
 
 // The switch is on, and the curve raises everything up to -6 dB by 6 dB.

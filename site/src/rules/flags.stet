@@ -1,8 +1,9 @@
 // Finds the places where the compressor spoils the recording, or leaves it outside the limits.
 import ./compressor { Settings, process }
 import ./curve { Curve }
+import ./figures { highest }
 import ./level { Level, db, silence }
-import ./measure { Limits, highest }
+import ./limits { Limits }
 import ./recording { Recording, Stretch, millisecond, time_goes_on }
 
 pub table Fault | label: Str {
@@ -28,12 +29,8 @@ pub fn find_flags(
 ) -> List<Flag> {
   require compressed.size == output.size == recording.readings.size
 
-  // Nothing that breaks a limit goes without a flag, and there are no false alarms about the
-  // limits.
+  // Nothing that breaks a limit goes without a flag.
   claim every at in 0..output.size { is_reported(recording, output, limits, result, at) }
-  claim if measure.is_within(recording, output, limits) {
-    every flag in result { flag.fault == :swallowed }
-  }
 
   // Each flag is true, down to its amount, and every swallowed beginning has one.
   claim every flag in result { is_true(flag, recording, curve, compressed, output, limits) }

@@ -2,11 +2,11 @@ import ./compressor { Timing }
 import ./curve { curve_of }
 import ./recording { ana, ben, pause, recording_of, with_crest }
 
-const limits = Limits { ceiling: -6 * db, noise: -50 * db }
+const usual_limits = Limits { ceiling: -6 * db, noise: -50 * db }
 
 // No peak is caught.
 fn flags_for(recording: Recording, curve: Curve, output: [Int]) -> List<Flag> {
-  find_flags(recording, curve, output, output, limits)
+  find_flags(recording, curve, output, output, usual_limits)
 }
 
 fn faults(recording: Recording, curve: Curve, timing: Timing) -> List<(Fault, Int)> {
@@ -78,7 +78,7 @@ test "the ceiling goes by peaks, and the noise limit by levels" {
 test "a beginning is judged before peaks are caught, and the limits after" {
   recording = recording_of([(ana, -2, 1), (pause, -2, 1), (ben, -20, 1)])
   (compressed, output) = ([-200, -200, -2500], [-600, -600, -2500])
-  found = find_flags(recording, Curve.straight(), compressed, output, limits)
+  found = find_flags(recording, Curve.straight(), compressed, output, usual_limits)
   expect found.map(flag => (flag.fault, flag.stretch.start, flag.amount))
     == [(:hiss, 1, 44 * db), (:swallowed, 2, 5 * db)]
 }

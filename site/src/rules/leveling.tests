@@ -2,7 +2,7 @@ import ../helpers/sounds { Wav, buzz, noise, read_wav, talk_with_knock }
 import ./compressor { Settings, Timing }
 import ./curve { Bend, Curve, curve_after, curve_of }
 import ./episode { Episode, Marked }
-import ./measure { Limits }
+import ./limits { Limits }
 import ./meter { exact_readings, measure_file, measurement_of }
 import ./suggest { suggest }
 import ./wav { Rate, layout_in }

@@ -1,7 +1,8 @@
 // What a suggestion promises. Only claims use this, and it calls none of the code that searches or
 // checks, so that a slip there can't change both.
 import ./curve { Curve }
-import ./measure { Limit, Limits, is_within, lowest, speaker_means, spread }
+import ./figures { lowest, speaker_means, spread }
+import ./limits { Limit, Limits }
 import ./recording { Recording }
 import ./suggest { Suggestion }
 
@@ -9,6 +10,16 @@ pub spec fn keeps_promises(recording: Recording, output: [Int], limits: Limits) 
   is_within(recording, output, limits)
     and is_closer(recording, output)
     and mutes_nobody(recording, output)
+}
+
+// A measured level may have been rounded down, so one that's at the noise limit could be over it.
+pub spec fn is_within(recording: Recording, levels: [Int], limits: Limits) -> Bool {
+  levels.size == recording.readings.size and every at, level in levels {
+    level + recording.readings[at].crest <= limits.ceiling
+      and if recording.readings[at].mark == :pause {
+        if recording.is_measured { level < limits.noise } else { level <= limits.noise }
+      }
+  }
 }
 
 pub spec fn means_before(recording: Recording) -> [Int] {

@@ -3,7 +3,7 @@ import json { Json }
 import ./compressor { Settings, Timing }
 import ./curve { Curve, Point }
 import ./level { db }
-import ./measure { Limits }
+import ./limits { Limits }
 
 // `catches_peaks` is kept apart from the settings, which are what a suggestion replaces.
 pub data Setup { settings: Settings, limits: Limits, catches_peaks: Bool = false }

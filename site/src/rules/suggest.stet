@@ -1,10 +1,13 @@
 // Suggests settings. A search proposes them, and a small proved check decides which may be offered.
 import ./compressor { Settings, Timing, process }
 import ./curve { Curve, Point, spacing }
+import ./figures { Summary, gap_between, lowest, summarize, voice_levels }
 import ./flags { count_of, find_flags }
 import ./level { Level, db, floor, notch, to_nearest_notch }
-import ./measure { Limit, Limits, Summary, gap_between, is_within, lowest, summarize, voice_levels }
-import ./promises { exceeds, is_closer, is_loud_enough, keeps_promises, means_before, mutes_nobody }
+import ./limits { Limit, Limits }
+import ./promises {
+  exceeds, is_closer, is_loud_enough, is_within, keeps_promises, means_before, mutes_nobody,
+}
 import ./recording { Recording }
 
 // Over the knee of the curve, it takes `ratio` dB more input to make 1 dB more output.
@@ -149,7 +152,7 @@ fn landmarks_of(recording: Recording) -> Landmarks? {
   // levels below the quietest speaker's.
   knee = to_nearest_notch(try voices.min()).clamp(floor + 2 * spacing, -2 * spacing)
   shouts = to_nearest_notch((try voices.max()) + 5 * db).clamp(knee + spacing, -spacing)
-  pauses = measure.loudness_of(recording, levels, :pause)?.average else floor
+  pauses = figures.loudness_of(recording, levels, :pause)?.average else floor
   hiss = to_nearest_notch(pauses + 2 * db).clamp(floor + spacing, knee - spacing)
   Landmarks { hiss, knee, voices: voices.sum() / voices.size, shouts }
 }
@@ -205,7 +208,7 @@ fn search(recording: Recording, limits: Limits, strength: Strength) -> Suggestio
 
   landmarks = try landmarks_of(recording)
   gap_before = summarize(recording, recording.levels()).gap
-  prove (gap_before else 0) == measure.spread(means_before(recording))
+  prove (gap_before else 0) == figures.spread(means_before(recording))
   var found = List<Suggestion>()
   for row, timing in timings {
     invariant every done in timings[..row] {
@@ -270,7 +273,7 @@ fn fit(recording: Recording, limits: Limits, shape: Shape, timing: Timing) -> Su
 
   claim if result is some(offer) {
     (offer.summary.gap else 0)
-      == measure.spread(measure.speaker_means(recording, process(recording, offer.settings)))
+      == figures.spread(figures.speaker_means(recording, process(recording, offer.settings)))
   }
 
   // It doesn't give up on a curve that's within the limits already.

@@ -1,7 +1,7 @@
 // A limit, as a line across the timeline that can be dragged up and down.
 import page
 import ../rules/level { figure }
-import ../rules/measure { Limit }
+import ../rules/limits { Limit }
 import ../rules/plot
 import ../studio
 

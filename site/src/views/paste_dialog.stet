@@ -3,8 +3,8 @@ import icons { Icon }
 import router
 import uploads
 import widgets/dialog
+import ../rules/figures { loudness_of }
 import ../rules/level { Level, from_decibels, silence, to_decibels }
-import ../rules/measure { loudness_of }
 import ../rules/paste { Parsed, Paste }
 import ../rules/quiet_speech { possible_hiss }
 import ../rules/recording { Recording, Step }

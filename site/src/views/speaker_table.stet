@@ -1,8 +1,8 @@
 // Each speaker's levels, and those of the pauses, before and after.
 import fields
 import extra/data_table { column }
+import ../rules/figures { loudness_of }
 import ../rules/level { figure, signed_figure }
-import ../rules/measure { loudness_of }
 import ../studio
 import ./looks { class_of }
 

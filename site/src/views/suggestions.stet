@@ -3,7 +3,7 @@ import icons { Icon }
 import ../rules/advice { firmest_advice, noise_to_check }
 import ../rules/graph
 import ../rules/level { in_db, to_decibels }
-import ../rules/measure { Limit }
+import ../rules/limits { Limit }
 import ../rules/recording { Stretch }
 import ../rules/suggest { Suggestion }
 import ../studio

@@ -4,7 +4,7 @@ import ../player
 import ../rules/captions { captions }
 import ../rules/flags { Flag }
 import ../rules/level { db, floor }
-import ../rules/measure { Limit }
+import ../rules/limits { Limit }
 import ../rules/plot { Span, percent_down, y_of }
 import ../studio
 import ../viewport

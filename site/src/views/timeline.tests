@@ -4,7 +4,7 @@ import ../helpers/results { in_view }
 import ../helpers/steps { open_with }
 import ../rules/compressor
 import ../rules/flags { Fault, Flag, find_flags }
-import ../rules/measure { Limits }
+import ../rules/limits { Limits }
 import ../rules/paste { Paste }
 import ../rules/setup { first_guess }
 

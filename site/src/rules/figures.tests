@@ -1,3 +1,4 @@
+import ./level { db }
 import ./recording { ana, ben, pause, recording_of, with_crest }
 
 fn summary_of(runs: [(Mark, Int, Int)]) -> Summary {
@@ -30,14 +31,6 @@ test "an average is the nearest tenth, and a half rounds up" {
   recording = recording_of([(ana, -20, 2), (ben, -30, 3)])
   expect voice_levels(recording, [-2004, -2006, -3005, -3005, -3006]) == [-2000, -3010]
   expect voice_levels(recording, [4, 6, 5, 5, 4]) == [10, 0]
-}
-
-test "a limit is set to the nearest half decibel in its range, and leaves the other alone" {
-  var limits = Limits { ceiling: -6 * db, noise: -50 * db }
-  limits.set(:ceiling, -1230)
-  expect (limits.level_of(:ceiling), limits.level_of(:noise)) == (-1250, -5000)
-  limits.set(:noise, -9000)
-  expect limits == Limits { ceiling: -1250, noise: -7800 }
 }
 
 test "of a sound's figures, only the highest peak goes by its peaks" {
