@@ -2,14 +2,14 @@
 import ./figures { Summary, voice_levels }
 import ./level { notch }
 import ./limits { Limit, Limits }
-import ./promises { means_before }
+import ./promises { loudest_it_may_be, means_before }
 import ./recording { Recording }
 import ./suggest { Suggestion }
 
 pub type Advice = raise(List<Limit>) | at_highest(Limit)
 
 // Returns none if no limit holds the suggestion back.
-pub fn advice_for(offer: Suggestion, limits: Limits) -> Advice? {
+pub fn advice_for(recording: Recording, offer: Suggestion, limits: Limits) -> Advice? {
   claim (result is none) == (offer.held_back_by is none)
 
   // Once the limits that it names are half a decibel higher, everything can be that much louder.
@@ -18,25 +18,25 @@ pub fn advice_for(offer: Suggestion, limits: Limits) -> Advice? {
       if named.has(limit) {
         limits.level_of(limit) + 50 <= limit.highest
       } else {
-        has_room(offer.summary, limits, limit)
+        has_room(recording, offer.summary, limits, limit)
       }
     }
   }
 
   // It names no limit that isn't in the way, and gives up only at one that can't be raised.
   claim if result is some(:raise(named)) {
-    named.size > 0 and every limit in named { is_in_the_way(offer, limits, limit) }
+    named.size > 0 and every limit in named { is_in_the_way(recording, offer, limits, limit) }
   }
 
   claim if result is some(:at_highest(limit)) {
-    is_in_the_way(offer, limits, limit) and limits.level_of(limit) + 50 > limit.highest
+    is_in_the_way(recording, offer, limits, limit) and limits.level_of(limit) + 50 > limit.highest
   }
 
   blamed = try offer.held_back_by
   var in_the_way = List<Limit>()
   for limit in Limit.all {
-    is_reached =
-      offer.summary.reach(limit) is some(level) and level > limits.level_of(limit) - notch
+    is_reached = offer.summary.reach(recording, limit) is some(level)
+      and level > limits.level_of(limit) - notch
     if limit != blamed and not is_reached { continue }
     if not limits.can_raise(limit) { return :at_highest(limit) }
     in_the_way.push(limit)
@@ -45,27 +45,32 @@ pub fn advice_for(offer: Suggestion, limits: Limits) -> Advice? {
   :raise(in_the_way)
 }
 
-spec fn has_room(summary: Summary, limits: Limits, limit: Limit) -> Bool {
+spec fn has_room(recording: Recording, summary: Summary, limits: Limits, limit: Limit) -> Bool {
   match limit {
     :ceiling => if summary.peak is some(peak) { peak + 50 <= limits.ceiling }
     :noise => if summary.pauses is some(pauses) {
-      pauses.peak + summary.rounding + 50 <= limits.noise
+      loudest_it_may_be(recording, pauses.peak) + 50 <= limits.noise
     }
   }
 }
 
-spec fn is_in_the_way(offer: Suggestion, limits: Limits, limit: Limit) -> Bool {
-  offer.held_back_by == limit or not has_room(offer.summary, limits, limit)
+spec fn is_in_the_way(
+  recording: Recording,
+  offer: Suggestion,
+  limits: Limits,
+  limit: Limit,
+) -> Bool {
+  offer.held_back_by == limit or not has_room(recording, offer.summary, limits, limit)
 }
 
 // The page's advice is about the firmest suggestion that's held back.
-pub fn firmest_advice(offers: [Suggestion], limits: Limits) -> Advice? {
+pub fn firmest_advice(recording: Recording, offers: [Suggestion], limits: Limits) -> Advice? {
   claim (result is none) == every offer in offers { offer.held_back_by is none }
   claim if offers.last_where(offer => offer.held_back_by is not none) is some(firmest) {
-    result == advice_for(firmest, limits)
+    result == advice_for(recording, firmest, limits)
   }
 
-  offers.filter_map(offer => advice_for(offer, limits)).last()
+  offers.filter_map(offer => advice_for(recording, offer, limits)).last()
 }
 
 // The position of the reading that the advice points out, in case it's a cough or a bump.
@@ -80,7 +85,7 @@ pub fn noise_to_check(recording: Recording, offers: [Suggestion], limits: Limits
         reading.mark == :pause and reading.level > limits.noise
       }
     } else {
-      recording.has_mark(:pause) and match firmest_advice(offers, limits) {
+      recording.has_mark(:pause) and match firmest_advice(recording, offers, limits) {
         some(:raise(named)) => any limit in named { limit == :noise }
         some(:at_highest(limit)) => limit == :noise
         none => false
@@ -92,7 +97,7 @@ pub fn noise_to_check(recording: Recording, offers: [Suggestion], limits: Limits
     is_anyone_heard = not voice_levels(recording, recording.levels()).is_empty()
     is_anyone_heard and recording.readings[at].level > limits.noise
   } else {
-    firmest_advice(offers, limits) is some(advice) and advice.names(:noise)
+    firmest_advice(recording, offers, limits) is some(advice) and advice.names(:noise)
   }
 
   if is_suspect { at } else { none }

@@ -40,7 +40,7 @@ test "the noise limit is never blamed without a reading to point out" (
   limits: Limits,
 ) {
   offers = suggest(recording, limits)
-  if firmest_advice(offers, limits) is some(advice) and advice.names(:noise) {
+  if firmest_advice(recording, offers, limits) is some(advice) and advice.names(:noise) {
     expect noise_to_check(recording, offers, limits) is not none
   }
 }

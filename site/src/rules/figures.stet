@@ -154,12 +154,12 @@ pub fn gap_between(voices: [Int]) -> Int? {
   (try voices.max()) - (try voices.min())
 }
 
-// Each is none where the recording has nothing to measure it by. `rounding` is the recording's.
-pub data Summary { gap: Int?, voices: Int?, peak: Int?, pauses: Loudness?, rounding: Int = 0 }
+// Each is none where the recording has nothing to measure it by.
+pub data Summary { gap: Int?, voices: Int?, peak: Int?, pauses: Loudness? }
 
-// The highest that the sound may come against a limit.
-pub fn Summary.reach(self, limit: Limit) -> Int? {
-  if limit == :ceiling { @peak } else { (try @pauses).peak + @rounding }
+// The highest that the recording's sound may come against a limit.
+pub fn Summary.reach(self, recording: Recording, limit: Limit) -> Int? {
+  if limit == :ceiling { @peak } else { (try @pauses).peak + recording.noise_margin() }
 }
 
 pub fn summarize(recording: Recording, levels: [Int]) -> Summary {
@@ -169,7 +169,6 @@ pub fn summarize(recording: Recording, levels: [Int]) -> Summary {
   claim (result.voices is none) == means.is_empty()
   claim if result.voices is some(mean) { 0 <= means.sum() - mean * means.size < means.size }
   claim result.peak == recording.peaks(levels).max()
-  claim result.rounding == recording.rounding()
   claim result.pauses == loudness_of(recording, levels, :pause)
 
   voices = voice_levels(recording, levels)
@@ -178,6 +177,5 @@ pub fn summarize(recording: Recording, levels: [Int]) -> Summary {
     voices: if voices.is_empty() { none } else { voices.sum().floor_div(voices.size) },
     peak: recording.peaks(levels).max(),
     pauses: loudness_of(recording, levels, :pause),
-    rounding: recording.rounding(),
   }
 }

@@ -36,5 +36,11 @@ test "an average is the nearest tenth, and a half rounds up" {
 test "of a sound's figures, only the highest peak goes by its peaks" {
   recording = recording_of([(ana, -20, 3), (pause, -60, 1), (ben, -35, 2)])
   expect summarize(with_crest(recording, 10), recording.levels())
-    == Summary { ..summarize(recording, recording.levels()), peak: -10 * db, rounding: 1 }
+    == Summary { ..summarize(recording, recording.levels()), peak: -10 * db }
+}
+
+test "a sound's pauses may reach a hundredth of a decibel over their level, and pasted ones can't" {
+  pasted = recording_of([(ana, -20, 3), (pause, -60, 1)])
+  reaches = [pasted, with_crest(pasted, 10)].map(it => summarize(it, it.levels()).reach(it, :noise))
+  expect reaches == [some(-6000), some(-5999)]
 }

@@ -12,12 +12,17 @@ pub spec fn keeps_promises(recording: Recording, output: [Int], limits: Limits) 
     and mutes_nobody(recording, output)
 }
 
-// A measured level may have been rounded down, so one that's at the noise limit could be over it.
+// A level that was measured from a sound may have been rounded down, so it counts as 0.01 dB more
+// against the noise limit.
+pub spec fn loudest_it_may_be(recording: Recording, level: Int) -> Int {
+  if recording.is_measured { level + 1 } else { level }
+}
+
 pub spec fn is_within(recording: Recording, levels: [Int], limits: Limits) -> Bool {
   levels.size == recording.readings.size and every at, level in levels {
     level + recording.readings[at].crest <= limits.ceiling
       and if recording.readings[at].mark == :pause {
-        if recording.is_measured { level < limits.noise } else { level <= limits.noise }
+        loudest_it_may_be(recording, level) <= limits.noise
       }
   }
 }
@@ -63,7 +68,7 @@ pub spec fn exceeds(recording: Recording, output: [Int], limit: Limit, level: In
     if limit == :ceiling {
       output[at] + reading.crest > level
     } else {
-      reading.mark == :pause and output[at] + recording.rounding() > level
+      reading.mark == :pause and loudest_it_may_be(recording, output[at]) > level
     }
   }
 }
@@ -73,6 +78,6 @@ pub spec fn exceeds(recording: Recording, output: [Int], limit: Limit, level: In
 pub spec fn lifts_quietest(curve: Curve, voices: [Int]) -> Bool {
   voices.size > 0 and any point in curve.points {
     (point.input - max(-7600, min(lowest(voices), -400))).abs() <= 25
-      and point.gain() >= -2000 - max(-7600, voices.sum() / voices.size)
+      and point.output - point.input >= -2000 - max(-7600, voices.sum() / voices.size)
   }
 }

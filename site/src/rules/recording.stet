@@ -135,8 +135,9 @@ pub fn Recording.peaks(self, levels: [Int]) -> List<Int> {
   List.filled_by(levels.size, at => levels[at] + @readings[at].crest)
 }
 
-// How far the sound itself may be over a reading's level, which is only the nearest hundredth.
-pub fn Recording.rounding(self) -> Int {
+// How far a suggestion has to keep the pauses under the noise limit. A measured level is only the
+// nearest hundredth, so the sound itself may be a little louder.
+pub fn Recording.noise_margin(self) -> Int {
   if @is_measured { 1 } else { 0 }
 }
 

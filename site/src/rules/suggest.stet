@@ -111,7 +111,7 @@ fn is_acceptable(recording: Recording, limits: Limits, offer: Suggestion) -> Boo
   for at, level in output {
     reading = recording.readings[at]
     if level + reading.crest > limits.ceiling { return false }
-    if level + recording.rounding() > limits.noise and reading.mark == :pause { return false }
+    if level + recording.noise_margin() > limits.noise and reading.mark == :pause { return false }
   }
 
   before = voice_levels(recording, recording.levels())
@@ -299,7 +299,7 @@ fn fit(recording: Recording, limits: Limits, shape: Shape, timing: Timing) -> Su
     output = process(recording, settings)
     proof if held_back_by is not none { lowers_evenly(recording, shape, timing, last_lift, lift) }
     summary = summarize(recording, output)
-    (limit, excess) = worst_excess(summary, limits)
+    (limit, excess) = worst_excess(recording, summary, limits)
     proof excess_is_true(recording, output, limits)
     if excess <= 0 {
       swallowed =
@@ -315,9 +315,9 @@ fn fit(recording: Recording, limits: Limits, shape: Shape, timing: Timing) -> Su
   none
 }
 
-fn worst_excess(summary: Summary, limits: Limits) -> (Limit, Int) {
-  over_ceiling = (summary.reach(:ceiling) else limits.ceiling) - limits.ceiling
-  over_noise = (summary.reach(:noise) else limits.noise) - limits.noise
+fn worst_excess(recording: Recording, summary: Summary, limits: Limits) -> (Limit, Int) {
+  over_ceiling = (summary.reach(recording, :ceiling) else limits.ceiling) - limits.ceiling
+  over_noise = (summary.reach(recording, :noise) else limits.noise) - limits.noise
   if over_ceiling > over_noise { (:ceiling, over_ceiling) } else { (:noise, over_noise) }
 }
 
@@ -325,9 +325,9 @@ fn worst_excess(summary: Summary, limits: Limits) -> (Limit, Int) {
 proof fn excess_is_true(recording: Recording, output: [Int], limits: Limits) {
   require output.size == recording.readings.size
   require summarize(recording, output) returns _
-  require worst_excess(summarize(recording, output), limits) returns _
+  require worst_excess(recording, summarize(recording, output), limits) returns _
 
-  spec worst = worst_excess(summarize(recording, output), limits)
+  spec worst = worst_excess(recording, summarize(recording, output), limits)
   spec (limit, excess) = (worst.0, worst.1)
   claim (excess <= 0) == is_within(recording, output, limits)
   claim if excess > 0 {

@@ -44,7 +44,7 @@ fn advice_text(offers: [Suggestion]) -> Text {
       + if can_raise { " Try raising one of them." } else { "" }
   }
 
-  way_out = firmest_advice(offers, studio.limits)
+  way_out = firmest_advice(studio.recording, offers, studio.limits)
     else return "Each keeps every peak within your ceiling, and every pause within your noise limit."
   "Each stays within both limits. " + match way_out {
     :raise(named) => {
