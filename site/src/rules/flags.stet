@@ -40,6 +40,9 @@ pub fn find_flags(
     }
   }
 
+  claim result.count(flag => flag.fault == :swallowed)
+    == swallowed_words(recording, curve, compressed)
+
   // They're in order of time, and none is counted twice.
   claim every later in 0..result.size {
     every earlier in 0..later { comes_before(result[earlier], result[later]) }
@@ -62,6 +65,9 @@ pub fn find_flags(
       any done in 0..index { flag.stretch == stretches[done] }
     }
 
+    invariant flags.count(flag => flag.fault == :swallowed)
+      == stretches[..index].count(word => is_swallowed(word, recording, curve, compressed))
+
     flags.append(flags_in(stretch, recording, curve, compressed, output, limits))
   }
 
@@ -82,6 +88,8 @@ fn flags_in(
     flag.stretch == stretch and is_true(flag, recording, curve, compressed, output, limits)
   }
 
+  claim result.count(flag => flag.fault == :swallowed)
+    == if is_swallowed(stretch, recording, curve, compressed) { 1 } else { 0 }
   claim if is_swallowed(stretch, recording, curve, compressed) {
     any flag in result { flag.fault == :swallowed }
   }
@@ -113,8 +121,18 @@ fn flags_in(
   flags
 }
 
+// How many words would be flagged as swallowed, which doesn't depend on the limits.
+pub fn count_swallowed(recording: Recording, curve: Curve, compressed: [Int]) -> Int {
+  require compressed.size == recording.readings.size
+  claim result == swallowed_words(recording, curve, compressed)
+
+  recording.stretches().count(word => {
+    word.mark != :pause and loss_at_beginning(recording, curve, compressed, word) >= swallowed_loss
+  })
+}
+
 // The spec functions below say what a flag means, for the claims. Of the code that finds the flags
-// they call only `gain_at` and `time_at`, which have claims of their own.
+// they call only `gain_at`, `time_at` and `stretches`, which have claims of their own.
 spec fn is_true(
   flag: Flag,
   recording: Recording,
@@ -147,6 +165,12 @@ spec fn is_swallowed(word: Stretch, recording: Recording, curve: Curve, compress
   require word.end <= compressed.size == recording.readings.size
 
   word.mark != :pause and gain_lost(word, recording, curve, compressed) >= 400
+}
+
+pub spec fn swallowed_words(recording: Recording, curve: Curve, compressed: [Int]) -> Int {
+  require compressed.size == recording.readings.size
+
+  recording.stretches().count(word => is_swallowed(word, recording, curve, compressed))
 }
 
 // The curve's gain at a word's loudest level, less the mean gain over its first 60 ms, or over all

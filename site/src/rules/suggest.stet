@@ -2,7 +2,7 @@
 import ./compressor { Settings, Timing, process }
 import ./curve { Curve, Point, spacing }
 import ./figures { Summary, gap_between, lowest, summarize, voice_levels }
-import ./flags { count_of, find_flags }
+import ./flags { count_swallowed, swallowed_words }
 import ./level { Level, db, floor, notch, to_nearest_notch }
 import ./limits { Limit, Limits }
 import ./promises {
@@ -57,7 +57,7 @@ pub fn suggest(recording: Recording, limits: Limits) -> List<Suggestion> {
   }
 
   // The figures on a card are those of its settings.
-  claim every offer in result { has_own_figures(offer, recording, limits) }
+  claim every offer in result { has_own_figures(offer, recording) }
 
   // A strength is left out only if each of its tries finds no curve, or one that breaks a promise.
   claim every strength in Strength.all {
@@ -73,11 +73,10 @@ pub fn suggest(recording: Recording, limits: Limits) -> List<Suggestion> {
   offers
 }
 
-spec fn has_own_figures(offer: Suggestion, recording: Recording, limits: Limits) -> Bool {
+spec fn has_own_figures(offer: Suggestion, recording: Recording) -> Bool {
   output = process(recording, offer.settings)
-  flags = find_flags(recording, offer.settings.curve, output, output, limits)
   offer.summary == summarize(recording, output)
-    and offer.swallowed == flags.count(flag => flag.fault == :swallowed)
+    and offer.swallowed == swallowed_words(recording, offer.settings.curve, output)
 }
 
 spec fn has_good_try(recording: Recording, limits: Limits, strength: Strength) -> Bool {
@@ -201,7 +200,7 @@ fn search(recording: Recording, limits: Limits, strength: Strength) -> Suggestio
   }
 
   claim if result is some(offer) {
-    offer.strength == strength and has_own_figures(offer, recording, limits)
+    offer.strength == strength and has_own_figures(offer, recording)
   }
 
   claim if has_good_try(recording, limits, strength) { result is not none }
@@ -221,7 +220,7 @@ fn search(recording: Recording, limits: Limits, strength: Strength) -> Suggestio
 
     invariant every offer in found {
       offer.strength == strength
-        and has_own_figures(offer, recording, limits)
+        and has_own_figures(offer, recording)
         and is_loud_enough(offer, recording, process(recording, offer.settings), limits)
     }
 
@@ -268,7 +267,7 @@ fn fit(recording: Recording, limits: Limits, shape: Shape, timing: Timing) -> Su
   }
 
   claim if result is some(offer) {
-    offer.strength == shape.strength and has_own_figures(offer, recording, limits)
+    offer.strength == shape.strength and has_own_figures(offer, recording)
   }
 
   claim if result is some(offer) {
@@ -302,8 +301,13 @@ fn fit(recording: Recording, limits: Limits, shape: Shape, timing: Timing) -> Su
     (limit, excess) = worst_excess(recording, summary, limits)
     proof excess_is_true(recording, output, limits)
     if excess <= 0 {
-      swallowed =
-        count_of(find_flags(recording, settings.curve, output, output, limits), :swallowed)
+      prove if held_back_by is some(blamed) {
+        exceeds(recording, output, blamed, limits.level_of(blamed) - 50)
+      } else {
+        promises.lifts_quietest(settings.curve, means_before(recording))
+      }
+
+      swallowed = count_swallowed(recording, settings.curve, output)
       return Suggestion { strength: shape.strength, settings, summary, swallowed, held_back_by }
     }
 

@@ -1,4 +1,5 @@
 import ./conversation { Scene, perform }
+import ./flags { find_flags }
 import ./recording { Mark, ana, ben, pause, recording_of, with_crest }
 
 const usual = Limits { ceiling: -6 * db, noise: -50 * db }
