@@ -41,6 +41,9 @@ pub live flags = find_flags(@recording, @curve, @compressed, @output, @limits)
 pub live word_count = @recording.stretches().count(stretch => stretch.mark != :pause)
 pub live suggestions = suggest(@recording, @limits)
 
+// A drag has a draft from the moment that it begins, so that it can be abandoned before it moves.
+pub fn begin_draft() { @draft = @current }
+
 pub fn preview(make_change: fn(edit Setup)) {
   var next = @current
   make_change(edit next)

@@ -4,35 +4,33 @@ import ../rules/curve { Curve, Point }
 import ../rules/graph { Spot, bottom, left, right, side, top, x_of, y_of }
 import ../rules/level { db, in_db, notch }
 import ../studio
+import ./drag { Drag }
 import ./looks { class_of }
 
 // Each move is made to the curve as it was when the drag began, so pushed points spring back.
-data Grip { pointer: Int, index: Int, curve: Curve, from: Spot }
+data Grip { index: Int, curve: Curve, from: Spot }
 
 pub view CurveGraph(selected: Int, on.select: Int) {
+  var drag = Drag()
   var grip: Grip? = none
 
-  fn take_hold(event: PointerEvent) {
-    if event.button != 0 or (@grip is not none and studio.is_drafting) { return }
+  fn take_point(event: PointerEvent) {
+    // A second finger would take another point, or add one, so it's ignored.
+    if @drag.is_under_way() { return }
     from = spot_of(event)
     var curve = studio.curve
     index = graph.point_near(curve, from) else add_point_near(edit curve, from) else return
-    @grip = Grip { pointer: event.id, index, curve, from }
+    if not @drag.begin(event) { return }
+    @grip = Grip { index, curve, from }
     on.select(index)
     studio.preview(it => it.settings.curve = curve)
     Window.focus("point-{index}")
   }
 
-  fn drag(event: PointerEvent) {
-    held = @grip else return
-    if held.pointer != event.id or not studio.is_drafting { return }
-    studio.preview(it => it.settings.curve = dragged(held, spot_of(event)))
-  }
-
-  fn let_go(event: PointerEvent, is_kept: Bool) {
-    if @grip?.pointer != event.id { return }
-    @grip = none
-    if is_kept { studio.keep_draft() } else { studio.drop_draft() }
+  fn move_point(event: PointerEvent) {
+    if @drag.follows(event) and @grip is some(held) {
+      studio.preview(it => it.settings.curve = dragged(held, spot_of(event)))
+    }
   }
 
   <svg
@@ -41,10 +39,10 @@ pub view CurveGraph(selected: Int, on.select: Int) {
     role="group"
     aria-label="The curve"
     on.mousedown.prevent={}
-    on.pointerdown={take_hold(event)}
-    on.pointermove={drag(event)}
-    on.pointerup={let_go(event, true)}
-    on.pointercancel={let_go(event, false)}
+    on.pointerdown={take_point(event)}
+    on.pointermove={move_point(event)}
+    on.pointerup={if @drag.let_go(event) { studio.keep_draft() }}
+    on.pointercancel={if @drag.let_go(event) { studio.drop_draft() }}
   >
     <Axes/>
     <Hills/>

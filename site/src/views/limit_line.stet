@@ -4,40 +4,34 @@ import ../rules/level { figure }
 import ../rules/limits { Limit }
 import ../rules/plot
 import ../studio
+import ./drag { Drag }
 
 // It has to be drawn in the element whose id is "levels", which it measures.
 pub view LimitLine(limit: Limit) {
-  var pointer: Int? = none
+  var drag = Drag()
   live level = studio.limits.level_of(limit)
 
-  fn take_hold(event: PointerEvent) {
-    // A finger on the line is scrolling the page, so it has to take the label.
-    if event.button != 0 or (event.touch and event.x < event.width) { return }
-    @pointer = event.id
-    studio.preview(_ => {})
+  fn take_limit(event: PointerEvent) {
+    // A finger on the line itself is scrolling the page, so it has to take the label inside it.
+    if event.touch and event.target_is_self { return }
+    _ = @drag.begin(event)
   }
 
-  fn drag(event: PointerEvent) {
-    if @pointer != event.id or not studio.is_drafting { return }
+  fn move_limit(event: PointerEvent) {
+    if not @drag.follows(event) { return }
     lane = page.rect("#levels") else return
     dragged_to = plot.level_at(100.0 * (event.client_y - lane.y) / lane.height)
     studio.preview(it => it.limits.set(limit, dragged_to))
-  }
-
-  fn let_go(event: PointerEvent, is_kept: Bool) {
-    if @pointer != event.id { return }
-    @pointer = none
-    if is_kept { studio.keep_draft() } else { studio.drop_draft() }
   }
 
   // The keyboard has the fields beside the suggestions for this.
   <div
     class="limit {limit.name}"
     style.top="{plot.percent_down(@level)}%"
-    on.pointerdown={take_hold(event)}
-    on.pointermove={drag(event)}
-    on.pointerup={let_go(event, true)}
-    on.pointercancel={let_go(event, false)}
+    on.pointerdown={take_limit(event)}
+    on.pointermove={move_limit(event)}
+    on.pointerup={if @drag.let_go(event) { studio.keep_draft() }}
+    on.pointercancel={if @drag.let_go(event) { studio.drop_draft() }}
   >
     <span><small>"{limit.label} "</small>{figure(@level)}</span>
   </div>

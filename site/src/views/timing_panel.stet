@@ -4,6 +4,7 @@
 import ../rules/compressor { Milliseconds, Timing, share_covered }
 import ../rules/level { excess_in_db }
 import ../studio
+import ./drag { Drag }
 
 table Lag | label: Str   | effect: Str {
   attack  | "Reacts in"  | "Attack. Too slow, and shouts get through."
@@ -84,28 +85,17 @@ fn caught_text() -> Text {
 }
 
 view LagHandle(lag: Lag, time: Milliseconds) {
-  var is_held = false
+  var drag = Drag()
   live last_stop = lag.stops().size - 1
   live stop = lag.stops().find_where(stop => stop >= time) else @last_stop
 
-  fn take_hold(event: PointerEvent) {
-    if event.button != 0 { return }
-    @is_held = true
-    studio.preview(_ => {})
-  }
-
-  // The browser goes on sliding after a drag has been abandoned.
+  // The keys slide it too, with no drag. And the browser goes on sliding after one is abandoned.
   fn slide_to(chosen: Int) {
-    if not @is_held or studio.is_drafting { preview(lag, chosen) }
+    if not @drag.is_abandoned() { preview(lag, chosen) }
   }
 
-  // The browser sends no change if a touch is interrupted, or ends where it began.
-  fn let_go(is_kept: Bool) {
-    if not @is_held { return }
-    @is_held = false
-    if is_kept { studio.keep_draft() } else { studio.drop_draft() }
-  }
-
+  // The browser moves this handle itself, so the drag ends with whichever pointer lets go. It can't
+  // wait for `on.change`, which doesn't come if a touch is interrupted or ends where it began.
   <div class="lag {lag.name}">
     <h2>"{lag.label} " <span>"{time} ms"</span></h2>
     <div class="track">
@@ -122,9 +112,9 @@ view LagHandle(lag: Lag, time: Milliseconds) {
         value={@stop}
         on.input={slide_to(value)}
         on.change={studio.keep_draft()}
-        on.pointerdown={take_hold(event)}
-        on.pointerup={let_go(true)}
-        on.pointercancel={let_go(false)}
+        on.pointerdown={_ = @drag.begin(event)}
+        on.pointerup={if @drag.end() { studio.keep_draft() }}
+        on.pointercancel={if @drag.end() { studio.drop_draft() }}
       />
     </div>
     <p class="hint">{lag.effect}</p>
