@@ -3,13 +3,10 @@ import icons { Icon }
 import router
 import uploads
 import widgets/dialog
-import ../rules/figures { loudness_of }
-import ../rules/level { Level, from_decibels, silence, to_decibels }
 import ../rules/paste { Parsed, Paste }
-import ../rules/quiet_speech { possible_hiss }
-import ../rules/recording { Recording, Step }
+import ../rules/recording { Step }
 import ../source
-import ./looks { class_of }
+import ./readings_dialog { Contents, ReadingsDialog, ThresholdField, Verdict }
 
 const example = "-21.5 Maya\n-19.0 Maya\n-63.2 pause\n-36.4 Theo"
 const sound_hint = "For a WAV file, close this and choose “Open sound”."
@@ -83,103 +80,57 @@ pub view PasteDialog(on.close) {
     on.close()
   }
 
-  <dialog.AlertDialog class="dark" aria-labelledby="paste-title" on.close={escape()}>
-    <form on.submit={submit()}>
-      <h2 id="paste-title">"Paste level readings"</h2>
-      <p class="hint">
-        "Give each level in dBFS, followed by who's speaking or “pause”. A line may begin with its "
-        "time in seconds. Bare levels work too, and the page then guesses the rest. Nothing leaves your browser."
-      </p>
-      <uploads.DropZone on.files={open_file(value.first() else return)}>
-        <textarea
-          aria-label="Readings"
-          autofocus
-          spellcheck="false"
-          placeholder={example}
-          value={edit @text}
-          on.input={start_afresh()}
-        ></textarea>
-      </uploads.DropZone>
-      <div role="status" class="verdict">
-        if not @file_problem.is_empty() { <p class="danger">{@file_problem}</p> }
-        match @attempt {
-          :blank => {}
-          :refused(message) => <p class="danger">{message}</p>
-          :understood(parsed) => <Contents
-            recording={parsed.recording}
-            is_guessed={parsed.guessed_below is not none}
-          />
-        }
-      </div>
-      if @attempt is :understood(parsed) {
-        if not parsed.has_times {
-          <label class="inline">
-            "Milliseconds between readings" <input inputmode="numeric" required value={edit @step}/>
-          </label>
-        }
-        if parsed.guessed_below is some(below) {
-          <ThresholdField below={below} on.choose={@pause_below = value}/>
-        }
+  <ReadingsDialog
+    title="Paste level readings"
+    title_id="paste-title"
+    on.submit={submit()}
+    on.escape={escape()}
+  >
+    <p class="hint">
+      "Give each level in dBFS, followed by who's speaking or “pause”. A line may begin with its "
+      "time in seconds. Bare levels work too, and the page then guesses the rest. Nothing leaves your browser."
+    </p>
+    <uploads.DropZone on.files={open_file(value.first() else return)}>
+      <textarea
+        aria-label="Readings"
+        autofocus
+        spellcheck="false"
+        placeholder={example}
+        value={edit @text}
+        on.input={start_afresh()}
+      ></textarea>
+    </uploads.DropZone>
+    <Verdict>
+      if not @file_problem.is_empty() { <p class="danger">{@file_problem}</p> }
+      match @attempt {
+        :blank => {}
+        :refused(message) => <p class="danger">{message}</p>
+        :understood(parsed) => <Contents
+          recording={parsed.recording}
+          is_guessed={parsed.guessed_below is not none}
+        />
       }
-      <footer>
-        <uploads.FileButton
-          class="ghost"
-          multiple={false}
-          on.files={open_file(value.first() else return)}
-        >
-          <Icon name={icons.folder_open}/>"Open a file"
-        </uploads.FileButton>
-        <button type="button" on.click={on.close()}>"Cancel"</button>
-        <button class="primary" disabled={@attempt is not :understood(_)}>"Use readings"</button>
-      </footer>
-    </form>
-  </dialog.AlertDialog>
-}
-
-// It reports each key, since Enter would accept the readings before any warning was seen.
-pub view ThresholdField(below: Level, on.choose: Level) {
-  var typed = to_decibels(below)
-  live chosen: Level = from_decibels(@typed).clamp(silence, 0)
-
-  task show_a_new_guess {
-    restart on below
-
-    if @chosen != below { @typed = to_decibels(below) }
-  }
-
-  <label class="inline">
-    "Count as a pause below (dB)"
-    <input
-      type="number"
-      step="any"
-      value={edit @typed}
-      on.input={on.choose(@chosen)}
-      on.change={@typed = to_decibels(@chosen)}
-    />
-  </label>
-}
-
-pub view Contents(recording: Recording, is_guessed: Bool) {
-  live count = recording.readings.size
-
-  <p>"{@count.with_noun("reading", "readings")}, lasting {recording.time_of(@count)}"</p>
-  <ul>
-    for i, mark in recording.marks() key i {
-      if not recording.has_mark(mark) { continue }
-      <li>
-        <i class="swatch {class_of(mark)}"></i>
-        match loudness_of(recording, recording.levels(), mark) {
-          some(loudness) => "{recording.name_of(mark)} at {level.in_db(loudness.average)}"
-          none => "{recording.name_of(mark)} is silent"
-        }
-      </li>
+    </Verdict>
+    if @attempt is :understood(parsed) {
+      if not parsed.has_times {
+        <label class="inline">
+          "Milliseconds between readings" <input inputmode="numeric" required value={edit @step}/>
+        </label>
+      }
+      if parsed.guessed_below is some(below) {
+        <ThresholdField threshold={below} on.choose={@pause_below = value}/>
+      }
     }
-  </ul>
-  if is_guessed and possible_hiss(recording) is some(run) {
-    <div class="alert warning">
-      "From {recording.time_of(run.start)}, what counts as speech is very quiet, "
-      "at {level.in_db(run.average(recording))} on average. "
-      "This may be hiss, which your noise limit won't cover unless you raise the threshold."
-    </div>
-  }
+    <footer>
+      <uploads.FileButton
+        class="ghost"
+        multiple={false}
+        on.files={open_file(value.first() else return)}
+      >
+        <Icon name={icons.folder_open}/>"Open a file"
+      </uploads.FileButton>
+      <button type="button" on.click={on.close()}>"Cancel"</button>
+      <button class="primary" disabled={@attempt is not :understood(_)}>"Use readings"</button>
+    </footer>
+  </ReadingsDialog>
 }

@@ -1,11 +1,10 @@
 // The dialog that measures a sound file, and shows how it will be understood.
-import widgets/dialog
 import ../rules/episode { Marked }
 import ../rules/level { Level }
 import ../rules/wav { Refusal, accepted }
 import ../sound_file { FileProblem, NoWorker, Sound }
 import ../source
-import ./paste_dialog { Contents, ThresholdField }
+import ./readings_dialog { Contents, ReadingsDialog, ThresholdField, Verdict }
 
 type Stage = closed | measuring(share: F64) | refused(reason: Text) | measured(Sound)
 
@@ -46,31 +45,33 @@ fn accept() {
 pub view SoundDialog() {
   if @stage is :closed { return }
 
-  <dialog.AlertDialog class="dark" aria-labelledby="sound-title" on.close={close()}>
-    <form on.submit={accept()}>
-      <h2 id="sound-title">"Open {@name}"</h2>
-      <div role="status" class="verdict">
-        match @stage {
-          :closed => {}
-          :measuring(share) => <label>"Measuring" <progress value={share}></progress></label>
-          :refused(reason) => <p class="danger">{reason}</p>
-          :measured(sound) => <Contents
-            recording={Marked { episode: sound.episode, pause_below: @pause_below }.recording()}
-            is_guessed={true}
-          />
-        }
-      </div>
-      if @stage is :measured(_) {
-        <ThresholdField below={@pause_below} on.choose={@pause_below = value}/>
-        <p class="hint">
-          if source.has_own_readings { "These will replace your earlier readings. " }
-          "Nothing leaves your browser."
-        </p>
+  <ReadingsDialog
+    title="Open {@name}"
+    title_id="sound-title"
+    on.submit={accept()}
+    on.escape={close()}
+  >
+    <Verdict>
+      match @stage {
+        :closed => {}
+        :measuring(share) => <label>"Measuring" <progress value={share}></progress></label>
+        :refused(reason) => <p class="danger">{reason}</p>
+        :measured(sound) => <Contents
+          recording={Marked { episode: sound.episode, pause_below: @pause_below }.recording()}
+          is_guessed={true}
+        />
       }
-      <footer>
-        <button type="button" on.click={close()}>"Cancel"</button>
-        <button class="primary" disabled={@stage is not :measured(_)}>"Use readings"</button>
-      </footer>
-    </form>
-  </dialog.AlertDialog>
+    </Verdict>
+    if @stage is :measured(_) {
+      <ThresholdField threshold={@pause_below} on.choose={@pause_below = value}/>
+      <p class="hint">
+        if source.has_own_readings { "These will replace your earlier readings. " }
+        "Nothing leaves your browser."
+      </p>
+    }
+    <footer>
+      <button type="button" on.click={close()}>"Cancel"</button>
+      <button class="primary" disabled={@stage is not :measured(_)}>"Use readings"</button>
+    </footer>
+  </ReadingsDialog>
 }
