@@ -13,20 +13,38 @@ type Choice = made_up(Scene) | own
 
 Choice is Json
 
-// She has one set of readings. If they came from a sound file, the paste is blank.
-data Own { paste: Flat<Paste>, marked: Marked? = none }
+// She has at most one set of readings.
+type Readings = from_paste(Paste) | from_file(Marked)
 
-Own is Json
+// How they're saved, which has to stay as earlier visits left it. A paste's fields are always
+// written, and are blank if she has none.
+data Saved { paste: Flat<Paste>, marked: Marked? = none }
+
+Saved is Json
+
+fn Saved.of(readings: Readings) -> Saved {
+  match readings {
+    :from_paste(paste) => Saved { paste: Flat(paste) }
+    :from_file(marked) => Saved { paste: Flat(Paste {}), marked }
+  }
+}
+
+fn Saved.readings(self) -> Readings? {
+  if @marked is some(marked) { return :from_file(marked) }
+  if @paste.value.text.is_blank() { none } else { :from_paste(@paste.value) }
+}
 
 live choice = storage.slot("choice", Choice.made_up(:interview))
-live own = storage.slot("readings", Own { paste: Flat(Paste {}) })
+live saved = storage.slot("readings", Saved { paste: Flat(Paste {}) })
+live own = @saved.value.readings()
 
-pub live pasted = @own.value.paste.value
-pub live marked = @own.value.marked
+pub live pasted: Paste? = if @own is some(:from_paste(paste)) { paste } else { none }
+pub live marked: Marked? = if @own is some(:from_file(marked)) { marked } else { none }
 
-live own_recording = match @marked {
-  some(marked) => marked.recording()
-  none => @pasted.parse().recording catch _ { none }
+live own_recording = match @own {
+  some(:from_paste(paste)) => paste.parse().recording catch _ { none }
+  some(:from_file(marked)) => marked.recording()
+  none => none
 }
 
 pub live has_own_readings = @own_recording is not none
@@ -58,14 +76,15 @@ pub fn choose(scene: Scene?) {
   @choice.set(if scene is some(chosen) { :made_up(chosen) } else { :own })
 }
 
-pub fn use_readings(paste: Paste) {
-  @own.set(Own { paste: Flat(paste) })
-  @choice.set(:own)
-}
+pub fn use_paste(paste: Paste) { use_own(:from_paste(paste)) }
 
 pub fn use_sound(sound: Sound, pause_below: Level) {
   @opened = sound
-  @own.set(Own { paste: Flat(Paste {}), marked: Marked { episode: sound.episode, pause_below } })
+  use_own(:from_file(Marked { episode: sound.episode, pause_below }))
+}
+
+fn use_own(readings: Readings) {
+  @saved.set(Saved.of(readings))
   @choice.set(:own)
 }
 

@@ -3,8 +3,7 @@ import json { Json }
 import ./guess
 import ./level { Level }
 import ./meter { Measurement }
-import ./paste { max_readings }
-import ./recording { Reading, Recording, Step }
+import ./recording { Reading, Recording, Step, max_readings }
 
 pub data Episode { name: Text, step: Step, measurements: List<Measurement> }
   where 1 <= measurements.size <= max_readings

@@ -1,8 +1,7 @@
 // Divides a sound into readings, and measures each one's level and peak.
 import json { Json }
 import ./level { Level, db, from_decibels, silence }
-import ./paste { max_readings }
-import ./recording { Step }
+import ./recording { Step, max_readings }
 import ./samples { decode }
 import ./wav { Layout }
 

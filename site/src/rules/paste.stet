@@ -7,11 +7,9 @@ import ./faithful {
 }
 import ./guess
 import ./level { Level, from_decibels, silence }
-import ./recording { Mark, Reading, Recording, Step, second }
+import ./recording { Mark, Reading, Recording, Step, max_readings, second }
 import ./rows { Problem, Row, problem_on, read_rows }
 
-// That's an hour at ten readings a second. With many more, dragging would be jerky.
-pub const max_readings = 36_000
 pub const max_speakers = 12
 
 // `step` is for text that has no times, and `pause_below` for text that has no marks. If that's

@@ -13,6 +13,9 @@ pub type Crest = Int where 0 <= it <= -silence
 
 pub data Reading { level: Level, mark: Mark, crest: Crest = 0 }
 
+// That's an hour at ten readings a second. With many more, dragging would be jerky.
+pub const max_readings = 36_000
+
 // The milliseconds from one reading to the next.
 pub type Step = Int where 1 <= it <= 1000, "Enter a whole number from 1 to 1000."
 

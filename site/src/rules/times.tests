@@ -1,9 +1,9 @@
 // Whatever times a meter writes, they're the ones that come back.
 import csv
 import ./export { levels_as_csv }
-import ./paste { Paste, max_readings }
+import ./paste { Paste }
 import ./plot { Span, ticks }
-import ./recording { Recording }
+import ./recording { Recording, max_readings }
 import ./rows
 
 type Start = Int where 0 <= it <= 2_000_000_000_000_000

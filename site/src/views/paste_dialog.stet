@@ -22,15 +22,18 @@ fn attempt_at(paste: Paste) -> Attempt {
   :understood(paste.parse() catch problem { return :refused(problem.message) })
 }
 
+// The dialog starts from her last paste, or from a blank one.
+live earlier = source.pasted else Paste {}
+
 pub view PasteDialog(on.close) {
-  var text = source.pasted.text
-  var step: Step? = source.pasted.step
-  var pause_below = source.pasted.pause_below
+  var text = @earlier.text
+  var step: Step? = @earlier.step
+  var pause_below = @earlier.pause_below
   var file_problem = ""
 
-  live paste = Paste { text: @text, step: @step else source.pasted.step, pause_below: @pause_below }
+  live paste = Paste { text: @text, step: @step else @earlier.step, pause_below: @pause_below }
   live attempt = attempt_at(@paste)
-  live has_new_text = not @text.is_blank() and @text != source.pasted.text
+  live has_new_text = not @text.is_blank() and @text != @earlier.text
 
   task guard_new_text {
     run while @has_new_text
@@ -76,7 +79,7 @@ pub view PasteDialog(on.close) {
 
   fn submit() {
     if @attempt is not :understood(_) { return }
-    source.use_readings(@paste)
+    source.use_paste(@paste)
     on.close()
   }
 

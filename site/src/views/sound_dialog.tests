@@ -100,6 +100,17 @@ test "readings that the last version of the page saved still open" {
   expect tab.texts(css("#speakers tbody td:nth-child(2)")) == ["−20.0", "−55.0"]
 }
 
+test "a file's readings that the last version of the page saved still open" {
+  tab = open_blank_tab()
+  saved_file = `{"text":"","step":50,"marked":{"episode":{"name":"a.wav","step":20,"measurements":`
+    + `[{"level":-2000,"peak":-1999},{"level":-6201,"peak":-6200}]},"pause_below":-5600}}`
+  tab.store(:local, "choice", `"own"`)
+  tab.store(:local, "readings", saved_file)
+  tab.visit("/")
+  expect tab.texts(css("#speakers tbody td:nth-child(2)")) == ["−20.0", "−62.0"]
+  expect tab.has_text(css("#reopen"), "Open a.wav again")
+}
+
 test "the same file can be chosen again, and a long name fits a phone" {
   (tab, long_name) = (open_tab("/"), "episode_twelve_".repeat(6) + ".wav")
   tab.resize(360, 800)
