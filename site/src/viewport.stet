@@ -1,15 +1,16 @@
 // Which part of the recording is in view, and which reading is being pointed at.
 import browser
 import widgets/range_slider { Range }
-import ./rules/plot { Span }
-import ./rules/recording { Stretch, second }
+import ./rules/plot { nearest_view }
+import ./rules/recording { second }
+import ./rules/span { Span }
 import ./studio
 
 var range = whole_range()
 var pointer: Int? = none
 
 live count = studio.input.size
-pub live span = Span.within(@count, @range.low, @range.high)
+pub live span = nearest_view(@count, @range.low, @range.high)
 pub live is_zoomed = @span.size() < @count
 
 pub live pointed_at: Int? = if @pointer is some(at) and @span.has(at) { at } else { none }
@@ -26,12 +27,12 @@ pub fn show_all() { @range = whole_range() }
 
 pub fn show(part: Span) { @range = Range { low: part.start, high: part.end } }
 
-// Shows a word or a pause, with as many readings as fit in a second on each side of it.
-pub fn show_around(stretch: Stretch) {
+// Shows these readings, with as many more as fit in a second on each side of them.
+pub fn show_around(part: Span) {
   recording = studio.recording
-  last_left_out = recording.position_at(recording.time_at(stretch.start) - second - 1)
-  end = recording.position_at(recording.time_at(stretch.end) + second)
-  show(Span.within(@count, last_left_out + 1, end))
+  last_left_out = recording.position_at(recording.time_at(part.start) - second - 1)
+  end = recording.position_at(recording.time_at(part.end) + second)
+  show(nearest_view(@count, last_left_out + 1, end))
 }
 
 pub fn point_at(at: Int?) { @pointer = at }

@@ -1,6 +1,6 @@
 // The strip under the plot that says who's speaking, and what they say if that's known.
-import ./plot { Span }
 import ./recording { Mark, Recording, second }
+import ./span { Span }
 
 pub data Caption { key start: Int, end: Int, mark: Mark, text: Text }
 
@@ -8,7 +8,7 @@ pub data Caption { key start: Int, end: Int, mark: Mark, text: Text }
 const word_by_word_length = 5 * second
 
 pub fn captions(recording: Recording, span: Span) -> List<Caption> {
-  length = recording.time_at(span.end) - recording.time_at(span.start)
+  length = recording.duration_of(span)
   is_word_by_word = not recording.words.is_empty() and length <= word_by_word_length
   all = if is_word_by_word { words_of(recording) } else { turns_of(recording) }
 

@@ -2,14 +2,12 @@
 import ./flags { Fault, Flag }
 import ./level { db, floor, to_decibels }
 import ./recording { Mark, Recording, millisecond }
-
-// The readings that are in view.
-pub data Span { start: Size, end: Size } where start < end
+import ./span { Span }
 
 const fewest_in_view = 20
 
 // The nearest span to these ends that lies in a recording of `count` readings and isn't too short.
-pub fn Span.within(count: Size, start: Int, end: Int) -> Span {
+pub fn nearest_view(count: Size, start: Int, end: Int) -> Span {
   require count > 0
   claim result.end <= count
   claim if 0 <= start and start + fewest_in_view <= end <= count {
@@ -21,15 +19,9 @@ pub fn Span.within(count: Size, start: Int, end: Int) -> Span {
   Span { start: first, end: first + size }
 }
 
-pub fn Span.size(self) -> Int { @end - @start }
-
-pub fn Span.has(self, at: Int) -> Bool { @start <= at < @end }
-
-pub fn Span.overlaps(self, start: Int, end: Int) -> Bool { start < @end and @start < end }
-
 // How far across the plot a reading begins, from 0 to 100.
-pub fn Span.percent(self, at: Int) -> F64 {
-  100.0 * F64(at.clamp(@start, @end) - @start) / F64(@size())
+pub fn percent_along(span: Span, at: Int) -> F64 {
+  100.0 * F64(at.clamp(span.start, span.end) - span.start) / F64(span.size())
 }
 
 // There's a little room over 0 dB, so that a peak that would clip can be seen to.
@@ -78,28 +70,30 @@ pub fn outline(levels: [Int], span: Span) -> Text {
 }
 
 // The area under the readings that have one mark, down to `base`.
-pub fn area(
+pub fn area_of_mark(
   recording: Recording,
   levels: [Int],
   mark: Mark,
   span: Span,
   base: Int = floor,
 ) -> Text {
-  edge = steps(span, column => {
-    var peak = base
+  area(span, base, column => {
+    var loudest = base
     for at in column.start..column.end {
-      if recording.readings[at].mark == mark { peak = max(peak, levels[at]) }
+      if recording.readings[at].mark == mark { loudest = max(loudest, levels[at]) }
     }
 
-    y_of(peak)
+    loudest
   })
-
-  "{edge}V{y_of(base)}H{span.start}Z"
 }
 
 // The area under all the readings, down to `base`.
-pub fn area_over(base: Int, levels: [Int], span: Span) -> Text {
-  edge = steps(span, column => y_of(max(base, levels[column.start..column.end].max() else base)))
+pub fn area_of_all(levels: [Int], span: Span, base: Int = floor) -> Text {
+  area(span, base, column => levels[column.start..column.end].max() else base)
+}
+
+fn area(span: Span, base: Int, level_of: fn(Span) -> Int) -> Text {
+  edge = steps(span, column => y_of(max(base, level_of(column))))
   "{edge}V{y_of(base)}H{span.start}Z"
 }
 
@@ -202,8 +196,8 @@ fn is_in_view(flag: Flag, span: Span) -> Bool {
 }
 
 fn pin_for(flag: Flag, span: Span, plot_pixels: Size) -> Pin {
-  left = span.pixel(flag.stretch.start, plot_pixels)
-  right = span.pixel(flag.stretch.end, plot_pixels)
+  left = pixel_along(span, flag.stretch.start, plot_pixels)
+  right = pixel_along(span, flag.stretch.end, plot_pixels)
 
   // The closest zoom has to show every flag, and on a phone a reading is narrower than an icon.
   width = if span.size() <= fewest_in_view { min(icon_pixels, right - left) } else { icon_pixels }
@@ -215,6 +209,6 @@ fn pin_for(flag: Flag, span: Span, plot_pixels: Size) -> Pin {
   }
 }
 
-fn Span.pixel(self, at: Int, plot_pixels: Size) -> Int {
-  plot_pixels * (at.clamp(@start, @end) - @start) / @size()
+fn pixel_along(span: Span, at: Int, plot_pixels: Size) -> Int {
+  plot_pixels * (at.clamp(span.start, span.end) - span.start) / span.size()
 }

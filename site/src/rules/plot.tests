@@ -9,7 +9,8 @@ test "an outline steps through the readings in view, and stays on the plot" {
 test "an area has only its own mark's readings" {
   recording = recording_of([(pause, -60, 1), (ana, -20, 2), (ben, -30, 1)])
   span = Span { start: 0, end: 4 }
-  expect area(recording, [-5000, -1500, -1500, -2500], ana, span) == "M0 80H1V15H3V80H4V80H0Z"
+  expect area_of_mark(recording, [-5000, -1500, -1500, -2500], ana, span)
+    == "M0 80H1V15H3V80H4V80H0Z"
 }
 
 test "a single loud reading shows in a long recording" {
@@ -31,7 +32,7 @@ test "the ticks are at round times" {
 
 test "only what's over the base is in its area" {
   span = Span { start: 0, end: 3 }
-  expect area_over(-600, [-900, -200, -600], span) == "M0 6H1V2H2V6H3V6H0Z"
+  expect area_of_all([-900, -200, -600], span, base: -600) == "M0 6H1V2H2V6H3V6H0Z"
 }
 
 test "flags of one kind that would overlap share a pin, and those out of view have none" {

@@ -1,5 +1,6 @@
 // A recording, as a level for each moment, with each one marked as a pause or as someone's speech.
 import ./level { Level, silence }
+import ./span { Span }
 
 // A speaker is known by their position in the recording's list of speakers.
 pub type Mark = pause | speech(Size)
@@ -69,6 +70,8 @@ pub fn Recording.set_times(edit self, take times: List<Int>) {
 
 // One word or one pause: the readings from `start` up to `end`, which all have the same mark.
 pub data Stretch { start: Size, end: Size, mark: Mark } where start < end
+
+pub fn Stretch.span(self) -> Span { Span { start: @start, end: @end } }
 
 // The stretch is all of one word or pause, and no more.
 pub spec fn Recording.is_whole(self, stretch: Stretch) -> Bool {
@@ -170,6 +173,8 @@ pub fn Recording.time_at(self, at: Int) -> Int {
   nearest = at.clamp(0, @times.size - 1)
   @times[nearest] + (at - nearest) * @spacing()
 }
+
+pub fn Recording.duration_of(self, span: Span) -> Int { @time_at(span.end) - @time_at(span.start) }
 
 // The position that a time falls in, which may be past either end.
 pub fn Recording.position_at(self, time: Int) -> Int {

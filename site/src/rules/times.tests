@@ -2,9 +2,10 @@
 import csv
 import ./export { levels_as_csv }
 import ./paste { Paste }
-import ./plot { Span, ticks }
+import ./plot { ticks }
 import ./recording { Recording, max_readings }
 import ./rows
+import ./span { Span }
 
 type Start = Int where 0 <= it <= 2_000_000_000_000_000
 type Spacing = Int where 1000 <= it <= 800_000

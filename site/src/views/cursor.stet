@@ -1,12 +1,13 @@
 // The line across the timeline at one reading, with its figures, and the keys that move it.
 import ../rules/level { figure, in_db }
-import ../rules/plot { Span }
+import ../rules/plot { percent_along }
+import ../rules/span { Span }
 import ../studio
 import ../viewport
 
 pub view Cursor(at: Int, span: Span) {
   (moment, levels) = readout(at) else return
-  percent = (span.percent(at) + span.percent(at + 1)) / 2.0
+  percent = (percent_along(span, at) + percent_along(span, at + 1)) / 2.0
 
   <div class="cursor" class.flipped={percent > 60.0} style.left="{percent}%">
     <p class="readout"><span>"{moment} "</span>{levels}</p>

@@ -42,7 +42,7 @@ table remedy(fault: Fault) -> Str {
 
 fn show(index: Int) {
   flag = studio.flags.get(index) else return
-  viewport.show_around(flag.stretch)
+  viewport.show_around(flag.stretch.span())
   Window.scroll_into_view("timeline")
 }
 

@@ -2,7 +2,7 @@
 import widgets/dialog
 import ../rules/figures { loudness_of }
 import ../rules/level { Level, from_decibels, silence, to_decibels }
-import ../rules/quiet_speech { possible_hiss }
+import ../rules/quiet_speech { average_over, possible_hiss }
 import ../rules/recording { Recording }
 import ./looks { class_of }
 
@@ -40,7 +40,7 @@ pub view Contents(recording: Recording, is_guessed: Bool) {
   if is_guessed and possible_hiss(recording) is some(run) {
     <div class="alert warning">
       "From {recording.time_of(run.start)}, what counts as speech is very quiet, "
-      "at {level.in_db(run.average(recording))} on average. "
+      "at {level.in_db(average_over(recording, run))} on average. "
       "This may be hiss, which your noise limit won't cover unless you raise the threshold."
     </div>
   }

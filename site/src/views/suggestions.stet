@@ -4,7 +4,7 @@ import ../rules/advice { firmest_advice, noise_to_check }
 import ../rules/graph
 import ../rules/level { in_db, to_decibels }
 import ../rules/limits { Limit }
-import ../rules/recording { Stretch }
+import ../rules/span { Span }
 import ../rules/suggest { Suggestion }
 import ../studio
 import ../viewport
@@ -58,7 +58,7 @@ fn advice_text(offers: [Suggestion]) -> Text {
 
 view LoudestNoise(at: Size) {
   fn show() {
-    viewport.show_around(Stretch { start: at, end: at + 1, mark: :pause })
+    viewport.show_around(Span { start: at, end: at + 1 })
     Window.scroll_into_view("timeline")
   }
 

@@ -5,7 +5,8 @@ import ../rules/captions { captions }
 import ../rules/flags { Flag }
 import ../rules/level { db, floor }
 import ../rules/limits { Limit }
-import ../rules/plot { Span, percent_down, y_of }
+import ../rules/plot { nearest_view, percent_along, percent_down, y_of }
+import ../rules/span { Span }
 import ../studio
 import ../viewport
 import ./cursor { Cursor, CursorKeys }
@@ -70,7 +71,7 @@ view Pins(span: Span) {
         tabindex="-1"
         aria-label={title}
         data-tip={title}
-        on.click={viewport.show_around(stretch)}
+        on.click={viewport.show_around(stretch.span())}
       >
         <span
           style.left="{pin.icon.left - pin.bar.left}px"
@@ -93,7 +94,7 @@ view Levels(span: Span) {
     readings_per_pixel = F64(viewport.span.size()) / event.width
     if @grip is some(held) {
       shift = ((held.x - event.x) * readings_per_pixel).round().to_int_clamped()
-      viewport.show(Span.within(studio.input.size, held.span.start + shift, held.span.end + shift))
+      viewport.show(nearest_view(studio.input.size, held.span.start + shift, held.span.end + shift))
     }
 
     viewport.point_at(viewport.span.start + (event.x * readings_per_pixel).to_int_clamped())
@@ -120,19 +121,28 @@ view Levels(span: Span) {
         <path class="grid" d="M{span.start} {-decibels}H{span.end}"/>
       }
       if studio.recording.is_measured {
-        <path class="peaks" d={plot.area_over(floor, studio.peaks, span)}/>
+        <path class="peaks" d={plot.area_of_all(studio.peaks, span)}/>
       }
       for i, mark in studio.recording.marks() key i {
         <path
           class="after {class_of(mark)}"
-          d={plot.area(studio.recording, studio.output, mark, span)}
+          d={plot.area_of_mark(studio.recording, studio.output, mark, span)}
         />
       }
       <path
         class="excess noise"
-        d={plot.area(studio.recording, studio.output, :pause, span, base: studio.limits.noise)}
+        d={plot.area_of_mark(
+          studio.recording,
+          studio.output,
+          :pause,
+          span,
+          base: studio.limits.noise,
+        )}
       />
-      <path class="excess ceiling" d={plot.area_over(studio.limits.ceiling, studio.peaks, span)}/>
+      <path
+        class="excess ceiling"
+        d={plot.area_of_all(studio.peaks, span, base: studio.limits.ceiling)}
+      />
       <path class="before" d={plot.outline(studio.input, span)}/>
     </svg>
     for limit in Limit.all { <LimitLine limit={limit}/> }
@@ -161,11 +171,11 @@ view Gain(span: Span) {
 view Captions(span: Span) {
   <div class="captions">
     for caption in captions(studio.recording, span) {
-      left = span.percent(caption.start)
+      left = percent_along(span, caption.start)
       <span
         class="caption {class_of(caption.mark)}"
         style.left="{left}%"
-        style.width="{span.percent(caption.end) - left}%"
+        style.width="{percent_along(span, caption.end) - left}%"
       >
         {caption.text}
       </span>
