@@ -106,7 +106,7 @@ fn Sound.check_header(self) {
 }
 
 // `Files.size` stays as it was when the file was chosen, so the bytes have to be counted. That's
-// little work, and is done on the page.
+// done on the page and not in a worker, and for an hour of sound can hold it up for half a second.
 fn Sound.check_size(self) {
   reader = @file.stream().get_reader()
   var size = 0
